@@ -1,0 +1,26 @@
+// Who lives in the house, and what they can do on the connection.
+
+pub table Device | owner: Str | kind: Str {
+  laptop         | "Maya"     | "laptop"
+  phone          | "Sam"      | "phone"
+  console        | "Leo"      | "console"
+  computer       | "Ivy"      | "computer"
+  television     | "Gran"     | "television"
+}
+
+// Maya's laptop has two activities, since a fair turn for each device can't keep those apart.
+pub table Activity | device: Device | noun: Str {
+  call             | :laptop        | "video call"
+  sync             | :laptop        | "file sync"
+  backup           | :phone         | "photo backup"
+  game             | :console       | "online game"
+  download         | :computer      | "download"
+  film             | :television    | "film"
+}
+
+pub const device_count = Device.all.size
+pub const activity_count = Activity.all.size
+
+pub fn Activity.title(self) -> Text { "{@device.owner}'s {@noun}" }
+
+expect Activity.backup.title() == "Sam's photo backup"

@@ -1,0 +1,91 @@
+// The wire that leaves a queue. It carries one byte at a time, so its clock counts in bytes, and a
+// wait can be shared out among the activities exactly, with no rounding.
+import ../family { Activity, activity_count }
+import ./blame { Blame }
+
+// `tape` says whose byte was on the wire at each moment, and has none where the wire was idle. It
+// exists only for the proofs. The page keeps just the running totals in `sent`.
+pub type Wire {
+  pub readonly clock: Int = 0,
+  pub readonly sent: [Int; activity_count] = [0; activity_count],
+  pub readonly tape: ProofOnly<List<Activity?>> = proof_only([]),
+}
+  claim @tape.size == @clock
+  claim every activity: Activity { @sent[Int(activity)] == bytes_of(activity, @tape) }
+
+// The wire's clock and totals at the moment when a packet began to wait.
+pub data Mark { at: Int, sent: [Int; activity_count] }
+
+pub spec fn bytes_of(activity: Activity, tape: [Activity?]) -> Int {
+  tape.count(owner => owner == some(activity))
+}
+
+// A length of tape whose bytes all have one owner.
+pub spec fn stretch(owner: Activity?, bytes: Size) -> [Activity?] {
+  claim result.size == bytes
+  claim every activity: Activity {
+    bytes_of(activity, result) == if owner == some(activity) { bytes } else { 0 }
+  }
+
+  if bytes == 0 { [] } else { stretch(owner, bytes - 1) + [owner] }
+}
+
+// Whether the mark was taken from this wire, which has been busy ever since.
+pub spec fn Wire.is_busy_since(self, mark: Mark) -> Bool {
+  0 <= mark.at <= @clock
+    and @sent.sum() - mark.sent.sum() == @clock - mark.at
+    and every activity: Activity {
+      mark.sent[Int(activity)] == bytes_of(activity, @tape[..mark.at])
+    }
+}
+
+// Whether the blame is exactly what this wire carried between two moments, and covers all that
+// time.
+pub spec fn Wire.bears_out(self, blame: Blame, from: Int, to: Int) -> Bool {
+  0 <= from <= to <= @clock and blame.bytes.sum() == to - from and every activity: Activity {
+    blame.bytes[Int(activity)] == bytes_of(activity, @tape[from..to])
+  }
+}
+
+pub fn Wire.new() -> Wire { Wire {} }
+
+pub fn Wire.mark(self) -> Mark {
+  claim result.at == @clock and @is_busy_since(result)
+
+  Mark { at: @clock, sent: @sent }
+}
+
+pub fn Wire.blame_since(self, mark: Mark) -> Blame {
+  proved require @is_busy_since(mark)
+  claim @bears_out(result, mark.at, @clock)
+
+  var blame = Blame {}
+  for i in 0..activity_count { blame.bytes[i] = @sent[i] - mark.sent[i] }
+  blame
+}
+
+pub fn Wire.carry(edit self, activity: Activity, bytes: Size) {
+  claim @tape == old @tape + stretch(activity, bytes)
+
+  @clock += bytes
+  @sent[Int(activity)] += bytes
+  @tape = proof_only(@tape + stretch(activity, bytes))
+}
+
+pub fn Wire.rest(edit self, bytes: Size) {
+  claim @clock == old @clock + bytes and @sent == old @sent
+
+  @clock += bytes
+  @tape = proof_only(@tape + stretch(none, bytes))
+}
+
+test "a wait is blamed on what was carried after its mark, and on nothing before" {
+  var wire = Wire()
+  wire.carry(:film, 900)
+  wire.rest(50)
+  mark = wire.mark()
+  wire.carry(:backup, 1500)
+  wire.carry(:game, 200)
+  wire.carry(:backup, 300)
+  expect wire.blame_since(mark) == Blame { bytes: [0, 0, 1800, 200, 0, 0] }
+}
