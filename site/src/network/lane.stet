@@ -1,0 +1,101 @@
+// One activity's packets in one direction. Each waits in the queue, is sent over the wire, crosses
+// the Internet and is delivered, unless the router drops it first.
+import ./packet { Packet, Queued, Trip }
+import ./wire { Wire }
+
+// Every packet that the lane has seen. This exists only for the proofs.
+pub spec data Record { offered: List<Packet>, delivered: List<Packet>, dropped: List<Packet> }
+
+pub type Lane {
+  pub readonly waiting: Deque<Queued> = Deque(),
+  pub readonly waiting_bytes: Int = 0,
+  pub readonly sending: Trip? = none,
+  pub readonly unsent_bytes: Int = 0,
+  pub readonly crossing: Deque<Trip> = Deque(),
+  pub readonly offered: Int = 0,
+  pub readonly delivered: Int = 0,
+  pub readonly dropped: Int = 0,
+  pub readonly sent_bytes: Int = 0,
+  pub readonly delivered_bytes: Int = 0,
+  pub readonly record: ProofOnly<Record> =
+    proof_only(Record { offered: [], delivered: [], dropped: [] }),
+}
+  // Every packet is delivered, dropped or still on its way. None is lost, doubled or made up.
+  claim every packet: Packet {
+    @record.offered.count_of(packet)
+      == @record.delivered.count_of(packet)
+        + @record.dropped.count_of(packet)
+        + @crossing.items().count(trip => trip.packet == packet)
+        + Int(@sending is some(trip) and trip.packet == packet)
+        + @waiting.items().count(queued => queued.packet == packet)
+  }
+  // The counts that the page shows are those of the record, and they add up.
+  claim @offered == @record.offered.size and @dropped == @record.dropped.size
+  claim @delivered == @record.delivered.size
+  claim @delivered_bytes == @record.delivered.sum(packet => packet.size)
+  claim @offered
+    == @delivered + @dropped + @crossing.size + Int(@sending is not none) + @waiting.size
+  // Nothing is delivered until all of its bytes have been sent.
+  claim match @sending {
+    some(trip) => 0 < @unsent_bytes <= trip.packet.size
+    none => @unsent_bytes == 0
+  }
+  claim @sent_bytes + @unsent_bytes
+    == @delivered_bytes + @crossing.items().sum(trip => trip.packet.size) + match @sending {
+      some(trip) => trip.packet.size
+      none => 0
+    }
+  claim @waiting_bytes == @waiting.items().sum(queued => queued.packet.size)
+
+pub fn Lane.new() -> Lane { Lane {} }
+
+pub fn Lane.on_its_way(self) -> Int {
+  claim @offered == @delivered + @dropped + result
+
+  @waiting.size + Int(@sending is not none) + @crossing.size
+}
+
+pub fn Lane.join(edit self, take queued: Queued) {
+  @record = proof_only(Record { ..@record, offered: @record.offered + [queued.packet] })
+  @offered += 1
+  @waiting_bytes += queued.packet.size
+  @waiting.push_back(queued)
+}
+
+pub fn Lane.drop_newest(edit self) {
+  queued = @waiting.pop_back() else return
+  @record = proof_only(Record { ..@record, dropped: @record.dropped + [queued.packet] })
+  @dropped += 1
+  @waiting_bytes -= queued.packet.size
+}
+
+// Puts the oldest waiting packet on the wire, with the account of what it waited for.
+pub fn Lane.start_sending(edit self, wire: Wire) {
+  proved require @sending is none
+  proved require every queued in @waiting { wire.is_busy_since(queued.mark) }
+
+  Queued { packet, mark, .. } = @waiting.pop_front() else return
+  @waiting_bytes -= packet.size
+  @unsent_bytes = packet.size
+  @sending = Trip { packet, queued_at: mark.at, sent_at: wire.clock, blame: wire.blame_since(mark) }
+}
+
+pub fn Lane.send(edit self, bytes: Int) {
+  require 0 < bytes <= @unsent_bytes
+
+  @sent_bytes += bytes
+  @unsent_bytes -= bytes
+  if @unsent_bytes == 0 and @sending.take() is some(trip) { @crossing.push_back(trip) }
+}
+
+// Delivers the next packet, if its last byte had left the wire by the time `left_by`.
+pub fn Lane.deliver(edit self, left_by: Int) -> Trip? {
+  next = try @crossing.first()
+  if next.sent_at + next.packet.size > left_by { return none }
+
+  trip = try @crossing.pop_front()
+  @record = proof_only(Record { ..@record, delivered: @record.delivered + [trip.packet] })
+  @delivered += 1
+  @delivered_bytes += trip.packet.size
+  trip
+}

@@ -1,0 +1,23 @@
+// A packet, and what's written down about it as it crosses the connection.
+import ../family { Activity }
+import ./blame { Blame }
+import ./wire { Mark }
+
+pub const largest_packet = 1500
+
+pub type PacketSize = Int where 1 <= it <= largest_packet
+
+pub data Packet { activity: Activity, size: PacketSize, contents: Contents = :moment }
+
+// A moment of a call or a game is never sent again. A piece of a file or a film is numbered, and
+// its receiver answers with receipts.
+pub type Contents = moment | piece(number: Int, sent_ms: Int) | receipt(Receipt)
+
+// A receipt sums up everything so far, so a lost one is made good by the next.
+pub data Receipt { latest: Int = -1, latest_sent_ms: Int = 0, received: Int = 0, wanted: Int = 0 }
+
+// A packet in the router's queue. Tickets are handed out in order of arrival.
+pub data Queued { packet: Packet, ticket: Int, mark: Mark }
+
+// A packet that has had its turn. Its times are on the wire's clock.
+pub data Trip { packet: Packet, queued_at: Int, sent_at: Int, blame: Blame }
