@@ -77,7 +77,7 @@ pub fn Lane.start_sending(edit self, wire: Wire) {
   Queued { packet, mark, .. } = @waiting.pop_front() else return
   @waiting_bytes -= packet.size
   @unsent_bytes = packet.size
-  @sending = Trip { packet, queued_at: mark.at, sent_at: wire.clock, blame: wire.blame_since(mark) }
+  @sending = Trip { packet, wait: wire.wait_since(mark) }
 }
 
 pub fn Lane.send(edit self, bytes: Int) {
@@ -91,7 +91,7 @@ pub fn Lane.send(edit self, bytes: Int) {
 // Delivers the next packet, if its last byte had left the wire by the time `left_by`.
 pub fn Lane.deliver(edit self, left_by: Int) -> Trip? {
   next = try @crossing.first()
-  if next.sent_at + next.packet.size > left_by { return none }
+  if next.wait.to + next.packet.size > left_by { return none }
 
   trip = try @crossing.pop_front()
   @record = proof_only(Record { ..@record, delivered: @record.delivered + [trip.packet] })

@@ -1,7 +1,6 @@
 // A packet, and what's written down about it as it crosses the connection.
 import ../family { Activity }
-import ./blame { Blame }
-import ./wire { Mark }
+import ./wire { Mark, Wait }
 
 pub const largest_packet = 1500
 
@@ -19,5 +18,5 @@ pub data Receipt { latest: Int = -1, latest_sent_ms: Int = 0, received: Int = 0,
 // A packet in the router's queue. Tickets are handed out in order of arrival.
 pub data Queued { packet: Packet, ticket: Int, mark: Mark }
 
-// A packet that has had its turn. Its times are on the wire's clock.
-pub data Trip { packet: Packet, queued_at: Int, sent_at: Int, blame: Blame }
+// A packet that has had its turn.
+pub data Trip { packet: Packet, wait: Wait }

@@ -16,6 +16,9 @@ pub type Wire {
 // The wire's clock and totals at the moment when a packet began to wait.
 pub data Mark { at: Int, sent: [Int; activity_count] }
 
+// A wait that has ended. Its times are on the wire's clock.
+pub data Wait { from: Int, to: Int, blame: Blame }
+
 pub spec fn bytes_of(activity: Activity, tape: [Activity?]) -> Int {
   tape.count(owner => owner == some(activity))
 }
@@ -32,6 +35,8 @@ pub spec fn stretch(owner: Activity?, bytes: Size) -> [Activity?] {
 
 // Whether the mark was taken from this wire, which has been busy ever since.
 pub spec fn Wire.is_busy_since(self, mark: Mark) -> Bool {
+  opaque
+
   0 <= mark.at <= @clock
     and @sent.sum() - mark.sent.sum() == @clock - mark.at
     and every activity: Activity {
@@ -39,11 +44,20 @@ pub spec fn Wire.is_busy_since(self, mark: Mark) -> Bool {
     }
 }
 
-// Whether the blame is exactly what this wire carried between two moments, and covers all that
-// time.
-pub spec fn Wire.bears_out(self, blame: Blame, from: Int, to: Int) -> Bool {
+// Whether a wait is blamed on exactly what this wire carried during it, with no time left over.
+pub spec fn Wire.bears_out(self, wait: Wait) -> Bool {
+  opaque
+
+  Wait { from, to, blame } = wait
   0 <= from <= to <= @clock and blame.bytes.sum() == to - from and every activity: Activity {
     blame.bytes[Int(activity)] == bytes_of(activity, @tape[from..to])
+  }
+}
+
+// Whether every account that was true of an earlier wire is still true of this one.
+pub spec fn Wire.upholds(self, earlier: Wire) -> Bool {
+  every wait: Wait {
+    if earlier.bears_out(wait) { @bears_out(wait) }
   }
 }
 
@@ -55,17 +69,22 @@ pub fn Wire.mark(self) -> Mark {
   Mark { at: @clock, sent: @sent }
 }
 
-pub fn Wire.blame_since(self, mark: Mark) -> Blame {
+pub fn Wire.wait_since(self, mark: Mark) -> Wait {
   proved require @is_busy_since(mark)
-  claim @bears_out(result, mark.at, @clock)
+  claim @bears_out(result) and result.from == mark.at and result.to == @clock
 
   var blame = Blame {}
   for i in 0..activity_count { blame.bytes[i] = @sent[i] - mark.sent[i] }
-  blame
+  Wait { from: mark.at, to: @clock, blame }
 }
 
 pub fn Wire.carry(edit self, activity: Activity, bytes: Size) {
   claim @tape == old @tape + stretch(activity, bytes)
+  claim @clock == old @clock + bytes
+  claim @upholds(old self)
+  claim every mark: Mark {
+    if (old self).is_busy_since(mark) { @is_busy_since(mark) }
+  }
 
   @clock += bytes
   @sent[Int(activity)] += bytes
@@ -74,6 +93,7 @@ pub fn Wire.carry(edit self, activity: Activity, bytes: Size) {
 
 pub fn Wire.rest(edit self, bytes: Size) {
   claim @clock == old @clock + bytes and @sent == old @sent
+  claim @upholds(old self)
 
   @clock += bytes
   @tape = proof_only(@tape + stretch(none, bytes))
@@ -87,5 +107,5 @@ test "a wait is blamed on what was carried after its mark, and on nothing before
   wire.carry(:backup, 1500)
   wire.carry(:game, 200)
   wire.carry(:backup, 300)
-  expect wire.blame_since(mark) == Blame { bytes: [0, 0, 1800, 200, 0, 0] }
+  expect wire.wait_since(mark).blame == Blame { bytes: [0, 0, 1800, 200, 0, 0] }
 }

@@ -1,0 +1,127 @@
+// The router's queue for one direction, with the wire that drains it.
+import ../family { Activity, activity_count }
+import ./lane { Lane }
+import ./packet { Packet, Queued, Trip }
+import ./turns { Lanes, Turns, next_to_drop }
+import ./wire { Wire }
+
+pub data Policy { room: Size, is_fair: Bool }
+
+pub type Queue {
+  pub readonly lanes: Lanes = [Lane(); activity_count],
+  pub readonly wire: Wire = Wire(),
+  // The activity whose packet is partly sent.
+  pub readonly sender: Activity? = none,
+  turns: Turns = Turns(),
+  tickets: Int = 0,
+}
+  // The wire sends one packet at a time, and its tape credits each byte to the lane that sent it.
+  claim every activity: Activity {
+    (@lanes[Int(activity)].sending is not none) == (@sender == some(activity))
+      and @lanes[Int(activity)].sent_bytes == @wire.sent[Int(activity)]
+  }
+  claim every activity: Activity { is_accounted(@lanes[Int(activity)], activity, @wire) }
+
+// Whether a lane holds only its own packets, the wire hasn't rested while one of them waited, and
+// each finished wait is blamed on exactly what the wire carried during it.
+spec fn is_accounted(lane: Lane, activity: Activity, wire: Wire) -> Bool {
+  (every queued in lane.waiting {
+    queued.packet.activity == activity and wire.is_busy_since(queued.mark)
+  })
+    and (if lane.sending is some(trip) { is_true_of(trip, activity, wire) })
+    and every trip in lane.crossing { is_true_of(trip, activity, wire) }
+}
+
+pub spec fn is_true_of(trip: Trip, activity: Activity, wire: Wire) -> Bool {
+  trip.packet.activity == activity and wire.bears_out(trip.wait)
+}
+
+pub fn Queue.new() -> Queue { Queue {} }
+
+pub fn Queue.lane(self, activity: Activity) -> read Lane { @lanes[Int(activity)] }
+
+pub fn Queue.waiting_bytes(self) -> Int { @lanes.sum(lane => lane.waiting_bytes) }
+
+pub fn Queue.offer(edit self, packet: Packet, policy: Policy) {
+  claim identical(@wire, old @wire)
+  claim @lane(packet.activity).record.offered
+    == old @lane(packet.activity).record.offered + [packet]
+  claim @waiting_bytes() <= policy.room
+
+  @lanes[Int(packet.activity)].join(Queued { packet, ticket: @tickets, mark: @wire.mark() })
+  @tickets += 1
+  @shed(policy)
+}
+
+// Drops packets until the rest fit.
+pub fn Queue.shed(edit self, policy: Policy) {
+  claim identical(@wire, old @wire)
+  claim every activity: Activity {
+    @lane(activity).record.offered == old @lane(activity).record.offered
+  }
+
+  claim @waiting_bytes() <= policy.room
+  claim if old @waiting_bytes() <= policy.room { identical(self, old self) }
+
+  while @waiting_bytes() > policy.room {
+    activity = next_to_drop(@lanes, policy.is_fair) else return
+    @lanes[Int(activity)].drop_newest()
+  }
+}
+
+// Runs the wire for as long as it takes to send this many bytes.
+pub fn Queue.drain(edit self, bytes: Size, is_fair: Bool) {
+  claim @wire.clock == old @wire.clock + bytes
+
+  var left = bytes
+  while left > 0 {
+    if @sender is none { @start_next(is_fair) }
+    if @sender is some(activity) {
+      left -= @send(activity, left)
+    } else {
+      @rest(left)
+      left = 0
+    }
+  }
+}
+
+fn Queue.start_next(edit self, is_fair: Bool) {
+  proved require @sender is none
+  claim identical(@wire, old @wire)
+  claim if @sender is none {
+    every lane in @lanes { lane.waiting.is_empty() }
+  }
+
+  activity = @turns.next(@lanes, is_fair) else return
+  @lanes[Int(activity)].start_sending(@wire)
+  @sender = activity
+  if is_fair {
+    @turns.charge(activity.device, @lanes[Int(activity)].unsent_bytes)
+  }
+}
+
+// Sends as much of the current packet as `limit` allows, and returns how much that was.
+fn Queue.send(edit self, activity: Activity, limit: Size) -> Size {
+  proved require @sender == some(activity) and limit > 0
+  claim result <= limit and @wire.clock == old @wire.clock + result
+
+  bytes = min(@lanes[Int(activity)].unsent_bytes, limit)
+  @lanes[Int(activity)].send(bytes)
+  @wire.carry(activity, bytes)
+  if @lanes[Int(activity)].sending is none { @sender = none }
+  bytes
+}
+
+fn Queue.rest(edit self, bytes: Size) {
+  proved require every lane in @lanes { lane.waiting.is_empty() }
+  claim @wire.clock == old @wire.clock + bytes
+
+  @wire.rest(bytes)
+}
+
+pub fn Queue.deliver(edit self, activity: Activity, left_by: Int) -> Trip? {
+  claim identical(@wire, old @wire)
+  claim if result is some(trip) { is_true_of(trip, activity, @wire) }
+
+  @lanes[Int(activity)].deliver(left_by)
+}

@@ -1,0 +1,62 @@
+const shared = Policy { room: 6000, is_fair: false }
+const fair = Policy { room: 6000, is_fair: true }
+
+fn filled(policy: Policy, arrivals: [(Activity, Int)]) -> Queue {
+  var queue = Queue()
+  for (activity, size) in arrivals { queue.offer(Packet { activity, size }, policy) }
+  queue
+}
+
+const rush: List<(Activity, Int)> = [
+  (:backup, 1500), (:backup, 1500), (:sync, 1000), (:backup, 1500), (:game, 200),
+]
+
+fn blame_for(activity: Activity, policy: Policy, arrivals: [(Activity, Int)]) -> [Int; 6]? {
+  var queue = filled(policy, arrivals)
+  queue.drain(10_000, policy.is_fair)
+  queue.deliver(activity, 10_000)?.wait.blame.bytes
+}
+
+test "in a shared queue, a packet waits for all that came before it" {
+  expect blame_for(:game, shared, rush) == [0, 1000, 4500, 0, 0, 0]
+}
+
+test "with fair turns, packets that came earlier but were sent later aren't blamed" {
+  expect blame_for(:game, fair, rush) == [0, 1000, 1500, 0, 0, 0]
+}
+
+test "a fair turn is for a device, so a call still waits behind its own laptop's files" {
+  expect blame_for(:call, fair, [(:sync, 1500), (:sync, 1500), (:call, 100)])
+    == [0, 3000, 0, 0, 0, 0]
+}
+
+test "packets that were ahead but were dropped aren't blamed" {
+  var queue = filled(fair, [(:sync, 1500), (:sync, 1500), (:sync, 1500), (:backup, 1500)])
+  queue.offer(Packet { activity: :game, size: 200 }, fair)
+  queue.drain(10_000, false)
+  expect queue.lane(:sync).dropped == 1
+  expect queue.deliver(:game, 10_000)?.wait.blame.bytes == [0, 3000, 1500, 0, 0, 0]
+}
+
+test "only the unsent part of the packet on the wire is blamed" {
+  var queue = filled(shared, [(:backup, 1500)])
+  queue.drain(1100, false)
+  queue.offer(Packet { activity: :call, size: 100 }, shared)
+  queue.drain(1000, false)
+  expect queue.deliver(:call, 2100)?.wait.blame.bytes == [0, 0, 400, 0, 0, 0]
+}
+
+test "a full queue drops the newcomer, or with fair turns a packet of the greediest device" {
+  arrivals = rush + [(Activity.call, 1250)]
+  expect filled(shared, arrivals).lanes.map(lane => lane.dropped) == [1, 0, 0, 0, 0, 0]
+  expect filled(fair, arrivals).lanes.map(lane => lane.dropped) == [0, 0, 1, 0, 0, 0]
+}
+
+test "busy devices get equal bytes, whatever their packets' size and however long one was quiet" {
+  policy = Policy { room: 1_000_000, is_fair: true }
+  var queue = filled(policy, List.filled(200, (Activity.backup, 1500)))
+  queue.drain(150_000, true)
+  for _ in 0..1000 { queue.offer(Packet { activity: :game, size: 100 }, policy) }
+  queue.drain(60_000, true)
+  expect (queue.lane(:game).sent_bytes - 30_000).abs() <= 1500
+}
