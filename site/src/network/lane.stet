@@ -45,6 +45,7 @@ pub type Lane {
       some(trip) => trip.packet.size
       none => 0
     }
+  claim @delivered_bytes <= @sent_bytes
   claim @waiting_bytes == @waiting.items().sum(queued => queued.packet.size)
 
 pub fn Lane.new() -> Lane { Lane {} }

@@ -72,9 +72,12 @@ pub fn Queue.shed(edit self, policy: Policy) {
 // Runs the wire for as long as it takes to send this many bytes.
 pub fn Queue.drain(edit self, bytes: Size, is_fair: Bool) {
   claim @wire.clock == old @wire.clock + bytes
+  claim @wire.sent.sum() <= old @wire.sent.sum() + bytes
 
   var left = bytes
   while left > 0 {
+    invariant @wire.sent.sum() + left <= old @wire.sent.sum() + bytes
+
     if @sender is none { @start_next(is_fair) }
     if @sender is some(activity) {
       left -= @send(activity, left)
@@ -104,6 +107,7 @@ fn Queue.start_next(edit self, is_fair: Bool) {
 fn Queue.send(edit self, activity: Activity, limit: Size) -> Size {
   proved require @sender == some(activity) and limit > 0
   claim result <= limit and @wire.clock == old @wire.clock + result
+  claim @wire.sent.sum() == old @wire.sent.sum() + result
 
   bytes = min(@lanes[Int(activity)].unsent_bytes, limit)
   @lanes[Int(activity)].send(bytes)
@@ -114,7 +118,7 @@ fn Queue.send(edit self, activity: Activity, limit: Size) -> Size {
 
 fn Queue.rest(edit self, bytes: Size) {
   proved require every lane in @lanes { lane.waiting.is_empty() }
-  claim @wire.clock == old @wire.clock + bytes
+  claim @wire.clock == old @wire.clock + bytes and @wire.sent == old @wire.sent
 
   @wire.rest(bytes)
 }

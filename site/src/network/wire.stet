@@ -10,7 +10,7 @@ pub type Wire {
   pub readonly sent: [Int; activity_count] = [0; activity_count],
   pub readonly tape: ProofOnly<List<Activity?>> = proof_only([]),
 }
-  claim @tape.size == @clock
+  claim @tape.size == @clock and @sent.sum() <= @clock
   claim every activity: Activity { @sent[Int(activity)] == bytes_of(activity, @tape) }
 
 // The wire's clock and totals at the moment when a packet began to wait.
@@ -80,7 +80,7 @@ pub fn Wire.wait_since(self, mark: Mark) -> Wait {
 
 pub fn Wire.carry(edit self, activity: Activity, bytes: Size) {
   claim @tape == old @tape + stretch(activity, bytes)
-  claim @clock == old @clock + bytes
+  claim @clock == old @clock + bytes and @sent.sum() == old @sent.sum() + bytes
   claim @upholds(old self)
   claim every mark: Mark {
     if (old self).is_busy_since(mark) { @is_busy_since(mark) }
