@@ -24,3 +24,22 @@ pub const activity_count = Activity.all.size
 pub fn Activity.title(self) -> Text { "{@device.owner}'s {@noun}" }
 
 expect Activity.backup.title() == "Sam's photo backup"
+
+// Which activities are going on.
+pub type Running { flags: [Bool; activity_count] = [false; activity_count] }
+
+pub fn Running.of(activities: [Activity]) -> Running {
+  var running = Running {}
+  for activity in activities { running.flags[Int(activity)] = true }
+  running
+}
+
+pub fn Running.has(self, activity: Activity) -> Bool { @flags[Int(activity)] }
+
+pub fn Running.toggled(self, activity: Activity) -> Running {
+  claim every other: Activity { result.has(other) == (@has(other) != (other == activity)) }
+
+  var running = self
+  running.flags[Int(activity)] = not @has(activity)
+  running
+}

@@ -6,3 +6,9 @@ pub data Blame { bytes: [Int; activity_count] = [0; activity_count] }
 pub fn Blame.on(self, activity: Activity) -> Int { @bytes[Int(activity)] }
 
 pub fn Blame.total(self) -> Int { @bytes.sum() }
+
+pub fn Blame.add(edit self, other: Blame) {
+  claim every activity: Activity { @on(activity) == old @on(activity) + other.on(activity) }
+
+  for i in 0..activity_count { @bytes[i] += other.bytes[i] }
+}

@@ -1,0 +1,104 @@
+// A whole household on its connection. It has no chance in it and reads no clock, so the same
+// activities and settings always give the same evening.
+import ./family { Activity, Running, activity_count }
+import ./history { History }
+import ./network/link { Link }
+import ./settings { Direction, Plan, Settings }
+import ./traffic/flow { Flow, habit }
+
+pub type Household {
+  pub readonly plan: Plan,
+  pub readonly ms: Int = 0,
+  links: [Link; 2],
+  flows: List<Flow>,
+  pub readonly history: History = History {},
+  counted_drops: [[Int; activity_count]; 2] = [[0; activity_count]; 2],
+  // What was going on in each millisecond so far. This exists only for the proofs.
+  pub readonly lived: ProofOnly<List<Running>> = proof_only([]),
+}
+  claim @lived.size == @ms
+  // Each direction has the capacity that the plan gives it, and keeps the household's time.
+  claim every direction: Direction {
+    @links[Int(direction)].capacity == @plan.capacity(direction)
+      and @links[Int(direction)].ms == @ms
+  }
+
+pub fn Household.new(plan: Plan) -> Household {
+  claim result.plan == plan and result.ms == 0
+
+  Household {
+    plan,
+    links: [Link(plan.capacity(:up)), Link(plan.capacity(:down))],
+    flows: Activity.all.map(activity => Flow(activity)),
+  }
+}
+
+pub fn Household.link(self, direction: Direction) -> read Link { @links[Int(direction)] }
+
+pub fn Household.flow(self, activity: Activity) -> read Flow { @flows[Int(activity)] }
+
+// Lives through one millisecond.
+pub fn Household.tick(edit self, running: Running, settings: Settings) {
+  claim @plan == old @plan and @lived == old @lived + [running]
+
+  @send(running, settings)
+  policy = settings.policy()
+  for edit link in @links { link.tick(policy) }
+  @ms += 1
+  @lived = proof_only(@lived + [running])
+  for direction in Direction.all { @receive(direction) }
+  @measure(running)
+}
+
+fn Household.send(edit self, running: Running, settings: Settings) {
+  policy = settings.policy()
+
+  // The activities take turns to go first, so that none always gets the last room in a queue.
+  for turn in 0..activity_count {
+    activity = Activity.all[(@ms + turn) % activity_count]
+    cap = share_of_cap(activity, running, settings, @plan)
+    edit flow = @flows[Int(activity)]
+    flow.set_running(running.has(activity))
+    flow.tick(@ms, cap, (direction, packet) => @links[Int(direction)].offer(packet, policy))
+  }
+}
+
+// The bulk transfers that are running in one direction share its cap equally.
+fn share_of_cap(activity: Activity, running: Running, settings: Settings, plan: Plan) -> Int? {
+  :bulk(direction) = habit(activity) else return none
+  cap = try settings.cap(plan.capacity(direction))
+  cap / Activity.all.count(
+    other => other == activity or (running.has(other) and habit(other) == :bulk(direction))
+  )
+}
+
+fn Household.receive(edit self, direction: Direction) {
+  edit link = @links[Int(direction)]
+  for activity in Activity.all {
+    edit tally = @history.open.tally(direction, activity)
+    while link.deliver(activity) is some(trip) {
+      @flows[Int(activity)].hear(trip.packet, @ms)
+      tally.count_delivery(trip)
+    }
+
+    dropped = link.queue.lane(activity).dropped
+    tally.dropped += dropped - @counted_drops[Int(direction)][Int(activity)]
+    @counted_drops[Int(direction)][Int(activity)] = dropped
+  }
+}
+
+fn Household.measure(edit self, running: Running) {
+  edit sample = @history.open
+  for activity in Activity.all {
+    sample.running_ms[Int(activity)] += Int(running.has(activity))
+  }
+
+  player = @flows[Int(Activity.film)].player
+  if player.showing() is some(quality) {
+    sample.showing_ms[Int(quality)] += 1
+  } else if player.played_ms > 0 {
+    sample.stalled_ms += 1
+  }
+
+  @history.tick()
+}

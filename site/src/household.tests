@@ -1,0 +1,95 @@
+import ./history { Sample }
+
+type Quarters = Int where 1 <= it <= 3
+data Spell { activities: [Bool; activity_count], settings: Settings, quarter_seconds: Quarters }
+
+fn live_through(edit home: Household, seconds: Int, activities: [Activity], settings: Settings) {
+  for _ in 0..seconds * 1000 { home.tick(Running.of(activities), settings) }
+}
+
+// The last 20 of 30 seconds.
+fn settled(activities: [Activity], settings: Settings) -> Sample {
+  var home = Household(:family)
+  live_through(edit home, 30, activities, settings)
+  home.history.last(20_000)
+}
+
+fn upload_wait_ms(sample: Sample, activity: Activity) -> Int {
+  tally = sample.tally(:up, activity)
+  tally.blame.total() / tally.delivered / 625
+}
+
+fn kilobits(sample: Sample, direction: Direction, activity: Activity) -> Int {
+  sample.tally(direction, activity).bytes * 8 / sample.ms
+}
+
+test "a call alone sends a megabit each way, and never waits" {
+  sample = settled([:call], Settings {})
+  expect kilobits(sample, :up, :call) == 1000 and kilobits(sample, :down, :call) == 1000
+  expect sample.tally(:up, :call).blame.total() == 0
+}
+
+// A full queue of 512 kB takes 819 ms to drain at 5 Mbit/s, and one of 32 kB takes 51 ms.
+test "one upload keeps the queue nearly full, whatever its size" {
+  expect 570 < upload_wait_ms(settled([:call, :backup], Settings {}), :call) <= 819
+  expect 25 < upload_wait_ms(settled([:call, :backup], Settings { queue_step: 1 }), :call) <= 51
+}
+
+test "fair turns rescue the call from another device's upload, which keeps its speed" {
+  sample = settled([:call, :backup], Settings { is_fair: true })
+  expect upload_wait_ms(sample, :call) <= 2 and sample.tally(:up, :call).dropped == 0
+  expect 3990 <= kilobits(sample, :up, :backup) <= 4010
+}
+
+test "fair turns don't rescue the call from its own laptop's upload" {
+  expect upload_wait_ms(settled([:call, :sync], Settings { is_fair: true }), :call) > 570
+}
+
+test "the transfers in each direction share its cap, and leave the queue empty" {
+  sample = settled([:call, :sync, :backup, :download], Settings { cap_percent: 60 })
+  expect 1490 <= kilobits(sample, :up, :sync) <= 1500
+  expect 1490 <= kilobits(sample, :up, :backup) <= 1500
+  expect 29_900 <= kilobits(sample, :down, :download) <= 30_010
+  expect upload_wait_ms(sample, :call) <= 5
+}
+
+test "an upload holds up a film's receipts, so that the film loses quality" {
+  var home = Household(:family)
+  live_through(edit home, 30, [:film], Settings {})
+  expect home.history.last(20_000).showing_ms == [0, 0, 0, 0, 20_000]
+  live_through(edit home, 40, [:film, :backup], Settings {})
+  expect home.history.last(20_000).showing_ms[4] < 15_000
+}
+
+test "a transfer that's stopped and started again gets back to full speed" {
+  var home = Household(:family)
+  for seconds in [2, 5, 1] {
+    live_through(edit home, seconds, [:backup], Settings { queue_step: 0 })
+    live_through(edit home, 1, [], Settings {})
+  }
+
+  live_through(edit home, 5, [:backup], Settings {})
+  expect kilobits(home.history.last(2000), :up, :backup) >= 4990
+}
+
+test "whatever the family does, every packet ends up in the history, and the queues empty" (
+  plan: Plan,
+  spells: [Spell; 3],
+) {
+  set_time_limit(120s)
+  var home = Household(plan)
+  for spell in spells {
+    activities = Activity.all.filter(activity => spell.activities[Int(activity)])
+    for _ in 0..spell.quarter_seconds * 250 { home.tick(Running.of(activities), spell.settings) }
+  }
+
+  live_through(edit home, 3, [], Settings { queue_step: 6 })
+  total = home.history.last(60_000)
+  for direction in Direction.all {
+    for activity in Activity.all {
+      (lane, tally) = (home.link(direction).queue.lane(activity), total.tally(direction, activity))
+      expect lane.on_its_way() == 0 and lane.offered == tally.delivered + tally.dropped
+      expect tally.bytes == lane.sent_bytes
+    }
+  }
+}
