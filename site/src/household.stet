@@ -1,5 +1,6 @@
 // A whole household on its connection. It has no chance in it and reads no clock, so the same
 // activities and settings always give the same evening.
+import arrays
 import ./family { Activity, Running, activity_count }
 import ./history { History }
 import ./network/link { Link }
@@ -10,7 +11,7 @@ pub type Household {
   pub readonly plan: Plan,
   pub readonly ms: Int = 0,
   links: [Link; 2],
-  flows: List<Flow>,
+  flows: [Flow; activity_count],
   pub readonly history: History = History {},
   counted_drops: [[Int; activity_count]; 2] = [[0; activity_count]; 2],
   // What was going on in each millisecond so far. This exists only for the proofs.
@@ -29,7 +30,7 @@ pub fn Household.new(plan: Plan) -> Household {
   Household {
     plan,
     links: [Link(plan.capacity(:up)), Link(plan.capacity(:down))],
-    flows: Activity.all.map(activity => Flow(activity)),
+    flows: arrays.map(Activity.all, activity => Flow(activity)),
   }
 }
 
@@ -40,7 +41,9 @@ pub fn Household.flow(self, activity: Activity) -> read Flow { @flows[Int(activi
 // Lives through one millisecond.
 pub fn Household.tick(edit self, running: Running, settings: Settings) {
   claim @plan == old @plan and @lived == old @lived + [running]
+  claim every activity: Activity { @flows[Int(activity)].is_running == running.has(activity) }
 
+  for activity in Activity.all { @flows[Int(activity)].set_running(running.has(activity)) }
   @send(running, settings)
   policy = settings.policy()
   for edit link in @links { link.tick(policy) }
@@ -57,9 +60,11 @@ fn Household.send(edit self, running: Running, settings: Settings) {
   for turn in 0..activity_count {
     activity = Activity.all[(@ms + turn) % activity_count]
     cap = share_of_cap(activity, running, settings, @plan)
-    edit flow = @flows[Int(activity)]
-    flow.set_running(running.has(activity))
-    flow.tick(@ms, cap, (direction, packet) => @links[Int(direction)].offer(packet, policy))
+    @flows[Int(activity)].tick(
+      @ms,
+      cap,
+      (direction, packet) => @links[Int(direction)].offer(packet, policy),
+    )
   }
 }
 
