@@ -1,0 +1,93 @@
+// What the figures feel like to the person who's on the call, in the game or watching the film.
+import ./family { Activity }
+import ./household { Household }
+import ./reading { Reading, reading_of }
+import ./traffic/film { Player, Quality, scene_ms }
+
+// The rooms and the verdict describe this much of the recent past.
+pub const recent_ms = 2000
+
+// A film always begins at its lowest quality, which is nobody's fault.
+const film_opening_ms = 3 * scene_ms
+
+pub type Mood = off | starting | good | strained | bad
+
+pub fn Mood.is_troubled(self) -> Bool { self is :strained | :bad }
+
+pub data Experience { key activity: Activity, mood: Mood, word: Text, reading: Reading }
+
+// The round trips at which a call or a game gets worse.
+table delay_limits_ms(activity: Activity) -> (Int, Int) {
+  :game => (100, 250)
+  else  => (150, 400)
+}
+
+const noticeable_loss_percent = 3.0
+const ruinous_loss_percent = 10.0
+
+pub fn is_delayed(activity: Activity, reading: Reading) -> Bool {
+  reading.delay_ms is some(ms) and ms >= delay_limits_ms(activity).0
+}
+
+pub fn steady_mood(activity: Activity, reading: Reading) -> Mood {
+  if reading.lost_percent >= ruinous_loss_percent { return :bad }
+  delay_ms = reading.delay_ms else return :starting
+  if delay_ms >= delay_limits_ms(activity).1 { return :bad }
+  if is_delayed(activity, reading) or reading.lost_percent >= noticeable_loss_percent {
+    return :strained
+  }
+
+  :good
+}
+
+pub table picture_mood(showing: Quality?) -> Mood {
+  some(:highest)             => :good
+  some(:high) or some(:fair) => :strained
+  else                       => :bad
+}
+
+fn film_mood(player: Player) -> Mood {
+  is_stalled = player.played_ms > 0 and player.showing() is none
+  if player.played_ms < film_opening_ms and not is_stalled {
+    :starting
+  } else {
+    picture_mood(player.showing())
+  }
+}
+
+pub table word_for(activity: Activity, mood: Mood) -> Str {
+  _                | :off      => "Off"
+  _                | :starting => "Starting"
+  :call            | :good     => "Clear"
+  :call            | :strained => "Choppy"
+  :call            | :bad      => "Breaking up"
+  :game            | :good     => "Responsive"
+  :game            | :strained => "Laggy"
+  :game            | :bad      => "Unplayable"
+  :film            | :good     => "Sharp"
+  :film            | :strained => "Softer"
+  :film            | :bad      => "Blurry"
+  :sync or :backup | _         => "Uploading"
+  :download        | _         => "Downloading"
+}
+
+// `is_running` comes from the diary, which hears of a start or a stop before the household does.
+pub fn experience_of(activity: Activity, is_running: Bool, household: Household) -> Experience {
+  reading = reading_of(activity, household.history.last(recent_ms), household.plan)
+  flow = household.flow(activity)
+  mood: Mood = match activity {
+    _ if not is_running => :off
+    _ if not flow.is_running => :starting
+    :call | :game => steady_mood(activity, reading)
+    :film => film_mood(flow.player)
+    :sync | :backup | :download => if reading.delay_ms is none { :starting } else { :good }
+  }
+
+  is_stalled = activity == :film and mood == :bad and flow.player.showing() is none
+  Experience {
+    activity,
+    mood,
+    word: if is_stalled { "Buffering" } else { word_for(activity, mood) },
+    reading,
+  }
+}

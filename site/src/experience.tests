@@ -1,0 +1,37 @@
+import ./family { Running }
+import ./settings { Settings }
+
+fn mood_at(activity: Activity, delay_ms: Int?, lost_percent: F64) -> Mood {
+  steady_mood(activity, Reading {
+    causes: [],
+    wait_ms: 0,
+    delay_ms,
+    longer_queue: :up,
+    lost_percent,
+  })
+}
+
+test "a call and a game get worse with delay, each at its own limits" {
+  expect [149, 150, 399, 400].map(ms => mood_at(:call, ms, 0.0))
+    == [:good, :strained, :strained, :bad]
+  expect [99, 100, 249, 250].map(ms => mood_at(:game, ms, 0.0))
+    == [:good, :strained, :strained, :bad]
+}
+
+test "loss spoils a call that has no delay, or that nothing gets through to" {
+  expect [2.9, 3.0, 9.9, 10.0].map(lost => mood_at(:call, 30, lost))
+    == [:good, :strained, :strained, :bad]
+  expect mood_at(:call, none, 50.0) == :bad and mood_at(:call, none, 0.0) == :starting
+}
+
+test "a film's poor opening isn't counted as trouble" {
+  var household = Household(:family), words = List<Text>()
+  for ms in 0..12_000 {
+    household.tick(Running.of([:film]), Settings {})
+    if ms % 100 != 0 { continue }
+    word = experience_of(:film, true, household).word
+    if words.last() != some(word) { words.push(word) }
+  }
+
+  expect words == ["Starting", "Sharp"]
+}

@@ -1,0 +1,46 @@
+import ./network/blame { Blame }
+
+// The family plan sends 625 bytes a millisecond up, and 6,250 down.
+fn worked_example() -> Sample {
+  var sample = Sample { ms: 2000, running_ms: [1000, 0, 0, 0, 0, 0] }
+  edit up = sample.tally(:up, :call)
+  up = Tally {
+    delivered: 10,
+    dropped: 2,
+    bytes: 12_500,
+    blame: Blame { bytes: [62_500, 0, 625_000, 0, 0, 0] },
+  }
+
+  edit down = sample.tally(:down, :call)
+  down = Tally {
+    delivered: 20,
+    bytes: 25_000,
+    blame: Blame { bytes: [0, 0, 125_000, 0, 0, 2_500_000] },
+  }
+
+  sample
+}
+
+test "each direction is averaged over its own packets, at its own speed" {
+  expect reading_of(:call, worked_example(), :family) == Reading {
+    causes: [
+      Cause { activity: :backup, microseconds: 101_000 },
+      Cause { activity: :film, microseconds: 20_000 },
+      Cause { activity: :call, microseconds: 10_000 },
+    ],
+    wait_ms: 131,
+    delay_ms: 131 + 2 + 24,
+    longer_queue: :up,
+    lost_percent: 6.25,
+  }
+}
+
+test "a speed leaves out the time when the activity was off" {
+  expect megabits(:call, :up, worked_example()) == 0.1
+  expect megabits(:game, :up, worked_example()) is none
+}
+
+test "with no packets there's no delay, and nobody is named" {
+  reading = reading_of(:game, worked_example(), :family)
+  expect reading.delay_ms is none and reading.causes.is_empty() and reading.lost_percent == 0.0
+}
