@@ -1,0 +1,28 @@
+import test_tabs { BrowserTab, css, open_tab }
+
+// Opens the page at a low frame rate, which makes a long wait cheap.
+pub fn open_page() -> BrowserTab {
+  tab = open_tab("/")
+  tab.set_frame_rate(4)
+  tab
+}
+
+pub fn text_of(tab: BrowserTab, selector: Str) -> Text {
+  [text] = tab.texts(css(selector)) else panic("{selector} isn't just one element")
+  text
+}
+
+// The first number in a text.
+pub fn number_in(text: Str) -> F64 {
+  for word in text.replace(",", "").replace("%", "").words() {
+    if word.to_float() is some(number) { return number }
+  }
+
+  panic("there's no number in {text}")
+}
+
+pub fn number_of(tab: BrowserTab, selector: Str) -> F64 { number_in(text_of(tab, selector)) }
+
+pub fn moods(tab: BrowserTab) -> List<Text> { tab.texts(css(".room .mood")) }
+
+pub fn flip(tab: BrowserTab, activity: Str) { tab.click(css(".room.of-{activity} input")) }

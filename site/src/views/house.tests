@@ -1,0 +1,46 @@
+import test_tabs { css, wait }
+import ../helpers { flip, moods, number_of, open_page, text_of }
+
+with test_tabs
+
+test "the page opens with the backup ruining the call, and names it" {
+  tab = open_page()
+  expect moods(tab) == ["Breaking up", "Off", "Uploading", "Unplayable", "Off", "Sharp"]
+
+  // The queue holds up to 819 ms, and the backup has about 3.9 of the 5 Mbit/s that drain it.
+  waited = number_of(tab, ".room.of-call h3")
+  expect 570.0 < waited <= 819.0
+  expect (number_of(tab, ".room.of-call .figures strong") - waited - 26.0).abs() <= 1.0
+  expect tab.texts(css(".room.of-call li span:first-child"))[..2]
+    == ["Sam's photo backup", "Its own packets"]
+  expect 0.74 < number_of(tab, ".room.of-call li.of-backup span:last-child") / waited < 0.82
+}
+
+test "a call alone takes two crossings and 2 ms on the wire, and nobody is named" {
+  tab = open_page()
+  for activity in ["backup", "game", "film"] { flip(tab, activity) }
+  wait(4s)
+  expect moods(tab) == ["Clear", "Off", "Off", "Off", "Off", "Off"]
+  expect tab.texts(css(".figures *")) == ["26 ms", "round trip, 0% lost"]
+  expect text_of(tab, ".causes") == "Hardly waits at all"
+}
+
+test "a backup alone gets the whole line, and waits behind only itself" {
+  tab = open_page()
+  for activity in ["call", "game", "film"] { flip(tab, activity) }
+  wait(4s)
+  expect tab.texts(css(".figures *")) == ["5.0 Mbit/s", "1 GB takes 27 min"]
+  expect tab.texts(css(".causes li span:first-child")) == ["Its own packets"]
+}
+
+test "a film that's restarted begins with an empty buffer, and fills it on a quiet line" {
+  tab = open_page()
+  for activity in ["backup", "film"] { flip(tab, activity) }
+  wait(2s)
+  flip(tab, "film")
+  expect moods(tab)[5] == "Starting"
+  expect tab.texts(css(".of-film .figures *")) == ["…", "0 of 16 s buffered"]
+  wait(15s)
+  expect text_of(tab, ".of-film .figures strong") == "4K" and moods(tab)[5] == "Sharp"
+  expect number_of(tab, ".of-film .figures small") >= 13.0
+}

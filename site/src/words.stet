@@ -1,0 +1,28 @@
+// How figures are written on the page.
+
+pub fn ms_text(ms: Int) -> Text { "{ms.with_commas()} ms" }
+
+pub fn speed_text(megabits: F64) -> Text { "{megabits.to_fixed(1)} Mbit/s" }
+
+pub fn percent_text(percent: F64) -> Text {
+  if 0.0 < percent < 0.05 {
+    "under 0.1%"
+  } else if percent == 0.0 {
+    "0%"
+  } else {
+    "{percent.to_fixed(1)}%"
+  }
+}
+
+// How long a gigabyte takes at this speed.
+pub fn gigabyte_text(megabits: F64) -> Text {
+  minutes = 8000.0 / 60.0 / max(megabits, 0.001)
+  if minutes >= 600.0 { return "1 GB takes all night" }
+  if minutes >= 120.0 { return "1 GB takes {(minutes / 60.0).to_fixed(0)} hours" }
+  "1 GB takes {minutes.to_fixed(0)} min"
+}
+
+expect ms_text(1204) == "1,204 ms"
+expect [0.0, 0.01, 3.26].map(percent_text) == ["0%", "under 0.1%", "3.3%"]
+expect gigabyte_text(4.0) == "1 GB takes 33 min" and gigabyte_text(0.4) == "1 GB takes 6 hours"
+expect gigabyte_text(0.0) == "1 GB takes all night"
