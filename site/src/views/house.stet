@@ -6,6 +6,7 @@ import ../session
 import ../traffic/film { full_buffer_ms }
 import ../traffic/flow { habit }
 import ../words { gigabyte_text, ms_text, percent_text, speed_text }
+import ./screens { Screen }
 
 pub view House() {
   <section class="house" aria-label="The household">
@@ -32,6 +33,7 @@ view Room(experience: Experience) {
       />
     </label>
     <div class="screen">
+      <Screen experience={experience}/>
       <p class="mood is-{experience.mood.name}">{experience.word}</p>
     </div>
     if is_on {

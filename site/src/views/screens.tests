@@ -1,0 +1,30 @@
+import test_tabs { BrowserTab, css, wait }
+import ../helpers { flip, number_of, open_page }
+
+with test_tabs
+
+// How many poses the others see Maya in, over two seconds.
+fn poses(tab: BrowserTab) -> Int {
+  var seen = Set<Text?>()
+  for _ in 0..8 {
+    wait(250ms)
+    seen.add(tab.attribute(css(".picture > .head"), "transform"))
+  }
+
+  seen.size
+}
+
+test "the call's picture freezes and breaks up, until the backup stops" {
+  tab = open_page()
+  expect poses(tab) <= 4 and tab.count(css(".glitch")) > 0
+  flip(tab, "backup")
+  wait(4s)
+  expect poses(tab) >= 7 and tab.count(css(".glitch")) == 0
+}
+
+test "the film's bar is as long as its buffer" {
+  tab = open_page()
+  wait(3s)
+  width = tab.attribute(css(".buffer"), "width")?.to_int() else -1
+  expect F64(width / 10) == number_of(tab, ".of-film .figures small")
+}
