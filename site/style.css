@@ -12,11 +12,26 @@
   --bad: #ff8585;
 }
 
-body { background: var(--night) }
+/* It's always evening here. */
+:root { color-scheme: dark; background: var(--night) }
+body, .page { background: none }
 
 .page { max-width: 1320px; margin: 0 auto; padding: 14px 20px 48px }
 
 @media (max-width: 620px) { .page { padding-inline: 10px } }
+
+.panel { padding: 14px 16px; border-radius: 14px; background: var(--panel) }
+.panel h2 { font-size: 1.1rem }
+.panel .lead { max-width: 80ch; margin: 2px 0 10px; color: var(--muted-foreground) }
+
+/* The remedies stay in view beside whatever they change. */
+.bench { display: grid; grid-template-columns: minmax(0, 1fr) 300px; gap: 14px; align-items: start; margin-top: 14px }
+.bench > .remedies { position: sticky; top: 14px; grid-area: 1 / 2 / span 4 }
+
+@media (max-width: 900px) {
+  .bench { grid-template-columns: minmax(0, 1fr) }
+  .bench > .remedies { position: static; grid-area: auto }
+}
 
 /* Each activity has one color, wherever its packets are shown. */
 .of-call { --tint: #3fe0d0 }

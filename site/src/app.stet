@@ -1,9 +1,14 @@
 // Who Slowed the Internet: a household's connection, simulated packet by packet.
 import ./views/house { House }
+import ./views/remedies { Remedies }
+import ./views/top_bar { TopBar }
 
 view Page() {
   <main class="dark page">
-    <header><h1>"Who slowed the Internet?"</h1></header>
+    <TopBar/>
     <House/>
+    <div class="bench">
+      <Remedies/>
+    </div>
   </main>
 }

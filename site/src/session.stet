@@ -7,8 +7,16 @@ import ./settings { Plan, Settings }
 // A hidden tab gets no frames, so a longer gap than this isn't made up for.
 const longest_frame_ms = 250.0
 
-pub var evening = opening(:family)
+pub table Pace | label: Str    | factor: F64 {
+  slow         | "Slow motion" | 0.05
+  real         | "Real time"   | 1.0
+  fast         | "Fast"        | 4.0
+}
+
+pub var evening = opening()
 pub var settings = Settings {}
+pub var pace = Pace.real
+pub var is_paused = false
 
 pub live running = @evening.running()
 
@@ -16,8 +24,8 @@ pub live experiences =
   Activity.all.map(activity => experience_of(activity, @running.has(activity), @evening.household))
 
 // The page opens on an evening that was going well until Sam's backup began.
-fn opening(plan: Plan) -> Evening {
-  var so_far = Evening(plan, Running.of([:call, :game, :film]))
+fn opening() -> Evening {
+  var so_far = Evening(:family, Running.of([:call, :game, :film]))
   so_far.advance(12_000, Settings {})
   so_far.toggle(:backup)
   so_far.advance(8000, Settings {})
@@ -26,11 +34,28 @@ fn opening(plan: Plan) -> Evening {
 
 pub fn toggle(activity: Activity) { @evening.toggle(activity) }
 
+pub fn adjust(settings: Settings) { @settings = settings }
+
+// Another plan is another line, so the evening begins again, with the same things going on.
+pub fn change_plan(plan: Plan) {
+  if plan != @evening.household.plan { @evening = Evening(plan, @running) }
+}
+
+pub fn start_over() {
+  (@evening, @settings, @pace, @is_paused) = (opening(), Settings {}, :real, false)
+}
+
+pub fn set_pace(pace: Pace) { (@pace, @is_paused) = (pace, false) }
+
+pub fn toggle_pause() { @is_paused = not @is_paused }
+
 task keep_time {
+  run while not @is_paused
+
   var last_frame = await Window.next_frame(), owed_ms = 0.0
   loop {
     now = await Window.next_frame()
-    owed_ms += min(now - last_frame, longest_frame_ms)
+    owed_ms += min(now - last_frame, longest_frame_ms) * @pace.factor
     last_frame = now
     ms = owed_ms.floor().to_int_clamped(0, 10_000)
     owed_ms -= F64(ms)

@@ -1,0 +1,56 @@
+import test_tabs { css, wait }
+import ../helpers { moods, number_of, open_page, text_of }
+
+with test_tabs
+
+test "a shorter queue clears the call up" {
+  tab = open_page()
+  tab.type("Resize the queue", "1")
+  expect text_of(tab, ".size output") == "32 kB"
+  expect text_of(tab, ".size small")
+    == "When it's full, a packet waits 51 ms going up, or 5 ms coming down."
+  wait(6s)
+  expect moods(tab)[0] == "Clear"
+    and number_of(tab, ".room.of-call .figures strong") <= 26.0 + 51.0 + 5.0
+}
+
+test "a cap holds the backup to the speed that it says, until it's lifted" {
+  tab = open_page()
+  tab.type("Cap big transfers", "50")
+  expect text_of(tab, ".cap small")
+    == "The sync and the backup share 2.5 Mbit/s, and the download gets 25.0 Mbit/s."
+  wait(7s)
+  expect text_of(tab, ".room.of-backup .figures strong") == "2.5 Mbit/s"
+    and moods(tab)[0] == "Clear"
+
+  tab.type("Cap big transfers", "100")
+  expect text_of(tab, ".cap output") == "No cap"
+  wait(8s)
+  expect number_of(tab, ".room.of-backup .figures strong") > 3.6
+}
+
+test "a cap that leaves no room for the call doesn't help" {
+  tab = open_page()
+  tab.type("Cap big transfers", "90")
+  wait(7s)
+  expect moods(tab)[0] == "Breaking up"
+}
+
+test "fair turns rescue the call and the game, and taking them away undoes that" {
+  tab = open_page()
+  tab.click("Give each device a fair turn")
+  wait(4s)
+  expect moods(tab)[..4] == ["Clear", "Off", "Uploading", "Responsive"]
+  tab.click("Give each device a fair turn")
+  wait(4s)
+  expect moods(tab)[..4] == ["Breaking up", "Off", "Uploading", "Unplayable"]
+}
+
+test "one remedy leaves the others as they were" {
+  tab = open_page()
+  tab.click("Give each device a fair turn")
+  tab.type("Resize the queue", "6")
+  tab.type("Cap big transfers", "10")
+  expect tab.texts(css(".remedies output")) == ["1,024 kB", "10%"]
+  expect tab.is_checked("Give each device a fair turn")
+}

@@ -1,0 +1,40 @@
+// The title, the family's plan and the evening's clock.
+import icons { Icon }
+import ../session { Pace }
+import ../settings { Plan }
+import ../words { clock_text }
+
+pub view TopBar() {
+  <header>
+    <h1>"Who slowed the Internet?"</h1>
+    <select
+      aria-label="Internet plan"
+      value={session.evening.household.plan}
+      on.change={session.change_plan(value)}
+    >
+      for plan in Plan.all {
+        <option value={plan.name}>"{plan.down_megabits} Mbit/s down, {plan.up_megabits} up"</option>
+      }
+    </select>
+    <div class="segmented" role="group" aria-label="Speed">
+      for pace in Pace.all {
+        <button aria-pressed={pace == session.pace} on.click={session.set_pace(pace)}>
+          {pace.label}
+        </button>
+      }
+    </div>
+    <button class="pause" on.click={session.toggle_pause()}>
+      if session.is_paused {
+        <Icon name={icons.play}/>"Resume"
+      } else {
+        <Icon name={icons.pause}/>"Pause"
+      }
+    </button>
+    <span class="clock" role="timer" aria-label="Time into the evening">
+      {clock_text(session.evening.household.ms)}
+    </span>
+    <button class="ghost" on.click={session.start_over()}>
+      <Icon name={icons.rotate_ccw}/>"Start over"
+    </button>
+  </header>
+}
