@@ -1,4 +1,5 @@
 // Who Slowed the Internet: a household's connection, simulated packet by packet.
+import ./views/attic { Attic }
 import ./views/house { House }
 import ./views/remedies { Remedies }
 import ./views/top_bar { TopBar }
@@ -6,6 +7,7 @@ import ./views/top_bar { TopBar }
 view Page() {
   <main class="dark page">
     <TopBar/>
+    <Attic/>
     <House/>
     <div class="bench">
       <Remedies/>

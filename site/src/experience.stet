@@ -22,7 +22,7 @@ table delay_limits_ms(activity: Activity) -> (Int, Int) {
   else  => (150, 400)
 }
 
-const noticeable_loss_percent = 3.0
+pub const noticeable_loss_percent = 3.0
 const ruinous_loss_percent = 10.0
 
 pub fn is_delayed(activity: Activity, reading: Reading) -> Bool {

@@ -2,10 +2,14 @@
 import ./evening { Evening }
 import ./experience { experience_of }
 import ./family { Activity, Running }
-import ./settings { Plan, Settings }
+import ./settings { Plan, Settings, gentle_cap, short_queue }
+import ./verdict { Suggestion }
 
 // A hidden tab gets no frames, so a longer gap than this isn't made up for.
 const longest_frame_ms = 250.0
+
+// A change takes about this long to show in the figures, and nothing more is suggested until then.
+const settling_ms = 6000
 
 pub table Pace | label: Str    | factor: F64 {
   slow         | "Slow motion" | 0.05
@@ -17,7 +21,9 @@ pub var evening = opening()
 pub var settings = Settings {}
 pub var pace = Pace.real
 pub var is_paused = false
+var settled_at_ms = 0
 
+pub live is_settling = @evening.household.ms < @settled_at_ms
 pub live running = @evening.running()
 
 pub live experiences =
@@ -32,17 +38,37 @@ fn opening() -> Evening {
   so_far
 }
 
-pub fn toggle(activity: Activity) { @evening.toggle(activity) }
+fn note_change() { @settled_at_ms = @evening.household.ms + settling_ms }
 
-pub fn adjust(settings: Settings) { @settings = settings }
+pub fn toggle(activity: Activity) {
+  @evening.toggle(activity)
+  note_change()
+}
+
+pub fn adjust(settings: Settings) {
+  @settings = settings
+  note_change()
+}
+
+pub fn follow(suggestion: Suggestion) {
+  match suggestion {
+    :start(activity) => toggle(activity)
+    :take_turns => adjust(Settings { ..@settings, is_fair: true })
+    :cap_transfers => adjust(Settings { ..@settings, cap_percent: gentle_cap })
+    :shorten_queue => adjust(Settings { ..@settings, queue_step: short_queue })
+  }
+}
 
 // Another plan is another line, so the evening begins again, with the same things going on.
 pub fn change_plan(plan: Plan) {
-  if plan != @evening.household.plan { @evening = Evening(plan, @running) }
+  if plan == @evening.household.plan { return }
+  @evening = Evening(plan, @running)
+  note_change()
 }
 
 pub fn start_over() {
   (@evening, @settings, @pace, @is_paused) = (opening(), Settings {}, :real, false)
+  @settled_at_ms = 0
 }
 
 pub fn set_pace(pace: Pace) { (@pace, @is_paused) = (pace, false) }

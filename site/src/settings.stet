@@ -30,6 +30,10 @@ pub const uncapped = 100
 pub type QueueStep = Int where 0 <= it <= largest_queue_step
 pub type CapPercent = Int where 10 <= it <= uncapped
 
+// These suit every plan, so they're the ones that the page suggests.
+pub const short_queue: QueueStep = 1
+pub const gentle_cap: CapPercent = 50
+
 // The defaults are those of a router as it comes. The cap is the share of each direction that
 // backups and downloads may use between them.
 pub data Settings {

@@ -4,6 +4,11 @@ pub fn ms_text(ms: Int) -> Text { "{ms.with_commas()} ms" }
 
 pub fn clock_text(ms: Int) -> Text { "{ms / 60_000}:{(ms / 1000 % 60).zero_pad(2)}" }
 
+pub fn list_text(items: [Text]) -> Text {
+  if items.size < 2 { return items.join("") }
+  "{items[..items.size - 1].join(", ")} and {items[items.size - 1]}"
+}
+
 pub fn speed_text(megabits: F64) -> Text { "{megabits.to_fixed(1)} Mbit/s" }
 
 pub fn percent_text(percent: F64) -> Text {
@@ -27,4 +32,5 @@ pub fn gigabyte_text(megabits: F64) -> Text {
 expect ms_text(1204) == "1,204 ms" and clock_text(605_999) == "10:05"
 expect [0.0, 0.01, 3.26].map(percent_text) == ["0%", "under 0.1%", "3.3%"]
 expect gigabyte_text(4.0) == "1 GB takes 33 min" and gigabyte_text(0.4) == "1 GB takes 6 hours"
+expect list_text(["a"]) == "a" and list_text(["a", "b", "c"]) == "a, b and c"
 expect gigabyte_text(0.0) == "1 GB takes all night"

@@ -1,0 +1,65 @@
+// Answers the page's question, and suggests what to try next.
+import ./experience { Experience, is_delayed, noticeable_loss_percent }
+import ./family { Activity, Running }
+import ./reading { Cause }
+import ./settings { Settings, gentle_cap, short_queue }
+
+// Whose trouble is told first. Transfers aren't here, since nobody sits waiting on their packets.
+const sensitive: List<Activity> = [:call, :game, :film]
+
+// A film that waits less than this for others is slow for some other reason.
+const film_patience_microseconds = 20_000
+
+pub type Trouble = held_up(List<Cause>) | losing_packets | short_of_speed
+pub type Verdict = quiet | smooth | troubled(Experience, Trouble)
+
+pub fn verdict_on(experiences: [Experience]) -> Verdict {
+  for activity in sensitive {
+    experience = experiences.first_where(it => it.activity == activity) else continue
+    if experience.mood.is_troubled() { return :troubled(experience, trouble_of(experience)) }
+  }
+
+  if experiences.all(experience => experience.mood == :off) { :quiet } else { :smooth }
+}
+
+fn trouble_of(experience: Experience) -> Trouble {
+  claim if result is :held_up(named) {
+    every cause in named {
+      experience.reading.causes.has(cause) and cause.activity != experience.activity
+    }
+  }
+
+  Experience { activity, reading, .. } = experience
+  others = reading.causes.filter(cause => cause.activity != activity)
+  is_held_up = if activity == :film {
+    others.sum(cause => cause.microseconds) >= film_patience_microseconds
+  } else {
+    is_delayed(activity, reading)
+  }
+
+  if is_held_up and others.first() is some(worst) {
+    // These are in the family's order, so that two who are about equal don't keep changing places.
+    var named = others.filter(cause => cause.microseconds * 2 >= worst.microseconds)
+    named.sort_by(cause => Int(cause.activity))
+    return :held_up(named)
+  }
+
+  if reading.lost_percent >= noticeable_loss_percent { :losing_packets } else { :short_of_speed }
+}
+
+pub type Suggestion = start(Activity) | take_turns | cap_transfers | shorten_queue
+
+const provocations: List<Activity> = [:call, :backup, :sync, :download]
+
+// While all is well this looks for trouble, and otherwise for a remedy that hasn't been tried.
+pub fn suggest(verdict: Verdict, running: Running, settings: Settings) -> Suggestion? {
+  :troubled(victim, trouble) =
+    verdict else return :start(try provocations.first_where(activity => not running.has(activity)))
+
+  shares_a_device = trouble is :held_up(named)
+    and named.any(cause => cause.activity.device == victim.activity.device)
+  if not settings.is_fair and not shares_a_device { return :take_turns }
+  if settings.cap_percent > gentle_cap { return :cap_transfers }
+  if settings.queue_step > short_queue and trouble is :held_up(_) { return :shorten_queue }
+  none
+}

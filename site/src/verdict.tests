@@ -1,0 +1,53 @@
+import ./experience { Mood }
+import ./reading { Reading }
+
+fn felt(
+  activity: Activity,
+  mood: Mood,
+  waits_ms: [(Activity, Int)],
+  lost_percent: F64 = 0.0,
+) -> Experience {
+  wait_ms = waits_ms.sum(wait => wait.1)
+  causes = waits_ms.map(((cause, ms)) => Cause { activity: cause, microseconds: ms * 1000 })
+  reading = Reading { causes, wait_ms, delay_ms: wait_ms + 26, longer_queue: :up, lost_percent }
+  Experience { activity, mood, word: "", reading }
+}
+
+fn named(experience: Experience) -> List<Activity> {
+  :held_up(causes) = trouble_of(experience) else return []
+  causes.map(cause => cause.activity)
+}
+
+test "the worst of the others is named, with any that cost half as much, and never the victim" {
+  expect named(felt(:call, :bad, [(:call, 300), (:backup, 200), (:sync, 100), (:game, 99)]))
+    == [:sync, :backup]
+  expect trouble_of(felt(:call, :bad, [(:call, 500)])) == :short_of_speed
+}
+
+test "nobody is blamed for a short wait" {
+  expect trouble_of(felt(:call, :strained, [(:backup, 15)], lost_percent: 4.0)) == :losing_packets
+  expect trouble_of(felt(:film, :strained, [(:film, 70), (:download, 19)])) == :short_of_speed
+  expect named(felt(:film, :strained, [(:film, 70), (:download, 20)])) == [:download]
+}
+
+test "the call's trouble is told before the game's, and a calm house has none" {
+  (call, game) = (felt(:call, :strained, [(:backup, 300)]), felt(:game, :bad, [(:backup, 300)]))
+  expect verdict_on([game, call]) is :troubled(victim, _) and victim.activity == :call
+  expect verdict_on([felt(:call, :good, []), felt(:game, :off, [])]) == :smooth
+  expect verdict_on([felt(:call, :off, [])]) == :quiet
+}
+
+test "a suggestion is never something that's been done" (
+  running: Running,
+  settings: Settings,
+  culprit: Activity,
+  mood: Mood,
+) {
+  match suggest(verdict_on([felt(:call, mood, [(culprit, 500)])]), running, settings) {
+    some(:start(activity)) => expect not running.has(activity)
+    some(:take_turns) => expect not settings.is_fair and culprit != :sync
+    some(:cap_transfers) => expect settings.cap_percent > 50
+    some(:shorten_queue) => expect settings.queue_step > 1
+    none => {}
+  }
+}

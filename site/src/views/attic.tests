@@ -1,0 +1,42 @@
+import test_tabs { css, wait }
+import ../helpers { flip, open_page, text_of }
+
+with test_tabs
+
+test "the verdict names the backup, with the same figures as the call's room" {
+  tab = open_page()
+  expect text_of(tab, ".attic h2") == "Sam did. Maya's video call is breaking up."
+  waited = text_of(tab, ".room.of-call h3").replace("Waits ", "").replace(" behind", "")
+  cost = text_of(tab, ".room.of-call li.of-backup span:last-child")
+  expect text_of(tab, ".evidence")
+    == "Each round trip waits {waited}, mostly in the upload queue. For {cost} of that, the line is sending Sam's photo backup."
+}
+
+test "following the suggestions leads through each surprise to a calm house" {
+  set_time_limit(120s)
+  tab = open_page()
+  story = [
+    ("Try fair turns", "Nobody. All is well."),
+    ("Now start Maya's file sync", "Maya and Sam did. Maya's video call is breaking up."),
+    ("Try a cap of 50%", "Nobody. All is well."),
+    ("Now start Ivy's download", "Nobody. All is well."),
+  ]
+
+  for (suggestion, verdict) in story {
+    tab.click(suggestion)
+    expect text_of(tab, ".next") == "Watch what happens…"
+    wait(7s)
+    expect text_of(tab, ".attic h2") == verdict
+  }
+
+  expect tab.count(css(".next button")) == 0
+}
+
+test "an empty house is quiet, and the way out is to start the call" {
+  tab = open_page()
+  for activity in ["call", "backup", "game", "film"] { flip(tab, activity) }
+  expect text_of(tab, ".attic h2") == "Nobody. The house is quiet."
+  wait(7s)
+  tab.click("Now start Maya's video call")
+  expect tab.is_checked(css(".room.of-call input"))
+}
