@@ -18,6 +18,18 @@ body, .page { background: none }
 
 .page { max-width: 1320px; margin: 0 auto; padding: 14px 20px 48px }
 
+.page {
+  --muted-foreground: #a3add0;
+  --background: var(--well);
+  --card: var(--panel);
+  --muted: var(--wall);
+  --secondary: var(--wall);
+  --accent: #3a4672;
+  --border: var(--wall);
+}
+
+.page :where(h1, h2, h3, p) { margin: 0 }
+
 @media (max-width: 620px) { .page { padding-inline: 10px } }
 
 .panel { padding: 14px 16px; border-radius: 14px; background: var(--panel) }

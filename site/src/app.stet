@@ -2,6 +2,7 @@
 import ./views/attic { Attic }
 import ./views/house { House }
 import ./views/remedies { Remedies }
+import ./views/router { Router }
 import ./views/top_bar { TopBar }
 
 view Page() {
@@ -11,6 +12,7 @@ view Page() {
     <House/>
     <div class="bench">
       <Remedies/>
+      <Router/>
     </div>
   </main>
 }

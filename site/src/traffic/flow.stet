@@ -16,6 +16,15 @@ pub table habit(activity: Activity) -> Habit {
   :film            => :streaming
 }
 
+// Whether all that an activity sends in this direction is receipts for what it gets from the other.
+pub fn sends_receipts(activity: Activity, direction: Direction) -> Bool {
+  match habit(activity) {
+    :steady(_, _) => false
+    :bulk(way) => direction != way
+    :streaming => direction == :up
+  }
+}
+
 pub type Flow {
   activity: Activity,
   pub readonly is_running: Bool = false,

@@ -2,7 +2,7 @@
   display: grid;
   justify-items: center;
   gap: 4px;
-  padding: 16px 130px 10px;
+  padding: 14px 130px 8px;
   margin-inline: -10px;
   clip-path: polygon(130px 0, calc(100% - 130px) 0, 100% 100%, 0 100%);
   background: repeating-linear-gradient(#fff0 0 17px, #0002 17px 19px), linear-gradient(#34406b, var(--wall));
@@ -17,7 +17,7 @@ h2 { font-size: clamp(1.3rem, 2.6vw, 2rem); line-height: 1.2 }
 .next p { color: #c3cbe6 }
 
 /* The lines keep their height as the words change, so that the switches stay under the pointer. */
-@media (max-width: 1240px) { .evidence { min-height: 2lh } }
+.evidence { max-width: 68ch; min-height: 2lh; line-height: 1.35; text-wrap: balance }
 
 @media (max-width: 760px) {
   .attic { padding-inline: 34px; clip-path: polygon(40px 0, calc(100% - 40px) 0, 100% 100%, 0 100%) }

@@ -76,9 +76,9 @@ pub view Remedies() {
       </span>
       <small>
         if @settings.is_fair {
-          "Each device has a line of its own, and the router takes from them in turn."
+          "Each device has a lane of its own, and the router takes from them in turn."
         } else {
-          "Now everyone stands in one line, and whatever came first goes first."
+          "For now everyone shares one lane, and whatever came first goes first."
         }
       </small>
     </label>

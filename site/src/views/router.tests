@@ -1,0 +1,82 @@
+import test_tabs { BrowserTab, css, wait }
+import ../helpers { flip, number_in, number_of, open_page, text_of }
+
+with test_tabs
+
+data Stripe { x: F64, row: F64, width: F64 }
+
+fn drawn(tab: BrowserTab, activity: Str) -> List<Stripe> {
+  path = tab.attribute(css(".up .tube .of-{activity}"), "d") else ""
+  path.split('M').list()[1..].map(stripe => {
+    numbers = stripe
+      .replace("h", " ")
+      .replace("v", " ")
+      .words()
+      .list()
+      .map(word => word.to_float() else -1.0)
+    Stripe { x: numbers[0], row: numbers[1], width: numbers[2] }
+  })
+}
+
+test "each packet that's counted is drawn, end to end, and they fill as much as the heading says" {
+  tab = open_page()
+  var all = List<Stripe>()
+  for activity in ["call", "backup", "game", "film"] {
+    stripes_drawn = drawn(tab, activity)
+    expect F64(stripes_drawn.size) == number_of(tab, ".up .occupants .of-{activity}")
+    all.append(stripes_drawn)
+  }
+
+  all.sort_by(stripe => (stripe.x * 100.0).round().to_int() else 0)
+  var end = 0.0
+  for stripe in all {
+    expect (stripe.x - end).abs() < 0.02 and stripe.row == 0.0
+    end = stripe.x + stripe.width
+  }
+
+  expect end > 700.0 and (end * 0.512 - number_of(tab, ".up .fill")).abs() < 1.01
+}
+
+test "receipts are named as such, in the queue that runs against their transfer" {
+  tab = open_page()
+  expect text_of(tab, ".up .occupants .of-film").ends_with(" film receipts")
+  expect text_of(tab, ".up .occupants .of-backup").ends_with(" photo backup")
+  expect text_of(tab, ".down .occupants .of-backup").ends_with(" photo backup receipts")
+}
+
+test "the pin says how many packets are drawn ahead of it, and works its way to the front" {
+  tab = open_page()
+  tab.click("Slow motion")
+  ahead = number_of(tab, ".up .pin")
+  x = number_in(
+    (tab.attribute(css(".up .pin"), "style") else "").replace(":", " ").replace(";", " ")
+  ) * 10.0
+  stripes_ahead = ["call", "backup", "game", "film"].sum(
+    activity => drawn(tab, activity).count(stripe => stripe.x < x - 0.5)
+  )
+  expect (F64(stripes_ahead) - ahead).abs() <= 2.0
+  wait(1s)
+  expect number_of(tab, ".up .pin") < ahead
+}
+
+test "with fair turns the backup waits in Sam's row, and the call's is all but empty" {
+  tab = open_page()
+  tab.click("Give each device a fair turn")
+  wait(3s)
+  expect tab.texts(css(".up .owners span"))[1] == "Sam"
+  expect drawn(tab, "backup").size > 100 and drawn(tab, "backup").all(stripe => stripe.row == 1.0)
+  expect drawn(tab, "call").size <= 1 and tab.count(css(".up .pin")) == 0
+}
+
+test "the load on each line is what's running, and shrinking a full queue drops what doesn't fit" {
+  tab = open_page()
+  flip(tab, "film")
+  wait(4s)
+
+  // Coming down are the call's 1.0, the game's 0.08 and 0.13 of receipts for the backup.
+  expect tab.texts(css(".load")) == ["Using 5.0 of 5 Mbit/s", "Using 1.2 of 50 Mbit/s"]
+  tab.type("Resize the queue", "0")
+  wait(600ms)
+  expect number_of(tab, ".up .fill") <= 16.0 and number_of(tab, ".up .drops") > 200.0
+  expect text_of(tab, ".down .fill") == "0 of 16 kB" and tab.count(css(".down .drops")) == 0
+}
