@@ -1,5 +1,6 @@
 // Who Slowed the Internet: a household's connection, simulated packet by packet.
 import ./views/attic { Attic }
+import ./views/chart { Chart }
 import ./views/house { House }
 import ./views/remedies { Remedies }
 import ./views/router { Router }
@@ -13,6 +14,7 @@ view Page() {
     <div class="bench">
       <Remedies/>
       <Router/>
+      <Chart/>
     </div>
   </main>
 }

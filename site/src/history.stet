@@ -2,7 +2,7 @@
 import ./family { Activity, activity_count }
 import ./network/blame { Blame }
 import ./network/packet { Trip }
-import ./settings { Direction }
+import ./settings { Direction, Settings }
 import ./traffic/film { Quality }
 
 pub const sample_ms = 250
@@ -39,6 +39,8 @@ pub data Sample {
   // How long the film showed each quality, and how long it was stopped for want of data.
   showing_ms: [Int; Quality.all.size] = [0; Quality.all.size],
   stalled_ms: Int = 0,
+  // The router's settings at the end.
+  settings: Settings = Settings {},
   ms: Int = 0,
 }
 
@@ -56,6 +58,7 @@ fn Sample.add(edit self, other: Sample) {
 
   for i, ms in other.showing_ms { @showing_ms[i] += ms }
   @stalled_ms += other.stalled_ms
+  @settings = other.settings
   @ms += other.ms
 }
 

@@ -50,7 +50,7 @@ pub fn Household.tick(edit self, running: Running, settings: Settings) {
   @ms += 1
   @lived = proof_only(@lived + [running])
   for direction in Direction.all { @receive(direction) }
-  @measure(running)
+  @measure(running, settings)
 }
 
 fn Household.send(edit self, running: Running, settings: Settings) {
@@ -92,8 +92,9 @@ fn Household.receive(edit self, direction: Direction) {
   }
 }
 
-fn Household.measure(edit self, running: Running) {
+fn Household.measure(edit self, running: Running, settings: Settings) {
   edit sample = @history.open
+  sample.settings = settings
   for activity in Activity.all {
     sample.running_ms[Int(activity)] += Int(running.has(activity))
   }

@@ -1,4 +1,5 @@
 // How figures are written on the page.
+import ./settings { Settings, uncapped }
 
 pub fn ms_text(ms: Int) -> Text { "{ms.with_commas()} ms" }
 
@@ -19,6 +20,13 @@ pub fn percent_text(percent: F64) -> Text {
   } else {
     "{percent.to_fixed(1)}%"
   }
+}
+
+pub fn settings_text(settings: Settings) -> Text {
+  var text = "{settings.queue_kilobytes().with_commas()} kB queue"
+  if settings.cap_percent != uncapped { text.add(", {settings.cap_percent}% cap") }
+  if settings.is_fair { text.add(", fair turns") }
+  text
 }
 
 // How long a gigabyte takes at this speed.

@@ -1,0 +1,64 @@
+// The last minute, as columns and stretches to draw. Column 0 is a minute ago.
+import ./family { Activity, activity_count }
+import ./history { Sample, kept_samples }
+import ./reading { reading_of }
+import ./settings { Plan, Settings }
+
+pub type Samples = Deque<Frozen<Sample>>
+
+// One sample's wait, in microseconds for each cause.
+pub data Column { at: Int, waits: [Int; activity_count] }
+
+pub fn columns(samples: Samples, activity: Activity, plan: Plan) -> List<Column> {
+  List.filled_by(samples.size, i => {
+    var waits = [0; activity_count]
+    for cause in reading_of(activity, samples[i], plan).causes {
+      waits[Int(cause.activity)] = cause.microseconds
+    }
+
+    Column { at: kept_samples - samples.size + i, waits }
+  })
+}
+
+// A round number of milliseconds for the top of the chart.
+pub fn ceiling_ms(columns: [Column]) -> Int {
+  claim every column in columns { column.waits.sum() <= result * 1000 }
+
+  var ceiling = 50
+  for column in columns {
+    while column.waits.sum() > ceiling * 1000 {
+      ceiling = if ceiling == 400 { 1000 } else { ceiling * 2 }
+    }
+  }
+
+  ceiling
+}
+
+// Columns in a row that have the same value.
+pub data Stretch<T> { from: Int, to: Int, value: T }
+
+fn stretches<T: Equal + Owned + Copy>(
+  samples: Samples,
+  value_of: fn(Sample) -> T,
+) -> List<Stretch<T>> {
+  var found = List<Stretch<T>>()
+  for i in 0..samples.size {
+    (at, value) = (kept_samples - samples.size + i, value_of(samples[i]))
+    if edit found.last() is some(last) and last.value == value {
+      last.to = at + 1
+    } else {
+      found.push(Stretch { from: at, to: at + 1, value })
+    }
+  }
+
+  found
+}
+
+pub fn times_running(samples: Samples, activity: Activity) -> List<Stretch<Bool>> {
+  stretches(samples, sample => sample.running_ms[Int(activity)] > 0)
+    .filter(stretch => stretch.value)
+}
+
+pub fn settings_used(samples: Samples) -> List<Stretch<Settings>> {
+  stretches(samples, sample => sample.settings)
+}
