@@ -65,9 +65,9 @@ fn average(bytes: Int, tally: Tally, capacity: Int) -> Int {
 
 pub fn to_ms(microseconds: Int) -> Int { (microseconds + 500) / 1000 }
 
-// How fast an activity's packets arrived while it was running. This is none if it never was.
+// How fast an activity's packets arrived, or none if it was off throughout. This is over the whole
+// stretch, since packets go on arriving after their activity has stopped.
 pub fn megabits(activity: Activity, direction: Direction, sample: Sample) -> F64? {
-  running_ms = sample.running_ms[Int(activity)]
-  if running_ms == 0 { return none }
-  F64(sample.tally(direction, activity).bytes) / 125.0 / F64(running_ms)
+  if sample.running_ms[Int(activity)] == 0 { return none }
+  F64(sample.tally(direction, activity).bytes) / 125.0 / F64(sample.ms)
 }

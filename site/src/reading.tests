@@ -35,8 +35,8 @@ test "each direction is averaged over its own packets, at its own speed" {
   }
 }
 
-test "a speed leaves out the time when the activity was off" {
-  expect megabits(:call, :up, worked_example()) == 0.1
+test "a speed is over the whole stretch, so a backlog can't seem faster than the line" {
+  expect megabits(:call, :up, worked_example()) == 0.05
   expect megabits(:game, :up, worked_example()) is none
 }
 
