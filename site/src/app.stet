@@ -5,6 +5,7 @@ import ./views/house { House }
 import ./views/remedies { Remedies }
 import ./views/router { Router }
 import ./views/top_bar { TopBar }
+import ./views/what_if { WhatIf }
 
 view Page() {
   <main class="dark page">
@@ -15,6 +16,7 @@ view Page() {
       <Remedies/>
       <Router/>
       <Chart/>
+      <WhatIf/>
     </div>
   </main>
 }

@@ -16,7 +16,7 @@ pub data Place {
 pub fn lineup(link: Link, is_fair: Bool) -> List<Place> {
   var arrivals = List<(Int, Place)>()
   for lane in link.queue.lanes {
-    for queued in lane.waiting {
+    for queued in lane.waiting.items() {
       activity = queued.packet.activity
       row = if is_fair { Int(activity.device) } else { 0 }
       queued_ms = queued.mark.at / link.capacity

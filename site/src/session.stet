@@ -1,4 +1,5 @@
 // The page's state, and the clock that drives it.
+import ./comparison { most_own_settings, presets }
 import ./evening { Evening }
 import ./experience { experience_of }
 import ./family { Activity, Running }
@@ -10,6 +11,9 @@ const longest_frame_ms = 250.0
 
 // A change takes about this long to show in the figures, and nothing more is suggested until then.
 const settling_ms = 6000
+
+// How much of the evening the replays that are behind make up in a frame, between them.
+const catch_up_ms = 2000
 
 pub table Pace | label: Str    | factor: F64 {
   slow         | "Slow motion" | 0.05
@@ -24,6 +28,8 @@ pub var is_paused = false
 var settled_at_ms = 0
 
 pub live is_settling = @evening.household.ms < @settled_at_ms
+pub live has_room_to_compare = @evening.replays.size < presets.size + most_own_settings
+live replays_behind = @evening.replays.count(replay => replay.household.ms < @evening.household.ms)
 pub live running = @evening.running()
 
 pub live experiences =
@@ -35,6 +41,7 @@ fn opening() -> Evening {
   so_far.advance(12_000, Settings {})
   so_far.toggle(:backup)
   so_far.advance(8000, Settings {})
+  for preset in presets { so_far.compare(preset.settings) }
   so_far
 }
 
@@ -62,9 +69,17 @@ pub fn follow(suggestion: Suggestion) {
 // Another plan is another line, so the evening begins again, with the same things going on.
 pub fn change_plan(plan: Plan) {
   if plan == @evening.household.plan { return }
-  @evening = Evening(plan, @running)
+  var fresh = Evening(plan, @running)
+  for replay in @evening.replays { fresh.compare(replay.settings) }
+  @evening = fresh
   note_change()
 }
+
+pub fn compare_current() {
+  if @has_room_to_compare { @evening.compare(@settings) }
+}
+
+pub fn stop_comparing(settings: Settings) { @evening.stop_comparing(settings) }
 
 pub fn start_over() {
   (@evening, @settings, @pace, @is_paused) = (opening(), Settings {}, :real, false)
@@ -76,15 +91,20 @@ pub fn set_pace(pace: Pace) { (@pace, @is_paused) = (pace, false) }
 pub fn toggle_pause() { @is_paused = not @is_paused }
 
 task keep_time {
-  run while not @is_paused
+  run while not @is_paused or @replays_behind > 0
 
   var last_frame = await Window.next_frame(), owed_ms = 0.0
   loop {
     now = await Window.next_frame()
-    owed_ms += min(now - last_frame, longest_frame_ms) * @pace.factor
+    if not @is_paused {
+      owed_ms += min(now - last_frame, longest_frame_ms) * @pace.factor
+    }
+
     last_frame = now
     ms = owed_ms.floor().to_int_clamped(0, 10_000)
     owed_ms -= F64(ms)
+    extra_ms = catch_up_ms / max(@replays_behind, 1)
     @evening.advance(ms, @settings)
+    @evening.catch_up(ms + extra_ms)
   }
 }

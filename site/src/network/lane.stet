@@ -1,5 +1,6 @@
 // One activity's packets in one direction. Each waits in the queue, is sent over the wire, crosses
 // the Internet and is delivered, unless the router drops it first.
+import ./fifo { Fifo }
 import ./packet { Packet, Queued, Trip }
 import ./wire { Wire }
 
@@ -7,11 +8,11 @@ import ./wire { Wire }
 pub spec data Record { offered: List<Packet>, delivered: List<Packet>, dropped: List<Packet> }
 
 pub type Lane {
-  pub readonly waiting: Deque<Queued> = Deque(),
+  pub readonly waiting: Fifo<Queued> = Fifo(),
   pub readonly waiting_bytes: Int = 0,
   pub readonly sending: Trip? = none,
   pub readonly unsent_bytes: Int = 0,
-  pub readonly crossing: Deque<Trip> = Deque(),
+  pub readonly crossing: Fifo<Trip> = Fifo(),
   pub readonly offered: Int = 0,
   pub readonly delivered: Int = 0,
   pub readonly dropped: Int = 0,
@@ -34,7 +35,7 @@ pub type Lane {
   claim @delivered == @record.delivered.size
   claim @delivered_bytes == @record.delivered.sum(packet => packet.size)
   claim @offered
-    == @delivered + @dropped + @crossing.size + Int(@sending is not none) + @waiting.size
+    == @delivered + @dropped + @crossing.size() + Int(@sending is not none) + @waiting.size()
   // Nothing is delivered until all of its bytes have been sent.
   claim match @sending {
     some(trip) => 0 < @unsent_bytes <= trip.packet.size
@@ -53,7 +54,7 @@ pub fn Lane.new() -> Lane { Lane {} }
 pub fn Lane.on_its_way(self) -> Int {
   claim @offered == @delivered + @dropped + result
 
-  @waiting.size + Int(@sending is not none) + @crossing.size
+  @waiting.size() + Int(@sending is not none) + @crossing.size()
 }
 
 pub fn Lane.join(edit self, take queued: Queued) {
@@ -73,7 +74,7 @@ pub fn Lane.drop_newest(edit self) {
 // Puts the oldest waiting packet on the wire, with the account of what it waited for.
 pub fn Lane.start_sending(edit self, wire: Wire) {
   proved require @sending is none
-  proved require every queued in @waiting { wire.is_busy_since(queued.mark) }
+  proved require every queued in @waiting.items() { wire.is_busy_since(queued.mark) }
 
   Queued { packet, mark, .. } = @waiting.pop_front() else return
   @waiting_bytes -= packet.size

@@ -25,11 +25,11 @@ pub type Queue {
 // Whether a lane holds only its own packets, the wire hasn't rested while one of them waited, and
 // each finished wait is blamed on exactly what the wire carried during it.
 spec fn is_accounted(lane: Lane, activity: Activity, wire: Wire) -> Bool {
-  (every queued in lane.waiting {
+  (every queued in lane.waiting.items() {
     queued.packet.activity == activity and wire.is_busy_since(queued.mark)
   })
     and (if lane.sending is some(trip) { is_true_of(trip, activity, wire) })
-    and every trip in lane.crossing { is_true_of(trip, activity, wire) }
+    and every trip in lane.crossing.items() { is_true_of(trip, activity, wire) }
 }
 
 pub spec fn is_true_of(trip: Trip, activity: Activity, wire: Wire) -> Bool {

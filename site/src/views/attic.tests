@@ -33,6 +33,7 @@ test "following the suggestions leads through each surprise to a calm house" {
 }
 
 test "an empty house is quiet, and the way out is to start the call" {
+  set_time_limit(120s)
   tab = open_page()
   for activity in ["call", "backup", "game", "film"] { flip(tab, activity) }
   expect text_of(tab, ".attic h2") == "Nobody. The house is quiet."

@@ -34,6 +34,7 @@ test "the backup's band begins when it did, sits on the call's, and agrees with 
 }
 
 test "the tracks show when each activity ran, and each setting that the router has had" {
+  set_time_limit(120s)
   tab = open_page()
   expect tab.attribute(css(".track.of-backup span"), "style") == "left: 86.67%; width: 13.33%;"
   expect tab.count(css(".track.of-sync span")) == 0

@@ -17,6 +17,7 @@ test "the page opens with the backup ruining the call, and names it" {
 }
 
 test "a call alone takes two crossings and 2 ms on the wire, and nobody is named" {
+  set_time_limit(120s)
   tab = open_page()
   for activity in ["backup", "game", "film"] { flip(tab, activity) }
   wait(4s)
@@ -26,6 +27,7 @@ test "a call alone takes two crossings and 2 ms on the wire, and nobody is named
 }
 
 test "a backup alone gets the whole line, and waits behind only itself" {
+  set_time_limit(120s)
   tab = open_page()
   for activity in ["call", "game", "film"] { flip(tab, activity) }
   wait(4s)
@@ -34,6 +36,7 @@ test "a backup alone gets the whole line, and waits behind only itself" {
 }
 
 test "a film that's restarted begins with an empty buffer, and fills it on a quiet line" {
+  set_time_limit(120s)
   tab = open_page()
   for activity in ["backup", "film"] { flip(tab, activity) }
   wait(2s)

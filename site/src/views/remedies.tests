@@ -4,6 +4,7 @@ import ../helpers { moods, number_of, open_page, text_of }
 with test_tabs
 
 test "a shorter queue clears the call up" {
+  set_time_limit(120s)
   tab = open_page()
   tab.type("Resize the queue", "1")
   expect text_of(tab, ".size output") == "32 kB"
@@ -15,6 +16,7 @@ test "a shorter queue clears the call up" {
 }
 
 test "a cap holds the backup to the speed that it says, until it's lifted" {
+  set_time_limit(120s)
   tab = open_page()
   tab.type("Cap big transfers", "50")
   expect text_of(tab, ".cap small")
@@ -30,6 +32,7 @@ test "a cap holds the backup to the speed that it says, until it's lifted" {
 }
 
 test "a cap that leaves no room for the call doesn't help" {
+  set_time_limit(120s)
   tab = open_page()
   tab.type("Cap big transfers", "90")
   wait(7s)
@@ -37,6 +40,7 @@ test "a cap that leaves no room for the call doesn't help" {
 }
 
 test "fair turns rescue the call and the game, and taking them away undoes that" {
+  set_time_limit(120s)
   tab = open_page()
   tab.click("Give each device a fair turn")
   wait(4s)

@@ -128,7 +128,7 @@ fn cargo(activity: Activity, direction: Direction) -> Text {
 view Occupants(direction: Direction) {
   <ul class="occupants" aria-label="Packets in the {direction.noun} queue">
     for activity in Activity.all {
-      waiting = session.evening.household.link(direction).queue.lane(activity).waiting.size
+      waiting = session.evening.household.link(direction).queue.lane(activity).waiting.size()
       if waiting > 0 or @recent.tally(direction, activity).delivered > 0 {
         <li class="of-{activity.name}">
           <b>{waiting.with_commas()}</b>" {cargo(activity, direction)}"

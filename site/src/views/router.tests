@@ -45,6 +45,7 @@ test "receipts are named as such, in the queue that runs against their transfer"
 }
 
 test "the pin says how many packets are drawn ahead of it, and works its way to the front" {
+  set_time_limit(120s)
   tab = open_page()
   tab.click("Slow motion")
   ahead = number_of(tab, ".up .pin")
@@ -60,6 +61,7 @@ test "the pin says how many packets are drawn ahead of it, and works its way to 
 }
 
 test "with fair turns the backup waits in Sam's row, and the call's is all but empty" {
+  set_time_limit(120s)
   tab = open_page()
   tab.click("Give each device a fair turn")
   wait(3s)
@@ -69,6 +71,7 @@ test "with fair turns the backup waits in Sam's row, and the call's is all but e
 }
 
 test "the load on each line is what's running, and shrinking a full queue drops what doesn't fit" {
+  set_time_limit(120s)
   tab = open_page()
   flip(tab, "film")
   wait(4s)

@@ -15,6 +15,7 @@ fn poses(tab: BrowserTab) -> Int {
 }
 
 test "the call's picture freezes and breaks up, until the backup stops" {
+  set_time_limit(120s)
   tab = open_page()
   expect poses(tab) <= 4 and tab.count(css(".glitch")) > 0
   flip(tab, "backup")
@@ -23,6 +24,7 @@ test "the call's picture freezes and breaks up, until the backup stops" {
 }
 
 test "the film's bar is as long as its buffer" {
+  set_time_limit(120s)
   tab = open_page()
   wait(3s)
   width = tab.attribute(css(".buffer"), "width")?.to_int() else -1

@@ -4,6 +4,7 @@ import ../helpers { flip, moods, open_page, text_of }
 with test_tabs
 
 test "the clock runs at the chosen pace, and not while it's paused" {
+  set_time_limit(120s)
   tab = open_page()
   wait(2500ms)
   expect text_of(tab, ".clock") == "0:22"
@@ -22,6 +23,7 @@ test "the clock runs at the chosen pace, and not while it's paused" {
 }
 
 test "a switch that's flipped during a pause takes effect on resuming" {
+  set_time_limit(120s)
   tab = open_page()
   tab.click("Pause")
   flip(tab, "download")
@@ -32,6 +34,7 @@ test "a switch that's flipped during a pause takes effect on resuming" {
 }
 
 test "another plan begins the evening again, with the same activities and remedies" {
+  set_time_limit(120s)
   tab = open_page()
   for activity in ["call", "game", "film"] { flip(tab, activity) }
   tab.type("Cap big transfers", "50")

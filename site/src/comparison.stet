@@ -1,0 +1,104 @@
+// How the same evening goes under each of several settings.
+import fields
+import ./evening { Evening }
+import ./experience { Mood, picture_mood, steady_mood }
+import ./family { Activity }
+import ./history { Sample }
+import ./household { Household }
+import ./reading { megabits, reading_of }
+import ./settings { Direction, Plan, Settings, gentle_cap, short_queue }
+import ./traffic/film { Quality }
+
+pub const compared_ms = 10_000
+
+// Each replay is a whole household to simulate, so there's a limit to how many can be added.
+pub const most_own_settings = 3
+
+pub data Preset { name: Text, settings: Settings }
+
+pub const presets: List<Preset> = [
+  Preset { name: "Do nothing", settings: Settings {} },
+  Preset { name: "Short queue", settings: Settings { queue_step: short_queue } },
+  Preset { name: "Cap transfers", settings: Settings { cap_percent: gentle_cap } },
+  Preset { name: "Fair turns", settings: Settings { is_fair: true } },
+  Preset {
+    name: "All three",
+    settings: Settings { queue_step: short_queue, cap_percent: gentle_cap, is_fair: true },
+  },
+]
+
+pub type Origin = actual | preset | own
+
+// A figure is none if its activity wasn't running, or if the replay is still catching up.
+pub data Outcome {
+  name: Text,
+  origin: Origin,
+  settings: Settings,
+  replayed_percent: Int = 100,
+  call_ms: Int? = none,
+  call_lost_percent: F64 = 0.0,
+  call_mood: Mood = :off,
+  game_ms: Int? = none,
+  game_lost_percent: F64 = 0.0,
+  game_mood: Mood = :off,
+  film: Quality? = none,
+  film_stalled_ms: Int = 0,
+  film_mood: Mood = :off,
+  upload_megabits: F64? = none,
+  download_megabits: F64? = none,
+}
+
+pub Outcome is fields.Fields
+
+// The real evening comes first, and then each replay.
+pub fn outcomes(evening: Evening, current: Settings) -> List<Outcome> {
+  actual = Outcome { name: "What happened", origin: :actual, settings: current }
+  var rows: List<Outcome> = [measured(actual, evening.household)]
+  for replay in evening.replays {
+    row = match presets.first_where(preset => preset.settings == replay.settings) {
+      some(preset) => Outcome { name: preset.name, origin: :preset, settings: replay.settings }
+      none => Outcome { name: "Your own", origin: :own, settings: replay.settings }
+    }
+
+    rows.push(match evening.replayed(replay.settings) {
+      some(household) => measured(row, household)
+      none => Outcome { ..row, replayed_percent: replay.household.ms * 100 / evening.household.ms }
+    })
+  }
+
+  rows
+}
+
+fn measured(row: Outcome, household: Household) -> Outcome {
+  with_figures(row, household.history.last(compared_ms), household.plan)
+}
+
+fn with_figures(row: Outcome, sample: Sample, plan: Plan) -> Outcome {
+  (call, game) = (reading_of(:call, sample, plan), reading_of(:game, sample, plan))
+  film = usual_quality(sample)
+  Outcome {
+    ..row,
+    call_ms: call.delay_ms,
+    call_lost_percent: call.lost_percent,
+    call_mood: steady_mood(:call, call),
+    game_ms: game.delay_ms,
+    game_lost_percent: game.lost_percent,
+    game_mood: steady_mood(:game, game),
+    film,
+    film_stalled_ms: sample.stalled_ms,
+    film_mood: if sample.stalled_ms > 0 { :bad } else { picture_mood(film) },
+    upload_megabits: speed_of([:sync, :backup], :up, sample),
+    download_megabits: speed_of([:download], :down, sample),
+  }
+}
+
+// The quality that was shown for longest.
+fn usual_quality(sample: Sample) -> Quality? {
+  shown = Quality.all.filter(quality => sample.showing_ms[Int(quality)] > 0)
+  try shown.max_by(quality => sample.showing_ms[Int(quality)])
+}
+
+fn speed_of(activities: [Activity], direction: Direction, sample: Sample) -> F64? {
+  speeds = activities.filter_map(activity => megabits(activity, direction, sample))
+  if speeds.is_empty() { none } else { speeds.sum() }
+}

@@ -1,0 +1,89 @@
+import test_tabs { BrowserTab, css, wait }
+import ../helpers { flip, number_in, open_page, text_of }
+
+with test_tabs
+
+// The cells of a row, from its name to its download speed.
+fn row(tab: BrowserTab, number: Int) -> List<Text> {
+  tab.texts(css(".what-if tbody td"))[number * 7..number * 7 + 6]
+}
+
+// Pauses, and lets the replays catch up.
+fn settle(tab: BrowserTab) {
+  tab.click("Pause")
+  tab.set_frame_rate(60)
+  wait(2s)
+  tab.set_frame_rate(4)
+}
+
+test "a replay shows no figures until it has caught up, which it does even during a pause" {
+  set_time_limit(120s)
+  tab = open_page()
+  expect row(tab, 4)[0].starts_with("Fair turns Replaying, ") and number_in(row(tab, 4)[0]) < 100.0
+  expect row(tab, 4)[1..] == ["–", "–", "–", "–", "–"]
+  settle(tab)
+  expect row(tab, 4)[0] == "Fair turns 512 kB queue, fair turns"
+  expect number_in(row(tab, 4)[1]) <= 29.0 and text_of(tab, ".clock") == "0:20"
+}
+
+test "each row has its own remedy's figures, and doing nothing is just what happened" {
+  set_time_limit(120s)
+  tab = open_page()
+  flip(tab, "download")
+  wait(12s)
+  settle(tab)
+  expect row(tab, 1)[1..] == row(tab, 0)[1..] and number_in(row(tab, 0)[1]) > 600.0
+
+  // A queue of 32 kB holds 51 ms going up and 5 ms coming down, and a cap of 50% is 2.5 Mbit/s.
+  expect 40.0 < number_in(row(tab, 2)[1]) <= 26.0 + 56.0
+  expect row(tab, 3)[4] == "2.5 Mbit/s" and row(tab, 5)[4] == "2.5 Mbit/s"
+  expect 20.0 < number_in(row(tab, 3)[5]) <= 25.0
+
+  // With fair turns the call waits for little more than one packet of the backup's, which takes 2.4
+  // ms.
+  expect 26.0 < number_in(row(tab, 4)[1]) <= 29.0 and row(tab, 4)[3] == "4K no stops"
+}
+
+test "using a row sets the remedies, and changes what happens but not the replays" {
+  set_time_limit(120s)
+  tab = open_page()
+  tab.click("Use 32 kB queue, 50% cap, fair turns")
+  expect tab.texts(css(".remedies output")) == ["32 kB", "50%"]
+  expect tab.is_checked("Give each device a fair turn")
+  expect tab.texts(css(".use")) == ["Use", "Use", "Use", "Use", "In use"]
+  wait(12s)
+  settle(tab)
+  expect number_in(row(tab, 0)[1]) < 30.0 and number_in(row(tab, 1)[1]) > 600.0
+}
+
+test "an activity that's stopped is stopped in every replay" {
+  set_time_limit(120s)
+  tab = open_page()
+  for activity in ["call", "film", "backup"] { flip(tab, activity) }
+  wait(12s)
+  settle(tab)
+  for number in 0..6 {
+    expect row(tab, number)[1..] == ["–", "24 ms 0% lost", "–", "–", "–"]
+  }
+}
+
+test "three settings of your own can be added, once each, and they outlast a change of plan" {
+  set_time_limit(120s)
+  tab = open_page()
+  expect tab.is_disabled("Add my settings")
+  for cap in ["20", "30", "40"] {
+    tab.type("Cap big transfers", cap)
+    tab.click("Add my settings")
+    expect tab.is_disabled("Add my settings")
+  }
+
+  tab.type("Cap big transfers", "45")
+  expect tab.is_disabled("Add my settings")
+  expect text_of(tab, ".what-if footer small")
+    == "There's room for 3 of your own, so remove one first."
+  tab.click("Remove 512 kB queue, 30% cap")
+  tab.click("Add my settings")
+  tab.type("Internet plan", "premium")
+  wait(12s)
+  expect [6, 7, 8].map(number => row(tab, number)[4]) == ["2.0 Mbit/s", "4.0 Mbit/s", "4.5 Mbit/s"]
+}
