@@ -1,5 +1,6 @@
 // Who Slowed the Internet: a household's connection, simulated packet by packet.
 import ./views/attic { Attic }
+import ./views/books { Books }
 import ./views/chart { Chart }
 import ./views/house { House }
 import ./views/remedies { Remedies }
@@ -17,6 +18,7 @@ view Page() {
       <Router/>
       <Chart/>
       <WhatIf/>
+      <Books/>
     </div>
   </main>
 }

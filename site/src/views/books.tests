@@ -1,0 +1,34 @@
+import test_tabs { BrowserTab, css, wait }
+import ../helpers { flip, number_in, open_page }
+
+with test_tabs
+
+// Sent, delivered, dropped, on the way and the share that's used.
+fn figures(tab: BrowserTab, row: Int) -> List<F64> {
+  tab.texts(css(".books tbody td"))[row * 6 + 1..row * 6 + 6].map(text => number_in(text))
+}
+
+test "the packets add up while the queue is full" {
+  tab = open_page()
+  for row in 0..2 {
+    [sent, delivered, dropped, on_the_way, _] =
+      figures(tab, row) else panic("a row has five figures")
+    expect sent == delivered + dropped + on_the_way and dropped > 0.0 and on_the_way > 0.0
+  }
+}
+
+test "a call alone sends 100 packets a second each way, and they all arrive once it stops" {
+  set_time_limit(120s)
+  tab = open_page()
+  for activity in ["backup", "game", "film"] { flip(tab, activity) }
+  tab.type("Internet plan", "premium")
+  expect figures(tab, 0) == [0.0, 0.0, 0.0, 0.0, 0.0]
+  wait(2s)
+  (up, down) = (figures(tab, 0), figures(tab, 1))
+  expect 175.0 <= up[0] <= 205.0 and down[0] == up[0]
+  expect (up[4] - 10.0).abs() <= 0.1 and down[4] == 1.0
+
+  flip(tab, "call")
+  wait(1s)
+  expect figures(tab, 0)[..4] == [up[0], up[0], 0.0, 0.0]
+}
