@@ -18,9 +18,10 @@ body, .page { background: none }
 
 .page { max-width: 1320px; margin: 0 auto; padding: 14px 20px 48px }
 
-.page {
+/* Stet's controls and tables take their colors from these. */
+:root, .page {
   --muted-foreground: #a3add0;
-  --background: var(--well);
+  --background: var(--panel);
   --card: var(--panel);
   --muted: var(--wall);
   --secondary: var(--wall);
@@ -34,13 +35,13 @@ body, .page { background: none }
 
 .panel { padding: 14px 16px; border-radius: 14px; background: var(--panel) }
 .panel h2 { font-size: 1.1rem }
-.panel .lead { max-width: 80ch; margin: 2px 0 10px; color: var(--muted-foreground) }
+.panel .lead { margin: 2px 0 10px; color: var(--muted-foreground) }
 
 /* The remedies stay in view beside whatever they change. */
 .bench { display: grid; grid-template-columns: minmax(0, 1fr) 300px; gap: 14px; align-items: start; margin-top: 14px }
 .bench > .remedies { position: sticky; top: 14px; grid-area: 1 / 2 / span 4 }
 
-@media (max-width: 900px) {
+@media (max-width: 1120px) {
   .bench { grid-template-columns: minmax(0, 1fr) }
   .bench > .remedies { position: static; grid-area: auto }
 }

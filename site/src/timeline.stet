@@ -24,14 +24,10 @@ pub fn columns(samples: Samples, activity: Activity, plan: Plan) -> List<Column>
 pub fn ceiling_ms(columns: [Column]) -> Int {
   claim every column in columns { column.waits.sum() <= result * 1000 }
 
-  var ceiling = 50
-  for column in columns {
-    while column.waits.sum() > ceiling * 1000 {
-      ceiling = if ceiling == 400 { 1000 } else { ceiling * 2 }
-    }
-  }
-
-  ceiling
+  var longest = 1
+  for column in columns { longest = max(longest, column.waits.sum()) }
+  step_ms = if longest <= 200_000 { 50 } else { 500 }
+  longest.ceil_div(step_ms * 1000) * step_ms
 }
 
 // Columns in a row that have the same value.

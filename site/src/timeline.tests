@@ -15,7 +15,7 @@ test "the newest sample is at the right edge, and the ceiling is the next round 
   drawn = columns(three_samples(), :call, :family)
   expect drawn.map(column => column.at) == [237, 238, 239]
   expect drawn[0].waits == [0, 10_000, 400_000, 0, 0, 0]
-  expect ceiling_ms(drawn) == 1000 and ceiling_ms(drawn[1..]) == 50 and ceiling_ms([]) == 50
+  expect ceiling_ms(drawn) == 500 and ceiling_ms(drawn[1..]) == 50 and ceiling_ms([]) == 50
 }
 
 test "stretches end where an activity stops or a setting changes" {

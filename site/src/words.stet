@@ -14,7 +14,7 @@ pub fn speed_text(megabits: F64) -> Text { "{megabits.to_fixed(1)} Mbit/s" }
 
 pub fn percent_text(percent: F64) -> Text {
   if 0.0 < percent < 0.05 {
-    "under 0.1%"
+    "<0.1%"
   } else if percent == 0.0 {
     "0%"
   } else {
@@ -38,7 +38,7 @@ pub fn gigabyte_text(megabits: F64) -> Text {
 }
 
 expect ms_text(1204) == "1,204 ms" and clock_text(605_999) == "10:05"
-expect [0.0, 0.01, 3.26].map(percent_text) == ["0%", "under 0.1%", "3.3%"]
+expect [0.0, 0.01, 3.26].map(percent_text) == ["0%", "<0.1%", "3.3%"]
 expect gigabyte_text(4.0) == "1 GB takes 33 min" and gigabyte_text(0.4) == "1 GB takes 6 hours"
 expect list_text(["a"]) == "a" and list_text(["a", "b", "c"]) == "a, b and c"
 expect gigabyte_text(0.0) == "1 GB takes all night"

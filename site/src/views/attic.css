@@ -13,7 +13,7 @@ h2 { font-size: clamp(1.3rem, 2.6vw, 2rem); line-height: 1.2 }
 .culprit { color: var(--tint) }
 .relief { color: var(--good) }
 .evidence { font-size: 1.03rem; font-variant-numeric: tabular-nums }
-.next { display: grid; align-items: center; min-height: 42px; outline: none }
+.next { display: flex; flex-wrap: wrap; align-items: center; align-content: center; justify-content: center; gap: 2px 12px; min-height: 42px; outline: none }
 .next p { color: #c3cbe6 }
 
 /* The lines keep their height as the words change, so that the switches stay under the pointer. */
@@ -21,6 +21,7 @@ h2 { font-size: clamp(1.3rem, 2.6vw, 2rem); line-height: 1.2 }
 
 @media (max-width: 760px) {
   .attic { padding-inline: 34px; clip-path: polygon(40px 0, calc(100% - 40px) 0, 100% 100%, 0 100%) }
-  h2 { display: grid; align-content: center; min-height: 2lh }
+  h2 { align-content: center; min-height: 2lh }
+  .next { min-height: 76px; font-size: 0.85rem }
   .evidence { min-height: 4lh; font-size: 0.92rem }
 }

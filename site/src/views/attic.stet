@@ -20,6 +20,7 @@ pub view Attic() {
           if session.is_paused { "Resume to see what happens." } else { "Watch what happens…" }
         </p>
       } else if @suggestion is some(suggestion) {
+        <p>{reason(suggestion)}</p>
         <button class="primary" on.click={session.follow(suggestion)}>{label(suggestion)}</button>
       } else {
         <p class="muted">"Further down, you can see how other settings would have done."</p>
@@ -33,17 +34,26 @@ view Headline(verdict: Verdict) {
     :quiet => "Nobody. The house is quiet."
     :smooth => <span class="relief">"Nobody."</span> " All is well."
     :troubled(victim, :held_up(named)) => {
-      <span class="of-{named[0].activity.name} culprit">"{owners(named)} did."</span>
-      " {victim.activity.title()} is {victim.word.lower_ascii()}."
+      <Culprits named={named}/>
+      " did. {victim.activity.title()} is {victim.word.lower_ascii()}."
     }
     :troubled(victim, :losing_packets) => "{victim.activity.title()} is losing packets."
     :troubled(victim, :short_of_speed) => "{victim.activity.title()} is short of speed."
   }
 }
 
-fn owners(causes: [Cause]) -> Text {
-  devices = Device.all.filter(device => causes.any(cause => cause.activity.device == device))
-  list_text(devices.map(device => Text(device.owner)))
+// Each person is named once, in the color of their first activity.
+view Culprits(named: [Cause]) {
+  people = Device.all.filter_map(
+    device => named.first_where(cause => cause.activity.device == device)?.activity
+  )
+
+  for i, activity in people key i {
+    if i > 0 {
+      if i == people.size - 1 { " and " } else { ", " }
+    }
+    <span class="culprit of-{activity.name}">{activity.device.owner}</span>
+  }
 }
 
 fn evidence(verdict: Verdict) -> Text {
@@ -60,6 +70,23 @@ fn held_up_text(victim: Experience, named: [Cause]) -> Text {
   cost = ms_text(to_ms(named.sum(cause => cause.microseconds)))
   "Each round trip waits {ms_text(victim.reading.wait_ms)}, mostly in the {victim.reading.longer_queue.noun} queue. "
     + "For {cost} of that, the line is sending {list_text(named.map(cause => cause.activity.title()))}."
+}
+
+fn reason(suggestion: Suggestion) -> Str {
+  match suggestion {
+    :start(:call) => "A call is the first to notice a queue."
+    :start(:backup) => "It only takes one upload."
+    :start(:sync) => "What if the upload is on her own laptop?"
+    :start(_) => "Is a download as bad as an upload?"
+    :take_turns => "What if nobody could hog the queue?"
+    :cap_transfers if shares_her_lane() => "Fair turns can't part two things on one laptop."
+    :cap_transfers => "A queue only builds when the line is asked for too much."
+    :shorten_queue => "A shorter queue can't hold as long a wait."
+  }
+}
+
+fn shares_her_lane() -> Bool {
+  session.running.has(:sync) and @verdict is :troubled(victim, _) and victim.activity == :call
 }
 
 fn label(suggestion: Suggestion) -> Text {

@@ -23,6 +23,10 @@ test "following the suggestions leads through each surprise to a calm house" {
   ]
 
   for (suggestion, verdict) in story {
+    if suggestion == "Try a cap of 50%" {
+      expect text_of(tab, ".next p") == "Fair turns can't part two things on one laptop."
+    }
+
     tab.click(suggestion)
     expect text_of(tab, ".next") == "Watch what happens…"
     wait(7s)

@@ -1,4 +1,4 @@
-.chart { display: grid; grid-template-columns: auto minmax(0, 1fr); gap: 0 8px; margin-top: 6px; font-size: 0.75rem }
+.chart { display: grid; grid-template-columns: auto minmax(0, 1fr); gap: 0 8px; margin-top: 18px; font-size: 0.75rem }
 
 .tab-label, .name { display: block }
 .tab-label::first-letter, .name::first-letter { text-transform: uppercase }

@@ -71,5 +71,5 @@ h3 strong::first-letter { text-transform: uppercase }
   h3 { display: grid; grid-template-columns: auto auto; justify-content: space-between }
   .drops { grid-area: 2 / 2 }
   .load { grid-area: 2 / 1; margin: 0 }
-  .occupants { min-height: 2lh }
+  .occupants { display: grid; grid-template-columns: 1fr 1fr; gap: 0; align-content: start; min-height: 3lh }
 }

@@ -1,5 +1,6 @@
 .what-if { font-variant-numeric: tabular-nums }
-.two-lines { display: grid; justify-items: start; gap: 1px; line-height: 1.3 }
+.two-lines { display: grid; justify-items: end; gap: 1px; line-height: 1.3; white-space: nowrap }
+.name { justify-items: start; white-space: normal }
 small { color: var(--muted-foreground) }
 
 .buttons { display: flex; justify-content: flex-end; gap: 4px }
@@ -7,3 +8,8 @@ small { color: var(--muted-foreground) }
 .use[aria-pressed="true"] { background: none; box-shadow: inset 0 0 0 1px var(--strained); color: var(--strained) }
 
 footer { display: flex; flex-wrap: wrap; align-items: center; gap: 6px 12px; margin-top: 10px }
+
+/* On a phone each row is a card, with a line for each figure. */
+@media (max-width: 620px) {
+  .two-lines:not(.name) { display: flex; flex-direction: row-reverse; align-items: center; gap: 8px }
+}

@@ -8,12 +8,12 @@ import ../words { ms_text, percent_text, settings_text, speed_text }
 
 const columns = [
   data_table.column("name", "Settings", sortable: false),
-  data_table.column("call_ms", "Maya's call"),
-  data_table.column("game_ms", "Leo's game"),
-  data_table.column("film", "Gran's film"),
-  data_table.column("upload_megabits", "Uploads", numeric: true),
-  data_table.column("download_megabits", "Download", numeric: true),
-  data_table.actions_column("Choose", width: 130),
+  data_table.column("call_ms", "Maya's call", width: 100, numeric: true),
+  data_table.column("game_ms", "Leo's game", width: 100, numeric: true),
+  data_table.column("film", "Gran's film", width: 100, numeric: true),
+  data_table.column("upload_megabits", "Uploads", width: 100, numeric: true),
+  data_table.column("download_megabits", "Download", width: 100, numeric: true),
+  data_table.actions_column("Choose", width: 110),
 ]
 
 live rows = outcomes(session.evening, session.settings)
@@ -51,7 +51,7 @@ view Cell(row: Outcome, field: Str) {
 }
 
 view Name(row: Outcome) {
-  <div class="two-lines">
+  <div class="two-lines name">
     <strong>{row.name}</strong>
     <small>
       if row.replayed_percent < 100 {
