@@ -14,7 +14,14 @@ pub type Mood = off | starting | good | strained | bad
 
 pub fn Mood.is_troubled(self) -> Bool { self is :strained | :bad }
 
-pub data Experience { key activity: Activity, mood: Mood, word: Text, reading: Reading }
+// A film is recovering while it plays out the poor scenes that it fetched before things got better.
+pub data Experience {
+  key activity: Activity,
+  mood: Mood,
+  word: Text,
+  reading: Reading,
+  is_recovering: Bool = false,
+}
 
 // The round trips at which a call or a game gets worse.
 table delay_limits_ms(activity: Activity) -> (Int, Int) {
@@ -89,5 +96,6 @@ pub fn experience_of(activity: Activity, is_running: Bool, household: Household)
     mood,
     word: if is_stalled { "Buffering" } else { word_for(activity, mood) },
     reading,
+    is_recovering: mood.is_troubled() and flow.player.newest() == some(:highest),
   }
 }

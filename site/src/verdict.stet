@@ -10,7 +10,7 @@ const sensitive: List<Activity> = [:call, :game, :film]
 // A film that waits less than this for others is slow for some other reason.
 const film_patience_microseconds = 20_000
 
-pub type Trouble = held_up(List<Cause>) | losing_packets | short_of_speed
+pub type Trouble = held_up(List<Cause>) | losing_packets | short_of_speed | recovering
 pub type Verdict = quiet | smooth | troubled(Experience, Trouble)
 
 pub fn verdict_on(experiences: [Experience]) -> Verdict {
@@ -29,6 +29,7 @@ fn trouble_of(experience: Experience) -> Trouble {
     }
   }
 
+  if experience.is_recovering { return :recovering }
   Experience { activity, reading, .. } = experience
   others = reading.causes.filter(cause => cause.activity != activity)
   is_held_up = if activity == :film {
@@ -51,14 +52,19 @@ pub type Suggestion = start(Activity) | take_turns | cap_transfers | shorten_que
 
 const provocations: List<Activity> = [:call, :backup, :sync, :download]
 
+pub fn shares_a_device(activity: Activity, running: Running) -> Bool {
+  Activity.all.any(
+    other => other != activity and other.device == activity.device and running.has(other)
+  )
+}
+
 // While all is well this looks for trouble, and otherwise for a remedy that hasn't been tried.
 pub fn suggest(verdict: Verdict, running: Running, settings: Settings) -> Suggestion? {
   :troubled(victim, trouble) =
     verdict else return :start(try provocations.first_where(activity => not running.has(activity)))
 
-  shares_a_device = trouble is :held_up(named)
-    and named.any(cause => cause.activity.device == victim.activity.device)
-  if not settings.is_fair and not shares_a_device { return :take_turns }
+  if trouble == :recovering { return none }
+  if not settings.is_fair and not shares_a_device(victim.activity, running) { return :take_turns }
   if settings.cap_percent > gentle_cap { return :cap_transfers }
   if settings.queue_step > short_queue and trouble is :held_up(_) { return :shorten_queue }
   none

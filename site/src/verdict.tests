@@ -1,4 +1,5 @@
-import ./experience { Mood }
+import ./experience { Mood, experience_of }
+import ./household { Household }
 import ./reading { Reading }
 
 fn felt(
@@ -45,9 +46,25 @@ test "a suggestion is never something that's been done" (
 ) {
   match suggest(verdict_on([felt(:call, mood, [(culprit, 500)])]), running, settings) {
     some(:start(activity)) => expect not running.has(activity)
-    some(:take_turns) => expect not settings.is_fair and culprit != :sync
+    some(:take_turns) => expect not settings.is_fair and not running.has(:sync)
     some(:cap_transfers) => expect settings.cap_percent > 50
     some(:shorten_queue) => expect settings.queue_step > 1
     none => {}
   }
+}
+
+test "a film that's only playing out its old, poor scenes blames nobody and asks for no remedy" {
+  var household = Household(:family)
+  running = Running.of([:film, :download])
+  while household.flow(:film).player.showing() is not some(:fair) or household.ms < 8000 {
+    household.tick(Running.of([:film, :backup, :download]), Settings { queue_step: 6 })
+  }
+
+  expect verdict_on([experience_of(:film, true, household)]) is :troubled(_, :held_up(_))
+  while household.flow(:film).player.newest() is not some(:highest) {
+    household.tick(running, Settings { is_fair: true })
+  }
+
+  verdict = verdict_on([experience_of(:film, true, household)])
+  expect verdict is :troubled(_, :recovering) and suggest(verdict, running, Settings {}) is none
 }

@@ -33,6 +33,9 @@ pub fn Player.buffered_ms(self) -> Int { @scenes.size * scene_ms - @played_ms % 
 // This is none while the buffer is empty.
 pub fn Player.showing(self) -> Quality? { try @scenes.first() }
 
+// The quality of the scene that was fetched last, if that's still to finish playing.
+pub fn Player.newest(self) -> Quality? { try @scenes.last() }
+
 // Plays for a millisecond, and returns the quality of the scene to ask for, if it's time to.
 pub fn Player.tick(edit self, is_still_fetching: Bool) -> Quality? {
   if not @scenes.is_empty() {

@@ -4,7 +4,7 @@ import ../family { Device }
 import ../reading { Cause, to_ms }
 import ../session
 import ../settings { gentle_cap }
-import ../verdict { Suggestion, Verdict, suggest, verdict_on }
+import ../verdict { Suggestion, Verdict, shares_a_device, suggest, verdict_on }
 import ../words { list_text, ms_text, percent_text }
 
 live verdict = verdict_on(session.experiences)
@@ -39,6 +39,7 @@ view Headline(verdict: Verdict) {
     }
     :troubled(victim, :losing_packets) => "{victim.activity.title()} is losing packets."
     :troubled(victim, :short_of_speed) => "{victim.activity.title()} is short of speed."
+    :troubled(victim, :recovering) => "{victim.activity.title()} is recovering."
   }
 }
 
@@ -63,12 +64,14 @@ fn evidence(verdict: Verdict) -> Text {
     :troubled(victim, :held_up(named)) => held_up_text(victim, named)
     :troubled(victim, :losing_packets) => "The router has no room for {percent_text(victim.reading.lost_percent)} of them, and drops them."
     :troubled(_, :short_of_speed) => "Little of anyone else's traffic is ahead of it, but it isn't getting all the data that it needs."
+    :troubled(_, :recovering) =>
+      "It's fetching 4K again, but first it has to play what it fetched while the line was slow."
   }
 }
 
 fn held_up_text(victim: Experience, named: [Cause]) -> Text {
   cost = ms_text(to_ms(named.sum(cause => cause.microseconds)))
-  "Each round trip waits {ms_text(victim.reading.wait_ms)}, mostly in the {victim.reading.longer_queue.noun} queue. "
+  "An average round trip waits {ms_text(victim.reading.wait_ms)}, mostly in the {victim.reading.longer_queue.noun} queue. "
     + "For {cost} of that, the line is sending {list_text(named.map(cause => cause.activity.title()))}."
 }
 
@@ -86,7 +89,7 @@ fn reason(suggestion: Suggestion) -> Str {
 }
 
 fn shares_her_lane() -> Bool {
-  session.running.has(:sync) and @verdict is :troubled(victim, _) and victim.activity == :call
+  @verdict is :troubled(victim, _) and shares_a_device(victim.activity, session.running)
 }
 
 fn label(suggestion: Suggestion) -> Text {

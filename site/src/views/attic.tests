@@ -9,7 +9,7 @@ test "the verdict names the backup, with the same figures as the call's room" {
   waited = text_of(tab, ".room.of-call h3").replace("Waits ", "").replace(" behind", "")
   cost = text_of(tab, ".room.of-call li.of-backup span:last-child")
   expect text_of(tab, ".evidence")
-    == "Each round trip waits {waited}, mostly in the upload queue. For {cost} of that, the line is sending Sam's photo backup."
+    == "An average round trip waits {waited}, mostly in the upload queue. For {cost} of that, the line is sending Sam's photo backup."
 }
 
 test "following the suggestions leads through each surprise to a calm house" {
