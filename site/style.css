@@ -20,9 +20,12 @@ body, .page { background: none }
 
 /* Stet's controls and tables take their colors from these. */
 :root, .page {
-  --muted-foreground: #a3add0;
   --background: var(--panel);
   --card: var(--panel);
+}
+
+.page {
+  --muted-foreground: #a3add0;
   --muted: var(--wall);
   --secondary: var(--wall);
   --accent: #3a4672;

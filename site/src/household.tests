@@ -93,3 +93,19 @@ test "whatever the family does, every packet ends up in the history, and the que
     }
   }
 }
+
+test "with everything on, no setting starves any activity for good" {
+  set_time_limit(120s)
+  settings = Settings {
+    queue_step: each(0, 6),
+    cap_percent: each(10, 100),
+    is_fair: each(false, true),
+  }
+
+  var home = Household(:basic)
+  live_through(edit home, 40, Activity.all, settings)
+  sample = home.history.last(10_000)
+  for activity in Activity.all {
+    for direction in Direction.all { expect sample.tally(direction, activity).delivered > 0 }
+  }
+}

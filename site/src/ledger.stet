@@ -4,7 +4,14 @@ import ./household { Household }
 import ./network/link { Link }
 import ./settings { Direction }
 
-pub data Account { direction: Direction, sent: Int, delivered: Int, dropped: Int, on_the_way: Int, used_percent: F64 }
+pub data Account {
+  direction: Direction,
+  sent: Int,
+  delivered: Int,
+  dropped: Int,
+  on_the_way: Int,
+  used_percent: F64,
+}
 
 pub Account is fields.Fields
 
@@ -12,7 +19,15 @@ pub fn account_of(direction: Direction, link: Link) -> Account {
   claim result.sent == result.delivered + result.dropped + result.on_the_way
   claim result.sent == link.queue.lanes.sum(lane => lane.record.offered.size)
 
-  var account = Account { direction, sent: 0, delivered: 0, dropped: 0, on_the_way: 0, used_percent: used_percent(link) }
+  var account = Account {
+    direction,
+    sent: 0,
+    delivered: 0,
+    dropped: 0,
+    on_the_way: 0,
+    used_percent: used_percent(link),
+  }
+
   for lane in link.queue.lanes {
     account.sent += lane.offered
     account.delivered += lane.delivered

@@ -58,6 +58,9 @@ pub fn Lane.on_its_way(self) -> Int {
 }
 
 pub fn Lane.join(edit self, take queued: Queued) {
+  claim @waiting.items() == old @waiting.items() + [queued]
+  claim @waiting_bytes == old @waiting_bytes + queued.packet.size
+
   @record = proof_only(Record { ..@record, offered: @record.offered + [queued.packet] })
   @offered += 1
   @waiting_bytes += queued.packet.size
@@ -76,6 +79,14 @@ pub fn Lane.start_sending(edit self, wire: Wire) {
   proved require @sending is none
   proved require every queued in @waiting.items() { wire.is_busy_since(queued.mark) }
 
+  // The wait that's accounted for is this packet's own, from when it joined until now.
+  claim if old @waiting.first() is some(queued) {
+    @sending is some(trip)
+      and trip.packet == queued.packet
+      and trip.wait.from == queued.mark.at
+      and trip.wait.to == wire.clock
+  }
+
   Queued { packet, mark, .. } = @waiting.pop_front() else return
   @waiting_bytes -= packet.size
   @unsent_bytes = packet.size
@@ -92,6 +103,12 @@ pub fn Lane.send(edit self, bytes: Int) {
 
 // Delivers the next packet, if its last byte had left the wire by the time `left_by`.
 pub fn Lane.deliver(edit self, left_by: Int) -> Trip? {
+  // A packet counts as delivered only by being handed over.
+  claim match result {
+    some(trip) => @record.delivered == old @record.delivered + [trip.packet]
+    none => @record.delivered == old @record.delivered
+  }
+
   next = try @crossing.first()
   if next.wait.to + next.packet.size > left_by { return none }
 

@@ -40,13 +40,26 @@ pub fn Queue.new() -> Queue { Queue {} }
 
 pub fn Queue.lane(self, activity: Activity) -> read Lane { @lanes[Int(activity)] }
 
-pub fn Queue.waiting_bytes(self) -> Int { @lanes.sum(lane => lane.waiting_bytes) }
+pub spec fn Queue.load(self) -> Int { @lanes.sum(lane => lane.waiting_bytes) }
+
+pub fn Queue.waiting_bytes(self) -> Int {
+  claim result == @load()
+
+  @lanes.sum(lane => lane.waiting_bytes)
+}
 
 pub fn Queue.offer(edit self, packet: Packet, policy: Policy) {
   claim identical(@wire, old @wire)
   claim @lane(packet.activity).record.offered
     == old @lane(packet.activity).record.offered + [packet]
-  claim @waiting_bytes() <= policy.room
+  claim @load() <= policy.room
+
+  // A packet's wait begins now, and it's only ever dropped for want of room.
+  claim if old @load() + packet.size <= policy.room {
+    @lane(packet.activity).waiting.items().last() is some(queued)
+      and queued.packet == packet
+      and queued.mark.at == @wire.clock
+  }
 
   @lanes[Int(packet.activity)].join(Queued { packet, ticket: @tickets, mark: @wire.mark() })
   @tickets += 1
@@ -60,8 +73,8 @@ pub fn Queue.shed(edit self, policy: Policy) {
     @lane(activity).record.offered == old @lane(activity).record.offered
   }
 
-  claim @waiting_bytes() <= policy.room
-  claim if old @waiting_bytes() <= policy.room { identical(self, old self) }
+  claim @load() <= policy.room
+  claim if old @load() <= policy.room { identical(self, old self) }
 
   while @waiting_bytes() > policy.room {
     activity = next_to_drop(@lanes, policy.is_fair) else return
