@@ -35,3 +35,17 @@ test "a film's poor opening isn't counted as trouble" {
 
   expect words == ["Starting", "Sharp"]
 }
+
+test "a film whose line is choked runs dry, says that it's buffering, and the stop is measured" {
+  var household = Household(:basic)
+  for _ in 0..20_000 { household.tick(Running.of([:film]), Settings {}) }
+  while experience_of(:film, true, household).word != "Buffering" {
+    expect household.history.last(60_000).stalled_ms == 0 and household.ms < 120_000
+    for _ in 0..250 {
+      household.tick(Running.of(Activity.all), Settings { queue_step: 6 })
+    }
+  }
+
+  expect household.flow(:film).player.buffered_ms() == 0
+    and household.history.last(250).stalled_ms > 0
+}

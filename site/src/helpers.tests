@@ -26,3 +26,9 @@ pub fn number_of(tab: BrowserTab, selector: Str) -> F64 { number_in(text_of(tab,
 pub fn moods(tab: BrowserTab) -> List<Text> { tab.texts(css(".room .mood")) }
 
 pub fn flip(tab: BrowserTab, activity: Str) { tab.click(css(".room.of-{activity} input")) }
+
+// The number that an element's own style gives to a property.
+pub fn style_number(tab: BrowserTab, selector: Str, property: Str) -> F64 {
+  style = tab.attribute(css(selector), "style") else ""
+  number_in((style.cut_text("{property}:").1 else "").replace(";", " "))
+}

@@ -1,5 +1,5 @@
 import test_tabs { css, wait }
-import ../helpers { flip, open_page, text_of }
+import ../helpers { flip, number_of, open_page, text_of }
 
 with test_tabs
 
@@ -44,4 +44,18 @@ test "an empty house is quiet, and the way out is to start the call" {
   wait(7s)
   tab.click("Now start Maya's video call")
   expect tab.is_checked(css(".room.of-call input"))
+}
+
+test "a queue that's too short is blamed for loss, and no person is" {
+  set_time_limit(120s)
+  tab = open_page()
+  for activity in ["sync", "game", "film"] { flip(tab, activity) }
+  tab.type("Resize the queue", "0")
+  tab.type("Internet plan", "basic")
+
+  // The loss is worst while the two uploads are still speeding up.
+  wait(1500ms)
+  expect text_of(tab, ".attic h2") == "Maya's video call is losing packets."
+  lost = number_of(tab, ".room.of-call .figures small")
+  expect lost >= 3.0 and number_of(tab, ".evidence") == lost
 }

@@ -1,5 +1,5 @@
 import test_tabs { css, wait }
-import ../helpers { flip, moods, number_of, open_page, text_of }
+import ../helpers { flip, moods, number_of, open_page, style_number, text_of }
 
 with test_tabs
 
@@ -46,4 +46,13 @@ test "a film that's restarted begins with an empty buffer, and fills it on a qui
   wait(15s)
   expect text_of(tab, ".of-film .figures strong") == "4K" and moods(tab)[5] == "Sharp"
   expect number_of(tab, ".of-film .figures small") >= 13.0
+}
+
+test "the bar of causes is divided as the figures under it are" {
+  tab = open_page()
+  for cause in ["backup", "call"] {
+    microseconds = style_number(tab, ".room.of-game .shares .of-{cause}", "flex-grow")
+    expect (microseconds / 1000.0).round()
+      == number_of(tab, ".room.of-game li.of-{cause} span:last-child")
+  }
 }

@@ -1,5 +1,5 @@
 import test_tabs { BrowserTab, css, wait }
-import ../helpers { flip, number_in, number_of, open_page, text_of }
+import ../helpers { flip, number_of, open_page, style_number, text_of }
 
 with test_tabs
 
@@ -49,9 +49,7 @@ test "the pin says how many packets are drawn ahead of it, and works its way to 
   tab = open_page()
   tab.click("Slow motion")
   ahead = number_of(tab, ".up .pin")
-  x = number_in(
-    (tab.attribute(css(".up .pin"), "style") else "").replace(":", " ").replace(";", " ")
-  ) * 10.0
+  x = style_number(tab, ".up .pin", "--along") * 10.0
   stripes_ahead = ["call", "backup", "game", "film"].sum(
     activity => drawn(tab, activity).count(stripe => stripe.x < x - 0.5)
   )
@@ -82,4 +80,14 @@ test "the load on each line is what's running, and shrinking a full queue drops 
   wait(600ms)
   expect number_of(tab, ".up .fill") <= 16.0 and number_of(tab, ".up .drops") > 200.0
   expect text_of(tab, ".down .fill") == "0 of 16 kB" and tab.count(css(".down .drops")) == 0
+}
+
+test "each line is as thick as its capacity, and each activity fills its share of it" {
+  tab = open_page()
+  expect style_number(tab, ".up .line", "height") == 10.0
+    and style_number(tab, ".down .line", "height") == 100.0
+  backup_megabits = number_of(tab, ".room.of-backup .figures strong")
+  expect (style_number(tab, ".up .line .of-backup", "height") - backup_megabits * 20.0).abs() <= 1.1
+  expect (style_number(tab, ".down .line .of-call", "height") - 2.0).abs() <= 0.1
+  expect style_number(tab, ".up .line .of-download", "height") == 0.0
 }

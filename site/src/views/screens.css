@@ -7,7 +7,7 @@
 .frame { fill: none; stroke: #fffc }
 
 .road-lines { stroke: #8b91a8; stroke-width: 1.5; stroke-dasharray: 12 12 }
-.ghost { fill: none; stroke: white; stroke-dasharray: 3 2 }
+.steering { fill: none; stroke: white; stroke-dasharray: 3 2 }
 
 .film.is-high { filter: blur(0.6px) }
 .film.is-fair { filter: blur(1.3px) }

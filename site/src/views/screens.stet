@@ -96,7 +96,7 @@ view Game(delay_ms: Int) {
     <rect x="-5" y="9" width="10" height="7" rx="2" fill="#2b2f3d"/>
   </g>
   <rect
-    class="ghost"
+    class="steering"
     transform="translate({steer(@now_ms)} 24)"
     x="-11"
     y="-3"

@@ -1,5 +1,5 @@
 import test_tabs { BrowserTab, css, wait }
-import ../helpers { flip, number_of, open_page }
+import ../helpers { flip, number_in, number_of, open_page }
 
 with test_tabs
 
@@ -29,4 +29,22 @@ test "the film's bar is as long as its buffer" {
   wait(3s)
   width = tab.attribute(css(".buffer"), "width")?.to_int() else -1
   expect F64(width / 10) == number_of(tab, ".of-film .figures small")
+}
+
+// How far Leo's car is from where he has steered to.
+fn steering_gap(tab: BrowserTab) -> F64 {
+  places = [".car", ".steering"].map(
+    part => number_in((tab.attribute(css(part), "transform") else "").replace("(", " "))
+  )
+  (places[0] - places[1]).abs()
+}
+
+// The steering moves at most 67 units a second, so a round trip of 30 ms is 2 units.
+test "the car lags behind the steering by the game's round trip" {
+  set_time_limit(120s)
+  tab = open_page()
+  expect steering_gap(tab) > 10.0
+  tab.click("Give each device a fair turn")
+  wait(4s)
+  expect steering_gap(tab) <= 2.0
 }
