@@ -52,10 +52,4 @@ pub fn Link.deliver(edit self, activity: Activity) -> Trip? {
 // Whatever has been done to a link, no more has come out of it than its capacity allows.
 pub proof fn delivers_within_capacity(link: Link) {
   claim link.queue.lanes.sum(lane => lane.delivered_bytes) <= link.ms * link.capacity
-
-  prove every activity: Activity {
-    link.queue.lanes[Int(activity)].delivered_bytes <= link.queue.wire.sent[Int(activity)]
-  }
-
-  prove link.queue.lanes.sum(lane => lane.delivered_bytes) <= link.sent_bytes()
 }

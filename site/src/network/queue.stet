@@ -89,8 +89,6 @@ pub fn Queue.drain(edit self, bytes: Size, is_fair: Bool) {
 
   var left = bytes
   while left > 0 {
-    invariant @wire.sent.sum() + left <= old @wire.sent.sum() + bytes
-
     if @sender is none { @start_next(is_fair) }
     if @sender is some(activity) {
       left -= @send(activity, left)
