@@ -39,12 +39,23 @@ fn steering_gap(tab: BrowserTab) -> F64 {
   (places[0] - places[1]).abs()
 }
 
+// The two cross as the steering turns back, so one look isn't enough.
+fn widest_gap(tab: BrowserTab) -> F64 {
+  var widest = 0.0
+  for _ in 0..4 {
+    wait(250ms)
+    widest = max(widest, steering_gap(tab))
+  }
+
+  widest
+}
+
 // The steering moves at most 67 units a second, so a round trip of 30 ms is 2 units.
 test "the car lags behind the steering by the game's round trip" {
   set_time_limit(120s)
   tab = open_page()
-  expect steering_gap(tab) > 10.0
+  expect widest_gap(tab) > 20.0
   tab.click("Give each device a fair turn")
   wait(4s)
-  expect steering_gap(tab) <= 2.0
+  expect widest_gap(tab) <= 2.0
 }
