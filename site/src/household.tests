@@ -109,3 +109,8 @@ test "with everything on, no setting starves any activity for good" {
     for direction in Direction.all { expect sample.tally(direction, activity).delivered > 0 }
   }
 }
+
+test "a transfer that's alone in its direction has the whole cap" {
+  sample = settled([:backup], Settings { cap_percent: 60 })
+  expect 2990 <= kilobits(sample, :up, :backup) <= 3000
+}

@@ -87,3 +87,16 @@ test "three settings of your own can be added, once each, and they outlast a cha
   wait(12s)
   expect [6, 7, 8].map(number => row(tab, number)[4]) == ["2.0 Mbit/s", "4.0 Mbit/s", "4.5 Mbit/s"]
 }
+
+test "with Maya's own sync running, fair turns save the game but not her call" {
+  set_time_limit(120s)
+  tab = open_page()
+  flip(tab, "sync")
+  wait(12s)
+  settle(tab)
+  (call, game) = (row(tab, 4)[1], row(tab, 4)[2])
+  expect number_in(call) > 400.0 and not call.ends_with(" 0% lost")
+  expect number_in(game) <= 29.0 and game.ends_with(" 0% lost")
+  expect tab.texts(css(".what-if .mood.is-bad")).any(text => call.starts_with(text))
+  expect not tab.texts(css(".what-if .mood.is-bad")).any(text => game.starts_with(text))
+}
