@@ -1,6 +1,5 @@
 // A whole household on its connection. It has no chance in it and reads no clock, so the same
 // activities and settings always give the same evening.
-import arrays
 import ./family { Activity, Running, activity_count }
 import ./history { History }
 import ./network/link { Link }
@@ -27,10 +26,12 @@ pub type Household {
 pub fn Household.new(plan: Plan) -> Household {
   claim result.plan == plan and result.ms == 0
 
+  var flows = [Flow(:call); activity_count]
+  for activity in Activity.all { flows[Int(activity)] = Flow(activity) }
   Household {
     plan,
     links: [Link(plan.capacity(:up)), Link(plan.capacity(:down))],
-    flows: arrays.map(Activity.all, activity => Flow(activity)),
+    flows,
   }
 }
 
