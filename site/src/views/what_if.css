@@ -11,5 +11,5 @@ footer { display: flex; flex-wrap: wrap; align-items: center; gap: 6px 12px; mar
 
 /* On a phone each row is a card, with a line for each figure. */
 @media (max-width: 620px) {
-  .two-lines:not(.name) { display: flex; flex-direction: row-reverse; align-items: center; gap: 8px }
+  .two-lines:not(.name) { display: flex; align-items: center; gap: 8px }
 }
