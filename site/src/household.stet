@@ -28,11 +28,7 @@ pub fn Household.new(plan: Plan) -> Household {
 
   var flows = [Flow(:call); activity_count]
   for activity in Activity.all { flows[Int(activity)] = Flow(activity) }
-  Household {
-    plan,
-    links: [Link(plan.capacity(:up)), Link(plan.capacity(:down))],
-    flows,
-  }
+  Household { plan, links: [Link(plan.capacity(:up)), Link(plan.capacity(:down))], flows }
 }
 
 pub fn Household.link(self, direction: Direction) -> read Link { @links[Int(direction)] }
