@@ -1,11 +1,11 @@
 // One activity's packets in one direction. Each waits in the queue, is sent over the wire, crosses
 // the Internet and is delivered, unless the router drops it first.
 import ./fifo { Fifo }
-import ./packet { Packet, Queued, Trip }
+import ./packet { Arrival, Queued, Trip }
 import ./wire { Wire }
 
 // Every packet that the lane has seen. This exists only for the proofs.
-pub spec data Record { offered: List<Packet>, delivered: List<Packet>, dropped: List<Packet> }
+pub spec data Record { offered: List<Arrival>, delivered: List<Trip>, dropped: List<Arrival> }
 
 pub type Lane {
   pub readonly waiting: Fifo<Queued> = Fifo(),
@@ -21,19 +21,20 @@ pub type Lane {
   pub readonly record: ProofOnly<Record> =
     proof_only(Record { offered: [], delivered: [], dropped: [] }),
 }
-  // Every packet is delivered, dropped or still on its way. None is lost, doubled or made up.
-  claim every packet: Packet {
-    @record.offered.count_of(packet)
-      == @record.delivered.count_of(packet)
-        + @record.dropped.count_of(packet)
-        + @crossing.items().count(trip => trip.packet == packet)
-        + Int(@sending is some(trip) and trip.packet == packet)
-        + @waiting.items().count(queued => queued.packet == packet)
+  // Every packet is delivered, dropped or still on its way. None is lost, doubled or made up,
+  // and wherever it has got to, its wait is counted from the moment when it was offered.
+  claim every arrival: Arrival {
+    @record.offered.count_of(arrival)
+      == @record.delivered.count(trip => trip.arrival() == arrival)
+        + @record.dropped.count_of(arrival)
+        + @crossing.items().count(trip => trip.arrival() == arrival)
+        + Int(@sending is some(trip) and trip.arrival() == arrival)
+        + @waiting.items().count(queued => queued.arrival() == arrival)
   }
   // The counts that the page shows are those of the record, and they add up.
   claim @offered == @record.offered.size and @dropped == @record.dropped.size
   claim @delivered == @record.delivered.size
-  claim @delivered_bytes == @record.delivered.sum(packet => packet.size)
+  claim @delivered_bytes == @record.delivered.sum(trip => trip.packet.size)
   claim @offered
     == @delivered + @dropped + @crossing.size() + Int(@sending is not none) + @waiting.size()
   // Nothing is delivered until all of its bytes have been sent.
@@ -61,7 +62,7 @@ pub fn Lane.join(edit self, take queued: Queued) {
   claim @waiting.items() == old @waiting.items() + [queued]
   claim @waiting_bytes == old @waiting_bytes + queued.packet.size
 
-  @record = proof_only(Record { ..@record, offered: @record.offered + [queued.packet] })
+  @record = proof_only(Record { ..@record, offered: @record.offered + [queued.arrival()] })
   @offered += 1
   @waiting_bytes += queued.packet.size
   @waiting.push_back(queued)
@@ -69,7 +70,7 @@ pub fn Lane.join(edit self, take queued: Queued) {
 
 pub fn Lane.drop_newest(edit self) {
   queued = @waiting.pop_back() else return
-  @record = proof_only(Record { ..@record, dropped: @record.dropped + [queued.packet] })
+  @record = proof_only(Record { ..@record, dropped: @record.dropped + [queued.arrival()] })
   @dropped += 1
   @waiting_bytes -= queued.packet.size
 }
@@ -105,7 +106,7 @@ pub fn Lane.send(edit self, bytes: Int) {
 pub fn Lane.deliver(edit self, left_by: Int) -> Trip? {
   // A packet counts as delivered only by being handed over.
   claim match result {
-    some(trip) => @record.delivered == old @record.delivered + [trip.packet]
+    some(trip) => @record.delivered == old @record.delivered + [trip]
     none => @record.delivered == old @record.delivered
   }
 
@@ -113,7 +114,7 @@ pub fn Lane.deliver(edit self, left_by: Int) -> Trip? {
   if next.wait.to + next.packet.size > left_by { return none }
 
   trip = try @crossing.pop_front()
-  @record = proof_only(Record { ..@record, delivered: @record.delivered + [trip.packet] })
+  @record = proof_only(Record { ..@record, delivered: @record.delivered + [trip] })
   @delivered += 1
   @delivered_bytes += trip.packet.size
   trip

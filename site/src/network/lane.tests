@@ -1,3 +1,5 @@
+import ./packet { Packet }
+
 fn counts(lane: Lane) -> (Int, Int, Int, Int) {
   (lane.offered, lane.delivered, lane.dropped, lane.on_its_way())
 }

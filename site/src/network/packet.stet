@@ -15,8 +15,15 @@ pub type Contents = moment | piece(number: Int, sent_ms: Int) | receipt(Receipt)
 // A receipt sums up everything so far, so a lost one is made good by the next.
 pub data Receipt { latest: Int = -1, latest_sent_ms: Int = 0, received: Int = 0, wanted: Int = 0 }
 
+// A packet, and the time on the wire's clock when it reached the router.
+pub spec data Arrival { packet: Packet, at: Int }
+
 // A packet in the router's queue. Tickets are handed out in order of arrival.
 pub data Queued { packet: Packet, ticket: Int, mark: Mark }
 
+pub spec fn Queued.arrival(self) -> Arrival { Arrival { packet: @packet, at: @mark.at } }
+
 // A packet that has had its turn.
 pub data Trip { packet: Packet, wait: Wait }
+
+pub spec fn Trip.arrival(self) -> Arrival { Arrival { packet: @packet, at: @wait.from } }

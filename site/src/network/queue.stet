@@ -1,7 +1,7 @@
 // The router's queue for one direction, with the wire that drains it.
 import ../family { Activity, activity_count }
 import ./lane { Lane }
-import ./packet { Packet, Queued, Trip }
+import ./packet { Arrival, Packet, Queued, Trip }
 import ./turns { Lanes, Turns, next_to_drop }
 import ./wire { Wire }
 
@@ -28,12 +28,24 @@ spec fn is_accounted(lane: Lane, activity: Activity, wire: Wire) -> Bool {
   (every queued in lane.waiting.items() {
     queued.packet.activity == activity and wire.is_busy_since(queued.mark)
   })
-    and (if lane.sending is some(trip) { is_true_of(trip, activity, wire) })
-    and every trip in lane.crossing.items() { is_true_of(trip, activity, wire) }
+    and (if lane.sending is some(trip) { is_true_so_far(trip, lane.unsent_bytes, activity, wire) })
+    and (every trip in lane.crossing.items() { is_true_of(trip, activity, wire) })
+    and every trip in lane.record.delivered { is_true_of(trip, activity, wire) }
 }
 
+// A wait ends just as the packet's own bytes begin on the wire.
 pub spec fn is_true_of(trip: Trip, activity: Activity, wire: Wire) -> Bool {
-  trip.packet.activity == activity and wire.bears_out(trip.wait)
+  trip.packet.activity == activity
+    and wire.bears_out(trip.wait)
+    and wire.was_held_by(activity, trip.wait.to, trip.wait.to + trip.packet.size)
+}
+
+// The same, for the packet that's still being sent.
+spec fn is_true_so_far(trip: Trip, unsent_bytes: Int, activity: Activity, wire: Wire) -> Bool {
+  trip.packet.activity == activity
+    and wire.bears_out(trip.wait)
+    and wire.was_held_by(activity, trip.wait.to, wire.clock)
+    and wire.clock + unsent_bytes == trip.wait.to + trip.packet.size
 }
 
 pub fn Queue.new() -> Queue { Queue {} }
@@ -50,11 +62,13 @@ pub fn Queue.waiting_bytes(self) -> Int {
 
 pub fn Queue.offer(edit self, packet: Packet, policy: Policy) {
   claim identical(@wire, old @wire)
-  claim @lane(packet.activity).record.offered
-    == old @lane(packet.activity).record.offered + [packet]
   claim @load() <= policy.room
 
-  // A packet's wait begins now, and it's only ever dropped for want of room.
+  // A packet's wait begins now, even if it only gets in by pushing another out.
+  claim @lane(packet.activity).record.offered
+    == old @lane(packet.activity).record.offered + [Arrival { packet, at: @wire.clock }]
+
+  // It's only ever dropped for want of room.
   claim if old @load() + packet.size <= policy.room {
     @lane(packet.activity).waiting.items().last() is some(queued)
       and queued.packet == packet
@@ -128,7 +142,7 @@ fn Queue.send(edit self, activity: Activity, limit: Size) -> Size {
 }
 
 fn Queue.rest(edit self, bytes: Size) {
-  proved require every lane in @lanes { lane.waiting.is_empty() }
+  proved require @sender is none and every lane in @lanes { lane.waiting.is_empty() }
   claim @wire.clock == old @wire.clock + bytes and @wire.sent == old @wire.sent
 
   @wire.rest(bytes)

@@ -60,3 +60,15 @@ test "busy devices get equal bytes, whatever their packets' size and however lon
   queue.drain(60_000, true)
   expect (queue.lane(:game).sent_bytes - 30_000).abs() <= 1500
 }
+
+test "a packet that gets in by pushing another out waits from its own arrival" {
+  var queue = filled(fair, List.filled(4, (Activity.backup, 1500)))
+  queue.drain(400, true)
+  queue.offer(Packet { activity: :backup, size: 1500 }, fair)
+  queue.drain(600, true)
+  queue.offer(Packet { activity: :call, size: 1250 }, fair)
+  expect queue.lane(:backup).dropped == 1
+  queue.drain(10_000, true)
+  wait = queue.deliver(:call, 11_000)?.wait else panic("the call's packet was lost")
+  expect (wait.from, wait.to) == (1000, 1500) and wait.blame.bytes == [0, 0, 500, 0, 0, 0]
+}

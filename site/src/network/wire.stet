@@ -25,7 +25,7 @@ pub spec fn bytes_of(activity: Activity, tape: [Activity?]) -> Int {
 
 // A length of tape whose bytes all have one owner.
 pub spec fn stretch(owner: Activity?, bytes: Size) -> [Activity?] {
-  claim result.size == bytes
+  claim result.size == bytes and every each in result { each == owner }
   claim every activity: Activity {
     bytes_of(activity, result) == if owner == some(activity) { bytes } else { 0 }
   }
@@ -54,11 +54,21 @@ pub spec fn Wire.bears_out(self, wait: Wait) -> Bool {
   }
 }
 
+// Whether the wire carried this activity's bytes, and nothing else, from one time to another.
+pub spec fn Wire.was_held_by(self, activity: Activity, from: Int, to: Int) -> Bool {
+  opaque
+
+  0 <= from <= to <= @clock and every at in from..to { @tape[at] == some(activity) }
+}
+
 // Whether every account that was true of an earlier wire is still true of this one.
 pub spec fn Wire.upholds(self, earlier: Wire) -> Bool {
-  every wait: Wait {
+  (every wait: Wait {
     if earlier.bears_out(wait) { @bears_out(wait) }
-  }
+  })
+    and every activity: Activity, from: Int, to: Int {
+      if earlier.was_held_by(activity, from, to) { @was_held_by(activity, from, to) }
+    }
 }
 
 pub fn Wire.new() -> Wire { Wire {} }
@@ -84,6 +94,10 @@ pub fn Wire.carry(edit self, activity: Activity, bytes: Size) {
   claim @upholds(old self)
   claim every mark: Mark {
     if (old self).is_busy_since(mark) { @is_busy_since(mark) }
+  }
+
+  claim every from: Int {
+    if (old self).was_held_by(activity, from, old @clock) { @was_held_by(activity, from, @clock) }
   }
 
   @clock += bytes
