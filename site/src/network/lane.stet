@@ -7,6 +7,10 @@ import ./wire { Wire }
 // Every packet that the lane has seen. This exists only for the proofs.
 pub spec data Record { offered: List<Arrival>, delivered: List<Trip>, dropped: List<Arrival> }
 
+pub spec fn Record.with_delivered(self, trip: Trip) -> Record {
+  Record { ..self, delivered: @delivered + [trip] }
+}
+
 pub type Lane {
   pub readonly waiting: Fifo<Queued> = Fifo(),
   pub readonly waiting_bytes: Int = 0,
@@ -100,6 +104,12 @@ pub fn Lane.send(edit self, bytes: Int) {
   @sent_bytes += bytes
   @unsent_bytes -= bytes
   if @unsent_bytes == 0 and @sending.take() is some(trip) { @crossing.push_back(trip) }
+}
+
+// The oldest packet that's crossing, if its last byte had left the wire by the time `left_by`.
+pub spec fn Lane.next_to_arrive(self, left_by: Int) -> Trip? {
+  trip = try @crossing.items().first()
+  if trip.wait.to + trip.packet.size <= left_by { trip } else { none }
 }
 
 // Delivers the next packet, if its last byte had left the wire by the time `left_by`.

@@ -1,6 +1,7 @@
 // One direction of the connection: a queue that's drained at a fixed rate, a millisecond at a time.
 import ../family { Activity }
-import ./packet { Packet, Trip }
+import ./lane { Record }
+import ./packet { Arrival, Packet, Trip }
 import ./queue { Policy, Queue, is_true_of }
 
 // How long a packet takes to cross the Internet, once it has left the wire.
@@ -24,8 +25,24 @@ pub fn Link.new(capacity: Capacity) -> Link {
 
 pub spec fn Link.sent_bytes(self) -> Int { @queue.wire.sent.sum() }
 
+pub spec fn Link.record(self, activity: Activity) -> Record { @queue.lane(activity).record }
+
 pub fn Link.offer(edit self, packet: Packet, policy: Policy) {
   claim @ms == old @ms and @capacity == old @capacity and @sent_bytes() == old @sent_bytes()
+
+  // However full the queue is, the packet is taken in, and its wait begins now.
+  claim every activity: Activity {
+    @record(activity).offered
+      == old @record(activity).offered
+        + if activity == packet.activity { [Arrival { packet, at: @queue.wire.clock }] } else { [] }
+  }
+
+  claim every activity: Activity {
+    @record(activity).delivered == old @record(activity).delivered
+  }
+
+  claim @queue.load() <= policy.room
+  claim if old @queue.load() + packet.size <= policy.room { @queue.has_same_drops(old @queue) }
 
   @queue.offer(packet, policy)
 }
@@ -36,6 +53,12 @@ pub fn Link.tick(edit self, policy: Policy) {
   // No millisecond sends more than the capacity, so a quiet spell can't be spent later as a burst.
   claim @sent_bytes() - old @sent_bytes() <= @capacity
 
+  // Nor does it send less while there's anything left to send.
+  claim @sent_bytes() - old @sent_bytes() == @capacity or @queue.is_idle()
+
+  claim @queue.has_same_traffic(old @queue)
+  claim if old @queue.load() <= policy.room { @queue.has_same_drops(old @queue) }
+
   @queue.shed(policy)
   @queue.drain(@capacity, policy.is_fair)
   @ms += 1
@@ -45,6 +68,17 @@ pub fn Link.tick(edit self, policy: Policy) {
 pub fn Link.deliver(edit self, activity: Activity) -> Trip? {
   claim @ms == old @ms and @capacity == old @capacity and @sent_bytes() == old @sent_bytes()
   claim if result is some(trip) { is_true_of(trip, activity, @queue.wire) }
+
+  // A packet counts as delivered only by being handed over, and nothing else changes its state.
+  claim every other: Activity {
+    @record(other) == match result {
+      some(trip) if other == activity => old @record(other).with_delivered(trip)
+      else => old @record(other)
+    }
+  }
+
+  // It's handed over once its last byte has had time to cross, and not before.
+  claim result == old @queue.lane(activity).next_to_arrive((@ms - crossing_ms) * @capacity)
 
   @queue.deliver(activity, (@ms - crossing_ms) * @capacity)
 }

@@ -72,3 +72,13 @@ test "a packet arrives after its own time on the wire and the crossing, and no s
   while link.deliver(:call) is none { link.tick(policy) }
   expect link.ms == 3 + 12
 }
+
+test "the largest queue accounts for every packet, when it's full and beyond" {
+  policy = Policy { room: 1_024_000, is_fair: each(false, true) }
+  var link = Link(12_500)
+  for _ in 0..700 { link.offer(Packet { activity: :backup, size: 1500 }, policy) }
+  for _ in 0..100 { link.tick(policy) }
+  while link.deliver(:backup) is not none {}
+  lane = link.queue.lane(:backup)
+  expect (lane.offered, lane.delivered, lane.dropped) == (700, 682, 18)
+}

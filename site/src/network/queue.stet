@@ -54,6 +54,24 @@ pub fn Queue.lane(self, activity: Activity) -> read Lane { @lanes[Int(activity)]
 
 pub spec fn Queue.load(self) -> Int { @lanes.sum(lane => lane.waiting_bytes) }
 
+pub spec fn Queue.is_idle(self) -> Bool {
+  @sender is none and every lane in @lanes { lane.waiting.is_empty() }
+}
+
+// Whether no packet has been offered or delivered since an earlier state of the queue.
+pub spec fn Queue.has_same_traffic(self, earlier: Queue) -> Bool {
+  every activity: Activity {
+    @lane(activity).record.offered == earlier.lane(activity).record.offered
+      and @lane(activity).record.delivered == earlier.lane(activity).record.delivered
+  }
+}
+
+pub spec fn Queue.has_same_drops(self, earlier: Queue) -> Bool {
+  every activity: Activity {
+    @lane(activity).record.dropped == earlier.lane(activity).record.dropped
+  }
+}
+
 pub fn Queue.waiting_bytes(self) -> Int {
   claim result == @load()
 
@@ -83,26 +101,33 @@ pub fn Queue.offer(edit self, packet: Packet, policy: Policy) {
 // Drops packets until the rest fit.
 pub fn Queue.shed(edit self, policy: Policy) {
   claim identical(@wire, old @wire)
-  claim every activity: Activity {
-    @lane(activity).record.offered == old @lane(activity).record.offered
-  }
-
+  claim @has_same_traffic(old self)
   claim @load() <= policy.room
   claim if old @load() <= policy.room { identical(self, old self) }
 
   while @waiting_bytes() > policy.room {
     activity = next_to_drop(@lanes, policy.is_fair) else return
-    @lanes[Int(activity)].drop_newest()
+    @drop_newest(activity)
   }
+}
+
+fn Queue.drop_newest(edit self, activity: Activity) {
+  claim identical(@wire, old @wire) and @has_same_traffic(old self)
+
+  @lanes[Int(activity)].drop_newest()
 }
 
 // Runs the wire for as long as it takes to send this many bytes.
 pub fn Queue.drain(edit self, bytes: Size, is_fair: Bool) {
   claim @wire.clock == old @wire.clock + bytes
   claim @wire.sent.sum() <= old @wire.sent.sum() + bytes
+  claim @wire.sent.sum() == old @wire.sent.sum() + bytes or @is_idle()
+  claim @has_same_traffic(old self) and @has_same_drops(old self)
 
   var left = bytes
   while left > 0 {
+    invariant @wire.sent.sum() + left == old @wire.sent.sum() + bytes or (left == 0 and @is_idle())
+
     if @sender is none { @start_next(is_fair) }
     if @sender is some(activity) {
       left -= @send(activity, left)
@@ -142,7 +167,7 @@ fn Queue.send(edit self, activity: Activity, limit: Size) -> Size {
 }
 
 fn Queue.rest(edit self, bytes: Size) {
-  proved require @sender is none and every lane in @lanes { lane.waiting.is_empty() }
+  proved require @is_idle()
   claim @wire.clock == old @wire.clock + bytes and @wire.sent == old @wire.sent
 
   @wire.rest(bytes)
