@@ -29,6 +29,8 @@ expect Activity.backup.title() == "Sam's photo backup"
 pub type Running { flags: [Bool; activity_count] = [false; activity_count] }
 
 pub fn Running.of(activities: [Activity]) -> Running {
+  claim every activity: Activity { result.has(activity) == activities.has(activity) }
+
   var running = Running {}
   for activity in activities { running.flags[Int(activity)] = true }
   running

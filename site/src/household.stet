@@ -3,6 +3,7 @@
 import ./family { Activity, Running, activity_count }
 import ./history { History }
 import ./network/link { Link }
+import ./network/queue { Policy }
 import ./settings { Direction, Plan, Settings }
 import ./traffic/flow { Flow, habit }
 
@@ -22,6 +23,15 @@ pub type Household {
     @links[Int(direction)].capacity == @plan.capacity(direction)
       and @links[Int(direction)].ms == @ms
   }
+  claim every activity: Activity { is_connected(@flows[Int(activity)], activity, @links) }
+
+// Whether the router has been offered every packet that an activity has sent, and no others.
+spec fn is_connected(flow: Flow, activity: Activity, links: [Link; 2]) -> Bool {
+  flow.activity == activity and every direction: Direction {
+    links[Int(direction)].record(activity).offered.map(arrival => arrival.packet)
+      == flow.sent.going(direction)
+  }
+}
 
 pub fn Household.new(plan: Plan) -> Household {
   claim result.plan == plan and result.ms == 0
@@ -39,6 +49,7 @@ pub fn Household.flow(self, activity: Activity) -> read Flow { @flows[Int(activi
 pub fn Household.tick(edit self, running: Running, settings: Settings) {
   claim @plan == old @plan and @lived == old @lived + [running]
   claim every activity: Activity { @flows[Int(activity)].is_running == running.has(activity) }
+  claim every activity: Activity { @flow(activity).kept_its_habit(old @flow(activity), old @ms) }
 
   for activity in Activity.all { @flows[Int(activity)].set_running(running.has(activity)) }
   @send(running, settings)
@@ -51,18 +62,44 @@ pub fn Household.tick(edit self, running: Running, settings: Settings) {
 }
 
 fn Household.send(edit self, running: Running, settings: Settings) {
+  claim every activity: Activity {
+    @flow(activity).is_running == old @flow(activity).is_running
+      and @flow(activity).kept_its_habit(old @flow(activity), @ms)
+  }
+
   policy = settings.policy()
 
   // The activities take turns to go first, so that none always gets the last room in a queue.
   for turn in 0..activity_count {
+    invariant every other: Activity {
+      if (Int(other) - @ms).floor_mod(activity_count) < turn {
+        @flow(other).is_running == old @flow(other).is_running
+          and @flow(other).kept_its_habit(old @flow(other), @ms)
+      } else {
+        identical(@flow(other), old @flow(other))
+      }
+    }
+
     activity = Activity.all[(@ms + turn) % activity_count]
     cap = share_of_cap(activity, running, settings, @plan)
-    @flows[Int(activity)].tick(
-      @ms,
-      cap,
-      (direction, packet) => @links[Int(direction)].offer(packet, policy),
-    )
+    send_from(edit @flows[Int(activity)], edit @links, @ms, cap, policy)
   }
+}
+
+fn send_from(edit flow: Flow, edit links: [Link; 2], ms: Int, cap: Int?, policy: Policy) {
+  proved require is_connected(flow, flow.activity, links)
+  claim is_connected(flow, old flow.activity, links)
+  claim flow.is_running == old flow.is_running and flow.kept_its_habit(old flow, ms)
+  claim every direction: Direction {
+    (link, before) = (links[Int(direction)], (old links)[Int(direction)])
+    link.capacity == before.capacity and link.ms == before.ms and every activity: Activity {
+      link.record(activity).delivered == before.record(activity).delivered
+        and (activity == flow.activity
+          or link.record(activity).offered == before.record(activity).offered)
+    }
+  }
+
+  flow.tick(ms, cap, (direction, packet) => links[Int(direction)].offer(packet, policy))
 }
 
 // The bulk transfers that are running in one direction share its cap equally.
@@ -75,6 +112,11 @@ fn share_of_cap(activity: Activity, running: Running, settings: Settings, plan: 
 }
 
 fn Household.receive(edit self, direction: Direction) {
+  claim every activity: Activity {
+    @flow(activity).is_running == old @flow(activity).is_running
+      and identical(@flow(activity).sent, old @flow(activity).sent)
+  }
+
   edit link = @links[Int(direction)]
   for activity in Activity.all {
     edit tally = @history.open.tally(direction, activity)

@@ -21,7 +21,16 @@ pub fn Plan.megabits(self, direction: Direction) -> Int {
   if direction == :up { @up_megabits } else { @down_megabits }
 }
 
-pub fn Plan.capacity(self, direction: Direction) -> Capacity { @megabits(direction) * 125 }
+pub fn Plan.capacity(self, direction: Direction) -> Capacity {
+  // In a second, that's just as many bits as the plan promises.
+  claim result * 8 * 1000
+    == 1_000_000 * match direction {
+      :up => @up_megabits
+      :down => @down_megabits
+    }
+
+  @megabits(direction) * 125
+}
 
 pub const largest_queue_step = 6
 pub const uncapped = 100

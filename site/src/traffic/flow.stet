@@ -1,12 +1,14 @@
 // What each activity sends, from both of its ends.
 import ../family { Activity }
-import ../network/packet { Packet, PacketSize }
+import ../network/packet { Contents, Packet, PacketSize }
 import ../settings { Direction }
 import ./film { Player }
 import ./transfer { Receiver, Sender, piece_size, receipt_size }
 
+pub type Beat = Int where it > 0
+
 // A steady activity sends both ways on a fixed beat, whatever becomes of its packets.
-pub type Habit = steady(size: PacketSize, every_ms: Int) | bulk(Direction) | streaming
+pub type Habit = steady(size: PacketSize, every_ms: Beat) | bulk(Direction) | streaming
 
 pub table habit(activity: Activity) -> Habit {
   :call            => :steady(1250, 10)
@@ -25,15 +27,38 @@ pub fn sends_receipts(activity: Activity, direction: Direction) -> Bool {
   }
 }
 
+// Every packet that an activity has sent, in each direction. This exists only for the proofs.
+pub spec data Sent { up: List<Packet>, down: List<Packet> }
+
+pub spec fn Sent.going(self, direction: Direction) -> [Packet] {
+  if direction == :up { @up } else { @down }
+}
+
 pub type Flow {
-  activity: Activity,
+  pub readonly activity: Activity,
   pub readonly is_running: Bool = false,
   sender: Sender = Sender(),
   receiver: Receiver = Receiver(),
   pub readonly player: Player = Player(),
+  pub readonly sent: ProofOnly<Sent> = proof_only(Sent { up: [], down: [] }),
 }
 
 pub fn Flow.new(activity: Activity) -> Flow { Flow { activity } }
+
+// Whether an activity has sent what it should in one millisecond. If it's off that's nothing, and a
+// call or a game keeps its beat whatever the router does.
+pub spec fn Flow.kept_its_habit(self, earlier: Flow, ms: Int) -> Bool {
+  every direction: Direction {
+    (before, after) = (earlier.sent.going(direction), @sent.going(direction))
+    match habit(@activity) {
+      _ if not @is_running => after == before
+      :steady(size, every_ms) => after
+        == before
+          + if ms.floor_mod(every_ms) == 0 { [Packet { activity: @activity, size }] } else { [] }
+      else => true
+    }
+  }
+}
 
 pub fn Flow.set_running(edit self, is_running: Bool) {
   if is_running == @is_running { return }
@@ -48,7 +73,7 @@ pub fn Flow.tick(edit self, now_ms: Int, cap: Int?, post: fn(Direction, Packet))
   match habit(@activity) {
     :steady(size, every_ms) => {
       if now_ms % every_ms != 0 { return }
-      for direction in Direction.all { post(direction, Packet { activity: @activity, size }) }
+      for direction in Direction.all { @send(direction, size, :moment, post) }
     }
     :bulk(direction) => @transfer(direction, now_ms, cap, post)
     :streaming => {
@@ -68,15 +93,32 @@ fn Flow.transfer(
   cap: Int?,
   post: fn(Direction, Packet),
 ) {
-  activity = @activity
   @sender.tick(cap)
-  while @sender.next_piece(now_ms, habit(activity) is :bulk(_)) is some(contents) {
-    post(direction, Packet { activity, size: piece_size, contents })
+  while @sender.next_piece(now_ms, habit(@activity) is :bulk(_)) is some(contents) {
+    @send(direction, piece_size, contents, post)
   }
 
   if @receiver.next_receipt(now_ms) is some(contents) {
-    post(direction.opposite(), Packet { activity, size: receipt_size, contents })
+    @send(direction.opposite(), receipt_size, contents, post)
   }
+}
+
+fn Flow.send(
+  edit self,
+  direction: Direction,
+  size: PacketSize,
+  contents: Contents,
+  post: fn(Direction, Packet),
+) {
+  packet = Packet { activity: @activity, size, contents }
+  @sent = proof_only(
+    if direction == :up {
+      Sent { ..@sent, up: @sent.up + [packet] }
+    } else {
+      Sent { ..@sent, down: @sent.down + [packet] }
+    }
+  )
+  post(direction, packet)
 }
 
 pub fn Flow.hear(edit self, packet: Packet, now_ms: Int) {
