@@ -1,4 +1,4 @@
-import ./history { History }
+import ./history { Sample }
 import ./settings { Direction }
 
 type Moments = Int where 0 <= it <= 200
@@ -20,11 +20,11 @@ fn play(steps: [Step], settings: Settings) -> Evening {
   evening
 }
 
-fn outcome(household: Household) -> (History, List<Int>) {
+fn outcome(household: Household) -> (List<Sample>, List<Int>) {
   lanes = Direction.all.flat_map(
     direction => household.link(direction).queue.lanes.map(lane => lane.offered)
   )
-  (household.history, lanes)
+  (household.history.samples.map(sample => sample.value) + [household.history.open], lanes)
 }
 
 test "a replay is, to the packet, the evening that its settings would have given" (

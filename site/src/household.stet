@@ -12,7 +12,7 @@ pub type Household {
   pub readonly ms: Int = 0,
   links: [Link; 2],
   flows: [Flow; activity_count],
-  pub readonly history: History = History {},
+  pub readonly history: History = History(),
   counted_drops: [[Int; activity_count]; 2] = [[0; activity_count]; 2],
   // What was going on in each millisecond so far. This exists only for the proofs.
   pub readonly lived: ProofOnly<List<Running>> = proof_only([]),
