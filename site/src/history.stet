@@ -110,6 +110,17 @@ pub type History {
 
 pub fn History.new() -> History { History {} }
 
+// Whether one more millisecond has been measured, and no finished sample has changed.
+pub spec fn History.is_a_ms_after(self, earlier: History) -> Bool {
+  if earlier.open.ms + 1 < sample_ms {
+    @open.ms == earlier.open.ms + 1 and identical(@finished, earlier.finished)
+  } else {
+    @open.ms == 0
+      and @finished.size == earlier.finished.size + 1
+      and identical(@finished[..earlier.finished.size], earlier.finished)
+  }
+}
+
 // Everything that has been tallied since the evening began.
 pub spec fn History.total(self, direction: Direction, activity: Activity, measure: Measure) -> Int {
   sum_of(@finished, direction, activity, measure) + @open.tally(direction, activity).of(measure)

@@ -1,7 +1,7 @@
 // A whole household on its connection. It has no chance in it and reads no clock, so the same
 // activities and settings always give the same evening.
 import ./family { Activity, Running, activity_count }
-import ./history { History }
+import ./history { History, Measure, Tally, sample_ms, true_measure }
 import ./network/link { Link }
 import ./network/queue { Policy }
 import ./settings { Direction, Plan, Settings }
@@ -24,6 +24,16 @@ pub type Household {
       and @links[Int(direction)].ms == @ms
   }
   claim every activity: Activity { is_connected(@flows[Int(activity)], activity, @links) }
+  // The history's tallies, which every figure comes from, are of just what the lanes delivered.
+  claim every direction: Direction, activity: Activity, measure: Measure {
+    @history.total(direction, activity, measure) == true_measure(
+      @links[Int(direction)].record(activity).delivered,
+      @counted_drops[Int(direction)][Int(activity)],
+      measure,
+    )
+  }
+  claim every sample in @history.finished { sample.ms == sample_ms }
+  claim 0 <= @history.open.ms < sample_ms
 
 // Whether the router has been offered every packet that an activity has sent, and no others.
 spec fn is_connected(flow: Flow, activity: Activity, links: [Link; 2]) -> Bool {
@@ -45,11 +55,22 @@ pub fn Household.link(self, direction: Direction) -> read Link { @links[Int(dire
 
 pub fn Household.flow(self, activity: Activity) -> read Flow { @flows[Int(activity)] }
 
+// Whether each packet that's due at the far end has been delivered, and each drop has been tallied.
+spec fn Household.is_up_to_date(self, direction: Direction, activity: Activity) -> Bool {
+  not @link(direction).has_due(activity)
+    and @counted_drops[Int(direction)][Int(activity)]
+      == @link(direction).record(activity).dropped.size
+}
+
 // Lives through one millisecond.
 pub fn Household.tick(edit self, running: Running, settings: Settings) {
   claim @plan == old @plan and @lived == old @lived + [running]
   claim every activity: Activity { @flows[Int(activity)].is_running == running.has(activity) }
   claim every activity: Activity { @flow(activity).kept_its_habit(old @flow(activity), old @ms) }
+  claim every direction: Direction, activity: Activity { @is_up_to_date(direction, activity) }
+
+  // What happens in this millisecond goes in the sample that's open, and in no earlier one.
+  claim @history.is_a_ms_after(old @history)
 
   for activity in Activity.all { @flows[Int(activity)].set_running(running.has(activity)) }
   @send(running, settings)
@@ -117,21 +138,53 @@ fn Household.receive(edit self, direction: Direction) {
       and identical(@flow(activity).sent, old @flow(activity).sent)
   }
 
-  edit link = @links[Int(direction)]
-  for activity in Activity.all {
-    edit tally = @history.open.tally(direction, activity)
-    while link.deliver(activity) is some(trip) {
-      @flows[Int(activity)].hear(trip.packet, @ms)
-      tally.count_delivery(trip)
-    }
+  claim every activity: Activity { @is_up_to_date(direction, activity) }
+  claim every other: Direction, activity: Activity {
+    if (old self).is_up_to_date(other, activity) { @is_up_to_date(other, activity) }
+  }
 
+  claim identical(@history.finished, old @history.finished)
+    and @history.open.ms == old @history.open.ms
+
+  for at, activity in Activity.all {
+    invariant every done in Activity.all[..at] { @is_up_to_date(direction, done) }
+
+    edit link = @links[Int(direction)]
+    edit tally = @history.open.tally(direction, activity)
+    deliver_to(edit @flows[Int(activity)], edit link, edit tally, @ms)
     dropped = link.queue.lane(activity).dropped
     tally.dropped += dropped - @counted_drops[Int(direction)][Int(activity)]
     @counted_drops[Int(direction)][Int(activity)] = dropped
   }
 }
 
+fn deliver_to(edit flow: Flow, edit link: Link, edit tally: Tally, ms: Int) {
+  spec activity = old flow.activity
+  claim not link.has_due(activity)
+  claim every measure: Measure {
+    tally.of(measure) - old tally.of(measure)
+      == true_measure(link.record(activity).delivered, 0, measure)
+        - true_measure(old link.record(activity).delivered, 0, measure)
+  }
+
+  claim flow.activity == activity
+    and flow.is_running == old flow.is_running
+    and identical(flow.sent, old flow.sent)
+  claim link.ms == old link.ms and link.capacity == old link.capacity
+  claim link.record(activity).offered == old link.record(activity).offered
+  claim every other: Activity {
+    other == activity or identical(link.queue.lane(other), old link.queue.lane(other))
+  }
+
+  while link.deliver(flow.activity) is some(trip) {
+    flow.hear(trip.packet, ms)
+    tally.count_delivery(trip)
+  }
+}
+
 fn Household.measure(edit self, running: Running, settings: Settings) {
+  claim @history.is_a_ms_after(old @history)
+
   edit sample = @history.open
   sample.settings = settings
   for activity in Activity.all {

@@ -83,6 +83,21 @@ test "whatever the family does, every packet ends up in the history, and the que
     for _ in 0..spell.quarter_seconds * 250 { home.tick(Running.of(activities), spell.settings) }
   }
 
+  expect_all_tallied(edit home)
+}
+
+test "packets that wait behind a whole megabyte end up in the history too" {
+  var home = Household(:family)
+  live_through(edit home, 20, [:call, :sync, :backup], Settings { queue_step: 6 })
+  expect home.history.samples.any(
+    sample => sample.tally(:up, :call).blame.total()
+      > 1_000_000 * sample.tally(:up, :call).delivered
+  )
+  expect_all_tallied(edit home)
+}
+
+// Lets the queues empty, and then checks the history against the lanes and the line's capacity.
+fn expect_all_tallied(edit home: Household) {
   live_through(edit home, 3, [], Settings { queue_step: 6 })
   total = home.history.last(60_000)
   for direction in Direction.all {
@@ -90,6 +105,12 @@ test "whatever the family does, every packet ends up in the history, and the que
       (lane, tally) = (home.link(direction).queue.lane(activity), total.tally(direction, activity))
       expect lane.on_its_way() == 0 and lane.offered == tally.delivered + tally.dropped
       expect tally.bytes == lane.sent_bytes
+    }
+
+    // A packet counts when it arrives, so a sample can have all but a byte of one from before it.
+    for sample in home.history.samples {
+      bytes = Activity.all.sum(activity => sample.tally(direction, activity).bytes)
+      expect bytes < home.plan.megabits(direction) * 1_000_000 / 8 / 4 + 1500
     }
   }
 }

@@ -64,6 +64,11 @@ pub fn Link.tick(edit self, policy: Policy) {
   @ms += 1
 }
 
+// Whether one of an activity's packets has reached the far end, and hasn't been handed over.
+pub spec fn Link.has_due(self, activity: Activity) -> Bool {
+  @queue.lane(activity).next_to_arrive((@ms - crossing_ms) * @capacity) is not none
+}
+
 // Delivers an activity's next packet, if that has reached the far end.
 pub fn Link.deliver(edit self, activity: Activity) -> Trip? {
   claim @ms == old @ms and @capacity == old @capacity and @sent_bytes() == old @sent_bytes()
@@ -75,6 +80,10 @@ pub fn Link.deliver(edit self, activity: Activity) -> Trip? {
       some(trip) if other == activity => old @record(other).with_delivered(trip)
       else => old @record(other)
     }
+  }
+
+  claim every other: Activity {
+    other == activity or identical(@queue.lane(other), old @queue.lane(other))
   }
 
   // It's handed over once its last byte has had time to cross, and not before.
