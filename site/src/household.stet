@@ -55,6 +55,13 @@ pub fn Household.link(self, direction: Direction) -> read Link { @links[Int(dire
 
 pub fn Household.flow(self, activity: Activity) -> read Flow { @flows[Int(activity)] }
 
+// The link that the page reads is the one that has that direction's capacity and traffic.
+pub proof fn shows_the_right_link(household: Household, direction: Direction, activity: Activity) {
+  claim household.link(direction).capacity == household.plan.capacity(direction)
+  claim household.link(direction).record(activity).offered.size
+    == household.flow(activity).sent.going(direction).size
+}
+
 // Whether each packet that's due at the far end has been delivered, and each drop has been tallied.
 spec fn Household.is_up_to_date(self, direction: Direction, activity: Activity) -> Bool {
   not @link(direction).has_due(activity)

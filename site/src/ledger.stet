@@ -18,6 +18,9 @@ pub Account is fields.Fields
 pub fn account_of(direction: Direction, link: Link) -> Account {
   claim result.sent == result.delivered + result.dropped + result.on_the_way
   claim result.sent == link.queue.lanes.sum(lane => lane.record.offered.size)
+  claim result.delivered == link.queue.lanes.sum(lane => lane.record.delivered.size)
+  claim result.dropped == link.queue.lanes.sum(lane => lane.record.dropped.size)
+  claim result.direction == direction
 
   var account = Account {
     direction,
@@ -44,5 +47,9 @@ fn used_percent(link: Link) -> F64 {
 }
 
 pub fn accounts(household: Household) -> List<Account> {
+  claim identical(result, [
+    account_of(:up, household.link(:up)), account_of(:down, household.link(:down)),
+  ])
+
   Direction.all.map(direction => account_of(direction, household.link(direction)))
 }
