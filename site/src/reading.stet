@@ -17,12 +17,51 @@ pub data Reading {
   lost_percent: F64,
 }
 
+// How long these bytes held up each of so many packets, in whole microseconds. A line sends a bit a
+// microsecond for each megabit of its speed.
+spec fn hold_up(bytes: Int, packets: Int, megabits: Int) -> Int {
+  opaque
+
+  if packets == 0 { 0 } else { bytes * 8 / (packets * megabits) }
+}
+
+// The microseconds of an average round trip's wait during which `cause` was being sent.
+pub spec fn share_of(cause: Activity, up: Tally, down: Tally, plan: Plan) -> Int {
+  hold_up(up.blame.on(cause), up.delivered, plan.megabits(:up))
+    + hold_up(down.blame.on(cause), down.delivered, plan.megabits(:down))
+}
+
+// The microseconds of its whole wait.
+spec fn whole_wait(up: Tally, down: Tally, plan: Plan) -> Int {
+  hold_up(up.blame.bytes.sum(), up.delivered, plan.megabits(:up))
+    + hold_up(down.blame.bytes.sum(), down.delivered, plan.megabits(:down))
+}
+
+// Whether each activity that had a share of the wait is listed just once, with that share.
+pub spec fn are_the_shares(causes: [Cause], up: Tally, down: Tally, plan: Plan) -> Bool {
+  (every cause in causes {
+    cause.microseconds == share_of(cause.activity, up, down, plan)
+  })
+    and every activity: Activity {
+      causes.count(cause => cause.activity == activity)
+        == Int(share_of(activity, up, down, plan) > 0)
+    }
+}
+
 pub fn reading_of(activity: Activity, sample: Sample, plan: Plan) -> Reading {
+  spec going_up = sample.tally(:up, activity)
+  spec going_down = sample.tally(:down, activity)
+  claim are_the_shares(result.causes, going_up, going_down, plan)
+
+  // The wait is to the nearest millisecond. The shares add up to it, but for that rounding and the
+  // fractions of a microsecond that each has lost.
+  claim -500 <= whole_wait(going_up, going_down, plan) - result.wait_ms * 1000 < 500
+  claim -510 <= result.causes.sum(cause => cause.microseconds) - result.wait_ms * 1000 < 500
+
   (up, down) = (sample.tally(:up, activity), sample.tally(:down, activity))
-  up_wait = average(up.blame.total(), up, plan.capacity(:up))
-  down_wait = average(down.blame.total(), down, plan.capacity(:down))
-  on_the_wire =
-    average(up.bytes, up, plan.capacity(:up)) + average(down.bytes, down, plan.capacity(:down))
+  up_wait = average(up.blame.total(), up, plan, :up)
+  down_wait = average(down.blame.total(), down, plan, :down)
+  on_the_wire = average(up.bytes, up, plan, :up) + average(down.bytes, down, plan, :down)
   delay_ms = to_ms(up_wait + down_wait + on_the_wire) + 2 * crossing_ms
   dropped = up.dropped + down.dropped
   Reading {
@@ -40,6 +79,9 @@ pub fn reading_of(activity: Activity, sample: Sample, plan: Plan) -> Reading {
 
 // The largest cause is first.
 fn causes_of(up: Tally, down: Tally, plan: Plan) -> List<Cause> {
+  claim are_the_shares(result, up, down, plan)
+  claim 0 <= whole_wait(up, down, plan) - result.sum(cause => cause.microseconds) <= 10
+
   // Nobody is named unless some of their bytes were sent during a wait.
   claim every cause in result {
     up.blame.on(cause.activity) != 0 or down.blame.on(cause.activity) != 0
@@ -48,22 +90,72 @@ fn causes_of(up: Tally, down: Tally, plan: Plan) -> List<Cause> {
   claim every i in 1..result.size { result[i - 1].microseconds >= result[i].microseconds }
 
   var causes = List<Cause>()
-  for activity in Activity.all {
-    microseconds = average(up.blame.on(activity), up, plan.capacity(:up))
-      + average(down.blame.on(activity), down, plan.capacity(:down))
+  for at, activity in Activity.all {
+    invariant every cause in causes {
+      cause.microseconds == share_of(cause.activity, up, down, plan)
+    }
+
+    invariant every other: Activity {
+      causes.count(cause => cause.activity == other)
+        == Int(Int(other) < at and share_of(other, up, down, plan) > 0)
+    }
+
+    invariant causes.sum(cause => cause.microseconds)
+      == Activity.all[..at].sum(other => share_of(other, up, down, plan))
+
+    microseconds = average(up.blame.on(activity), up, plan, :up)
+      + average(down.blame.on(activity), down, plan, :down)
     if microseconds > 0 { causes.push(Cause { activity, microseconds }) }
   }
 
+  proof loses_little(up.blame.bytes, up.delivered, plan.megabits(:up))
+  proof loses_little(down.blame.bytes, down.delivered, plan.megabits(:down))
   causes.sort_by(cause => -cause.microseconds)
   causes
 }
 
-// The microseconds that it takes to send these bytes, for each packet that was delivered.
-fn average(bytes: Int, tally: Tally, capacity: Int) -> Int {
-  if tally.delivered == 0 { 0 } else { bytes * 1000 / (tally.delivered * capacity) }
+// Rounding the shares down loses less than a microsecond for each.
+proof fn loses_little(shares: [Size], packets: Size, megabits: Int) {
+  require megabits > 0 and shares.size > 0
+  claim 0
+    <= hold_up(shares.sum(), packets, megabits)
+      - shares.sum(bytes => hold_up(bytes, packets, megabits))
+    < shares.size
+  claim every bytes in shares { hold_up(bytes, packets, megabits) >= 0 }
+
+  if shares.size > 1 {
+    loses_little(shares[1..], packets, megabits)
+    adds_up(shares[0], shares[1..].sum(), packets, megabits)
+  }
 }
 
-pub fn to_ms(microseconds: Int) -> Int { (microseconds + 500) / 1000 }
+proof fn adds_up(a: Int, b: Int, packets: Size, megabits: Int) {
+  require a >= 0 and b >= 0 and megabits > 0
+  claim 0
+    <= hold_up(a + b, packets, megabits)
+      - hold_up(a, packets, megabits)
+      - hold_up(b, packets, megabits)
+    <= 1
+}
+
+// The microseconds that it takes to send these bytes, for each packet that was delivered.
+fn average(bytes: Int, tally: Tally, plan: Plan, direction: Direction) -> Int {
+  claim result == hold_up(bytes, tally.delivered, plan.megabits(direction)) by {
+    cases plan
+    cases direction
+  }
+
+  claim bytes < 0 or result >= 0
+
+  if tally.delivered == 0 { 0 } else { bytes * 1000 / (tally.delivered * plan.capacity(direction)) }
+}
+
+// To the nearest millisecond.
+pub fn to_ms(microseconds: Int) -> Int {
+  claim if microseconds >= 0 { -500 <= microseconds - result * 1000 < 500 }
+
+  (microseconds + 500) / 1000
+}
 
 // How fast an activity's packets arrived, or none if it was off throughout. This is over the whole
 // stretch, since packets go on arriving after their activity has stopped.

@@ -1,7 +1,7 @@
 // An account of a wait: how many bytes of each activity were sent while it lasted.
 import ../family { Activity, activity_count }
 
-pub data Blame { bytes: [Int; activity_count] = [0; activity_count] }
+pub data Blame { bytes: [Size; activity_count] = [0; activity_count] }
 
 pub fn Blame.on(self, activity: Activity) -> Int { @bytes[Int(activity)] }
 

@@ -11,7 +11,7 @@ data Passenger {
   activity: Activity,
   size: Int,
   sent: Int = 0,
-  blame: [Int; activity_count] = [0; activity_count],
+  blame: [Size; activity_count] = [0; activity_count],
 }
 
 data Model {

@@ -11,7 +11,7 @@ const rush: List<(Activity, Int)> = [
   (:backup, 1500), (:backup, 1500), (:sync, 1000), (:backup, 1500), (:game, 200),
 ]
 
-fn blame_for(activity: Activity, policy: Policy, arrivals: [(Activity, Int)]) -> [Int; 6]? {
+fn blame_for(activity: Activity, policy: Policy, arrivals: [(Activity, Int)]) -> [Size; 6]? {
   var queue = filled(policy, arrivals)
   queue.drain(10_000, policy.is_fair)
   queue.deliver(activity, 10_000)?.wait.blame.bytes
