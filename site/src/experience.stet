@@ -80,6 +80,12 @@ pub table word_for(activity: Activity, mood: Mood) -> Str {
 
 // `is_running` comes from the diary, which hears of a start or a stop before the household does.
 pub fn experience_of(activity: Activity, is_running: Bool, household: Household) -> Experience {
+  claim result.activity == activity
+  claim identical(
+    result.reading,
+    reading_of(activity, household.history.last(recent_ms), household.plan),
+  )
+
   reading = reading_of(activity, household.history.last(recent_ms), household.plan)
   flow = household.flow(activity)
   mood: Mood = match activity {

@@ -22,6 +22,9 @@ pub data Reading {
 spec fn hold_up(bytes: Int, packets: Int, megabits: Int) -> Int {
   opaque
 
+  require megabits > 0
+  claim if bytes >= 0 and packets >= 0 { result >= 0 }
+
   if packets == 0 { 0 } else { bytes * 8 / (packets * megabits) }
 }
 
@@ -48,10 +51,17 @@ pub spec fn are_the_shares(causes: [Cause], up: Tally, down: Tally, plan: Plan) 
     }
 }
 
+pub spec fn is_largest_first(causes: [Cause]) -> Bool {
+  every later in 0..causes.size {
+    every earlier in 0..later { causes[earlier].microseconds >= causes[later].microseconds }
+  }
+}
+
 pub fn reading_of(activity: Activity, sample: Sample, plan: Plan) -> Reading {
   spec going_up = sample.tally(:up, activity)
   spec going_down = sample.tally(:down, activity)
   claim are_the_shares(result.causes, going_up, going_down, plan)
+    and is_largest_first(result.causes)
 
   // The wait is to the nearest millisecond. The shares add up to it, but for that rounding and the
   // fractions of a microsecond that each has lost.
@@ -59,6 +69,7 @@ pub fn reading_of(activity: Activity, sample: Sample, plan: Plan) -> Reading {
   claim -510 <= result.causes.sum(cause => cause.microseconds) - result.wait_ms * 1000 < 500
 
   (up, down) = (sample.tally(:up, activity), sample.tally(:down, activity))
+  proof shares_make_the_whole(up, down, plan)
   up_wait = average(up.blame.total(), up, plan, :up)
   down_wait = average(down.blame.total(), down, plan, :down)
   on_the_wire = average(up.bytes, up, plan, :up) + average(down.bytes, down, plan, :down)
@@ -77,17 +88,16 @@ pub fn reading_of(activity: Activity, sample: Sample, plan: Plan) -> Reading {
   }
 }
 
-// The largest cause is first.
 fn causes_of(up: Tally, down: Tally, plan: Plan) -> List<Cause> {
   claim are_the_shares(result, up, down, plan)
-  claim 0 <= whole_wait(up, down, plan) - result.sum(cause => cause.microseconds) <= 10
+  claim result.sum(cause => cause.microseconds) == all_shares(up, down, plan)
 
   // Nobody is named unless some of their bytes were sent during a wait.
   claim every cause in result {
     up.blame.on(cause.activity) != 0 or down.blame.on(cause.activity) != 0
   }
 
-  claim every i in 1..result.size { result[i - 1].microseconds >= result[i].microseconds }
+  claim is_largest_first(result)
 
   var causes = List<Cause>()
   for at, activity in Activity.all {
@@ -108,10 +118,19 @@ fn causes_of(up: Tally, down: Tally, plan: Plan) -> List<Cause> {
     if microseconds > 0 { causes.push(Cause { activity, microseconds }) }
   }
 
-  proof loses_little(up.blame.bytes, up.delivered, plan.megabits(:up))
-  proof loses_little(down.blame.bytes, down.delivered, plan.megabits(:down))
   causes.sort_by(cause => -cause.microseconds)
   causes
+}
+
+spec fn all_shares(up: Tally, down: Tally, plan: Plan) -> Int {
+  Activity.all.sum(activity => share_of(activity, up, down, plan))
+}
+
+proof fn shares_make_the_whole(up: Tally, down: Tally, plan: Plan) {
+  claim 0 <= whole_wait(up, down, plan) - all_shares(up, down, plan) <= 10
+
+  loses_little(up.blame.bytes, up.delivered, plan.megabits(:up))
+  loses_little(down.blame.bytes, down.delivered, plan.megabits(:down))
 }
 
 // Rounding the shares down loses less than a microsecond for each.
@@ -121,7 +140,6 @@ proof fn loses_little(shares: [Size], packets: Size, megabits: Int) {
     <= hold_up(shares.sum(), packets, megabits)
       - shares.sum(bytes => hold_up(bytes, packets, megabits))
     < shares.size
-  claim every bytes in shares { hold_up(bytes, packets, megabits) >= 0 }
 
   if shares.size > 1 {
     loses_little(shares[1..], packets, megabits)
@@ -144,8 +162,6 @@ fn average(bytes: Int, tally: Tally, plan: Plan, direction: Direction) -> Int {
     cases plan
     cases direction
   }
-
-  claim bytes < 0 or result >= 0
 
   if tally.delivered == 0 { 0 } else { bytes * 1000 / (tally.delivered * plan.capacity(direction)) }
 }

@@ -1,7 +1,7 @@
 // The last minute, as columns and stretches to draw. Column 0 is a minute ago.
 import ./family { Activity, activity_count }
 import ./history { Sample, kept_samples }
-import ./reading { reading_of }
+import ./reading { reading_of, share_of }
 import ./settings { Plan, Settings }
 
 pub type Samples = Deque<Frozen<Sample>>
@@ -10,14 +10,49 @@ pub type Samples = Deque<Frozen<Sample>>
 pub data Column { at: Int, waits: [Int; activity_count] }
 
 pub fn columns(samples: Samples, activity: Activity, plan: Plan) -> List<Column> {
-  List.filled_by(samples.size, i => {
-    var waits = [0; activity_count]
-    for cause in reading_of(activity, samples[i], plan).causes {
-      waits[Int(cause.activity)] = cause.microseconds
+  claim result.size == samples.size
+  claim every i, column in result {
+    column.at == kept_samples - samples.size + i
+      and are_its_waits(column.waits, activity, samples[i], plan)
+  }
+
+  List.filled_by(samples.size, i => Column {
+    at: kept_samples - samples.size + i,
+    waits: waits_in(samples[i], activity, plan),
+  })
+}
+
+spec fn are_its_waits(
+  waits: [Int; activity_count],
+  activity: Activity,
+  sample: Sample,
+  plan: Plan,
+) -> Bool {
+  every cause: Activity {
+    waits[Int(cause)]
+      == share_of(cause, sample.tally(:up, activity), sample.tally(:down, activity), plan)
+  }
+}
+
+fn waits_in(sample: Sample, activity: Activity, plan: Plan) -> [Int; activity_count] {
+  claim are_its_waits(result, activity, sample, plan)
+
+  var waits = [0; activity_count]
+  causes = reading_of(activity, sample, plan).causes
+  for at, cause in causes {
+    invariant every other: Activity {
+      waits[Int(other)]
+        == if causes[..at].count(done => done.activity == other) == 0 {
+          0
+        } else {
+          share_of(other, sample.tally(:up, activity), sample.tally(:down, activity), plan)
+        }
     }
 
-    Column { at: kept_samples - samples.size + i, waits }
-  })
+    waits[Int(cause.activity)] = cause.microseconds
+  }
+
+  waits
 }
 
 // A round number of milliseconds for the top of the chart.

@@ -14,6 +14,12 @@ pub type Trouble = held_up(List<Cause>) | losing_packets | short_of_speed | reco
 pub type Verdict = quiet | smooth | troubled(Experience, Trouble)
 
 pub fn verdict_on(experiences: [Experience]) -> Verdict {
+  claim if result is :troubled(victim, trouble) {
+    victim.mood.is_troubled()
+      and (any experience in experiences { identical(experience, victim) })
+      and if trouble is :held_up(named) { is_fair_to_name(named, victim) }
+  }
+
   for activity in sensitive {
     experience = experiences.first_where(it => it.activity == activity) else continue
     if experience.mood.is_troubled() { return :troubled(experience, trouble_of(experience)) }
@@ -22,12 +28,24 @@ pub fn verdict_on(experiences: [Experience]) -> Verdict {
   if experiences.all(experience => experience.mood == :off) { :quiet } else { :smooth }
 }
 
-fn trouble_of(experience: Experience) -> Trouble {
-  claim if result is :held_up(named) {
-    every cause in named {
-      experience.reading.causes.has(cause) and cause.activity != experience.activity
+// Whether all who are named are among the victim's causes, with the same shares, and none is named
+// while another who cost more is let off. What they cost is then part of the wait, and no more.
+spec fn is_fair_to_name(named: [Cause], victim: Experience) -> Bool {
+  causes = victim.reading.causes
+  (every cause in named { causes.has(cause) and cause.activity != victim.activity })
+    and (every cause in named, other in causes {
+      other.activity == victim.activity
+        or other.microseconds < cause.microseconds
+        or named.has(other)
+    })
+    and if every cause in causes { cause.microseconds >= 0 } {
+      not named.is_empty()
+        and named.sum(cause => cause.microseconds) <= causes.sum(cause => cause.microseconds)
     }
-  }
+}
+
+fn trouble_of(experience: Experience) -> Trouble {
+  claim if result is :held_up(named) { is_fair_to_name(named, experience) }
 
   if experience.is_recovering { return :recovering }
   Experience { activity, reading, .. } = experience

@@ -1,5 +1,9 @@
 import test_tabs { css, wait }
+import ../family { Running }
 import ../helpers { flip, moods, number_of, open_page, style_number, text_of }
+import ../household { Household }
+import ../reading { reading_of }
+import ../settings { Settings }
 
 with test_tabs
 
@@ -54,5 +58,33 @@ test "the bar of causes is divided as the figures under it are" {
     microseconds = style_number(tab, ".room.of-game .shares .of-{cause}", "flex-grow")
     expect (microseconds / 1000.0).round()
       == number_of(tab, ".room.of-game li.of-{cause} span:last-child")
+  }
+}
+
+test "each room shows its own wait, and beside each name that activity's share" {
+  set_time_limit(120s)
+  var home = Household(:family)
+  for _ in 0..12_000 { home.tick(Running.of([:call, :game, :film]), Settings {}) }
+  for _ in 0..8000 {
+    home.tick(Running.of([:call, :game, :film, :backup]), Settings {})
+  }
+
+  tab = open_page()
+  for activity in [Activity.call, :backup, :game, :film] {
+    room = ".room.of-{activity.name}"
+    reading = reading_of(activity, home.history.last(2000), :family)
+    expect text_of(tab, "{room} h3") == "Waits {reading.wait_ms} ms behind"
+    expect tab.texts(css("{room} li span")) == reading.causes[..3].flat_map(cause => [
+      if cause.activity == activity { Text("Its own packets") } else { cause.activity.title() },
+      "{(F64(cause.microseconds) / 1000.0).round().to_fixed(0)} ms",
+    ])
+
+    // The bar has every cause of a millisecond or more, so it's the whole wait but for the rest.
+    drawn = reading.causes.filter(cause => cause.microseconds >= 1000)
+    expect tab.count(css("{room} .shares span")) == drawn.size
+    for cause in drawn {
+      expect style_number(tab, "{room} .shares .of-{cause.activity.name}", "flex-grow")
+        == F64(cause.microseconds)
+    }
   }
 }
