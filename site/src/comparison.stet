@@ -52,6 +52,10 @@ pub Outcome is fields.Fields
 
 // The real evening comes first, and then each replay.
 pub fn outcomes(evening: Evening, current: Settings) -> List<Outcome> {
+  claim result.size == evening.replays.size + 1
+  claim result[0].origin == :actual and is_measured_on(evening.household, result[0])
+  claim every i, replay in evening.replays { is_row_for(replay.settings, evening, result[i + 1]) }
+
   actual = Outcome { name: "What happened", origin: :actual, settings: current }
   var rows: List<Outcome> = [measured(actual, evening.household)]
   for replay in evening.replays {
@@ -67,6 +71,27 @@ pub fn outcomes(evening: Evening, current: Settings) -> List<Outcome> {
   }
 
   rows
+}
+
+spec fn is_measured_on(household: Household, row: Outcome) -> Bool {
+  identical(
+    row,
+    measured(Outcome { name: row.name, origin: row.origin, settings: row.settings }, household),
+  )
+}
+
+// A row's figures come from the replay that had the row's own settings. It has none until that has
+// caught up.
+spec fn is_row_for(settings: Settings, evening: Evening, row: Outcome) -> Bool {
+  row.settings == settings and match evening.replayed(settings) {
+    some(household) => is_measured_on(household, row)
+    none => identical(row, Outcome {
+      name: row.name,
+      origin: row.origin,
+      settings,
+      replayed_percent: row.replayed_percent,
+    })
+  }
 }
 
 fn measured(row: Outcome, household: Household) -> Outcome {

@@ -6,6 +6,18 @@ import ./household { Household }
 import ./settings { Plan, Settings }
 
 pub type Replay { pub readonly settings: Settings, pub readonly household: Household }
+  claim has_only_had(@settings, @household)
+
+spec fn has_only_had(settings: Settings, household: Household) -> Bool {
+  every used in household.settings_used { used == settings }
+}
+
+// Whether a household has had the same settings as before, and then only these.
+spec fn went_on_with(settings: Settings, household: Household, earlier: Household) -> Bool {
+  household.ms >= earlier.ms and every ms, used in household.settings_used {
+    used == if ms < earlier.ms { earlier.settings_used[ms] } else { settings }
+  }
+}
 
 pub type Evening {
   pub readonly household: Household,
@@ -37,6 +49,7 @@ pub fn Evening.toggle(edit self, activity: Activity) {
 
 pub fn Evening.advance(edit self, ms: Size, settings: Settings) {
   claim @household.ms == old @household.ms + ms
+  claim went_on_with(settings, @household, old @household)
 
   run_until(edit @household, @household.ms + ms, @diary, settings)
 }
@@ -44,6 +57,12 @@ pub fn Evening.advance(edit self, ms: Size, settings: Settings) {
 // Brings each replay up to `most_ms` nearer to the present, so that a new one can't freeze the
 // page.
 pub fn Evening.catch_up(edit self, most_ms: Size) {
+  claim identical(@household, old @household) and @replays.size == old @replays.size
+  claim every i, replay in old @replays {
+    @replays[i].settings == replay.settings
+      and @replays[i].household.ms == min(replay.household.ms + most_ms, @household.ms)
+  }
+
   for edit replay in @replays {
     until = min(replay.household.ms + most_ms, @household.ms)
     run_until(edit replay.household, until, @diary, replay.settings)
@@ -53,6 +72,7 @@ pub fn Evening.catch_up(edit self, most_ms: Size) {
 fn run_until(edit household: Household, until: Int, diary: Diary, settings: Settings) {
   proved require follows(household, diary) and household.ms <= until
   claim follows(household, diary) and household.ms == until and household.plan == old household.plan
+  claim went_on_with(settings, household, old household)
 
   while household.ms < until { household.tick(diary.at(household.ms), settings) }
 }
@@ -76,7 +96,13 @@ pub fn Evening.stop_comparing(edit self, settings: Settings) {
 // whatever is compared has had the same line, and the same activities in every millisecond.
 pub fn Evening.replayed(self, settings: Settings) -> read Household? {
   claim if result is some(other) {
-    other.plan == @household.plan and other.lived == @household.lived
+    other.plan == @household.plan
+      and other.lived == @household.lived
+      and has_only_had(settings, other)
+  }
+
+  claim (result is not none) == any replay in @replays {
+    replay.settings == settings and replay.household.ms == @household.ms
   }
 
   for replay in @replays {

@@ -53,3 +53,20 @@ test "an activity that's started and stopped in the same moment never sends anyt
   evening = play([:pass(5), :toggle(:sync), :toggle(:sync), :pass(200)], Settings {})
   expect evening.household.link(:up).queue.lane(:sync).offered == 0
 }
+
+test "replays that run side by side each keep to their own settings" {
+  steps: List<Step> = [:pass(200), :toggle(:download), :pass(200), :toggle(:backup), :pass(200)]
+  others = [Settings { queue_step: 0 }, Settings { cap_percent: 10 }, Settings { is_fair: true }]
+  var evening = play(steps, Settings {})
+  for settings in others {
+    evening.compare(settings)
+    evening.catch_up(150)
+  }
+
+  evening.catch_up(600)
+  for settings in others {
+    replayed = evening.replayed(settings) else panic("the replay has not caught up")
+    expect outcome(replayed) == outcome(play(steps, settings).household)
+    expect replayed.history.last(500).tallies != evening.household.history.last(500).tallies
+  }
+}

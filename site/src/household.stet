@@ -14,10 +14,12 @@ pub type Household {
   flows: [Flow; activity_count],
   pub readonly history: History = History(),
   counted_drops: [[Int; activity_count]; 2] = [[0; activity_count]; 2],
-  // What was going on in each millisecond so far. This exists only for the proofs.
+  // What was going on in each millisecond so far, and how the router was set. These exist only for
+  // the proofs.
   pub readonly lived: ProofOnly<List<Running>> = proof_only([]),
+  pub readonly settings_used: ProofOnly<List<Settings>> = proof_only([]),
 }
-  claim @lived.size == @ms
+  claim @lived.size == @ms and @settings_used.size == @ms
   // Each direction has the capacity that the plan gives it, and keeps the household's time.
   claim every direction: Direction {
     @links[Int(direction)].capacity == @plan.capacity(direction)
@@ -72,6 +74,15 @@ spec fn Household.is_up_to_date(self, direction: Direction, activity: Activity) 
 // Lives through one millisecond.
 pub fn Household.tick(edit self, running: Running, settings: Settings) {
   claim @plan == old @plan and @lived == old @lived + [running]
+
+  // The settings that are written down are those that the queues and the transfers are given.
+  claim @settings_used == old @settings_used + [settings]
+  claim before Link.offer(_, _, policy) { policy == settings.policy() }
+  claim before Link.tick(_, policy) { policy == settings.policy() }
+  claim before Flow.tick(flow, _, cap, _) {
+    cap == share_of_cap(flow.activity, running, settings, old @plan)
+  }
+
   claim every activity: Activity { @flows[Int(activity)].is_running == running.has(activity) }
   claim every activity: Activity { @flow(activity).kept_its_habit(old @flow(activity), old @ms) }
   claim every direction: Direction, activity: Activity { @is_up_to_date(direction, activity) }
@@ -85,11 +96,17 @@ pub fn Household.tick(edit self, running: Running, settings: Settings) {
   for edit link in @links { link.tick(policy) }
   @ms += 1
   @lived = proof_only(@lived + [running])
+  @settings_used = proof_only(@settings_used + [settings])
   for direction in Direction.all { @receive(direction) }
   @measure(running, settings)
 }
 
 fn Household.send(edit self, running: Running, settings: Settings) {
+  claim before Link.offer(_, _, given) { given == settings.policy() }
+  claim before Flow.tick(flow, _, given, _) {
+    given == share_of_cap(flow.activity, running, settings, old @plan)
+  }
+
   claim every activity: Activity {
     @flow(activity).is_running == old @flow(activity).is_running
       and @flow(activity).kept_its_habit(old @flow(activity), @ms)
@@ -117,6 +134,11 @@ fn Household.send(edit self, running: Running, settings: Settings) {
 fn send_from(edit flow: Flow, edit links: [Link; 2], ms: Int, cap: Int?, policy: Policy) {
   proved require is_connected(flow, flow.activity, links)
   claim is_connected(flow, old flow.activity, links)
+  claim before Link.offer(_, _, given) { given == policy }
+  claim before Flow.tick(ticked, _, given, _) {
+    ticked.activity == old flow.activity and given == cap
+  }
+
   claim flow.is_running == old flow.is_running and flow.kept_its_habit(old flow, ms)
   claim every direction: Direction {
     (link, before) = (links[Int(direction)], (old links)[Int(direction)])

@@ -54,6 +54,8 @@ pub data Settings {
 pub fn Settings.queue_kilobytes(self) -> Size { 16 << @queue_step }
 
 pub fn Settings.policy(self) -> Policy {
+  claim result.room == 16_000 * 2.pow(@queue_step) and result.is_fair == @is_fair
+
   Policy { room: @queue_kilobytes() * 1000, is_fair: @is_fair }
 }
 
