@@ -1,68 +1,162 @@
-import ../family { activity_count }
+import random
+import ../family { Device, activity_count, device_count }
 
 type Small = Int where 1 <= it <= 40
-type Step = send(Activity, Small) | tick | resize(Small)
+type Step = send(Activity, Small) | tick | resize(Small) | switch_turns
 
 const capacity = 7
 
-// A slow, plain model of a shared queue. It moves one byte at a time, and charges that byte to
-// every packet that's waiting.
+// A slow, plain model of the router. It keeps one list in order of arrival, moves one byte at a
+// time, and charges that byte to every packet that's waiting.
 data Passenger {
   activity: Activity,
   size: Int,
   sent: Int = 0,
   blame: [Size; activity_count] = [0; activity_count],
+  due_ms: Int = 0,
 }
 
 data Model {
+  room: Size,
+  is_fair: Bool,
+  ms: Int = 0,
   waiting: List<Passenger> = [],
   sending: Passenger? = none,
-  done: List<Passenger> = [],
+  crossing: List<Passenger> = [],
   dropped: List<Passenger> = [],
+  // How many bytes the others may send before it's each device's turn again.
+  leads: [Int; device_count] = [0; device_count],
 }
 
-fn Model.shed(edit self, room: Int) {
-  while @waiting.sum(passenger => passenger.size) > room {
-    @dropped.push(@waiting.remove(@waiting.size - 1))
+fn Model.bytes_of(self, device: Device) -> Int {
+  @waiting.filter(passenger => passenger.activity.device == device).sum(passenger => passenger.size)
+}
+
+fn Model.shed(edit self) {
+  while @waiting.sum(passenger => passenger.size) > @room {
+    most = Device.all.map(device => @bytes_of(device)).max() else 0
+    at = @waiting.find_last_where(
+      passenger => not @is_fair or @bytes_of(passenger.activity.device) == most
+    ) else panic("an empty queue is too full")
+    @dropped.push(@waiting.remove(at))
+  }
+}
+
+// With fair turns, everyone's lead runs down until someone who's waiting has none.
+fn Model.choose(edit self) -> Passenger {
+  if not @is_fair { return @waiting.remove(0) }
+  loop {
+    if @waiting.find_where(passenger => @leads[Int(passenger.activity.device)] == 0) is some(at) {
+      chosen = @waiting.remove(at)
+      @leads[Int(chosen.activity.device)] = chosen.size
+      return chosen
+    }
+
+    for edit lead in @leads { lead = max(lead - 1, 0) }
   }
 }
 
 fn Model.send_byte(edit self) {
-  if @sending is none and not @waiting.is_empty() { @sending = @waiting.remove(0) }
+  if @sending is none and not @waiting.is_empty() { @sending = @choose() }
   var passenger = @sending.take() else return
   for edit other in @waiting { other.blame[Int(passenger.activity)] += 1 }
   passenger.sent += 1
-  if passenger.sent == passenger.size { @done.push(passenger) } else { @sending = passenger }
+  passenger.due_ms = @ms + 12
+  if passenger.sent == passenger.size { @crossing.push(passenger) } else { @sending = passenger }
 }
 
-test "a shared queue delivers, drops and blames as a byte-by-byte model does" (steps: List<Step>) {
-  var link = Link(capacity), model = Model {}, policy = Policy { room: 100, is_fair: false }
+fn take_step(edit link: Link, edit model: Model, step: Step) {
+  policy = Policy { room: model.room, is_fair: model.is_fair }
+  match step {
+    :send(activity, size) => {
+      link.offer(Packet { activity, size }, policy)
+      model.waiting.push(Passenger { activity, size })
+      model.shed()
+    }
+    :tick => {
+      link.tick(policy)
+      model.ms += 1
+      model.shed()
+      for _ in 0..capacity { model.send_byte() }
+    }
+    :resize(room) => model.room = room * 5
+    :switch_turns => model.is_fair = not model.is_fair
+  }
+}
+
+// After every step, the same packets have to have arrived, been dropped and be waiting.
+fn expect_as_modeled(steps: [Step], is_fair: Bool) {
+  var link = Link(capacity), model = Model { room: 100, is_fair }
   for step in steps + List.filled(60, Step.tick) {
-    match step {
-      :send(activity, size) => {
-        link.offer(Packet { activity, size }, policy)
-        model.waiting.push(Passenger { activity, size })
-        model.shed(policy.room)
+    take_step(edit link, edit model, step)
+    for activity in Activity.all {
+      for expected in model.crossing {
+        if expected.activity != activity or expected.due_ms > model.ms { continue }
+        trip = link.deliver(activity) else panic("a packet wasn't delivered")
+        expect trip.packet.size == expected.size and trip.wait.blame.bytes == expected.blame
       }
-      :tick => {
-        link.tick(policy)
-        model.shed(policy.room)
-        for _ in 0..capacity { model.send_byte() }
-      }
-      :resize(room) => policy.room = room * 5
+
+      expect link.deliver(activity) is none
+      lane = link.queue.lane(activity)
+      expect lane.dropped == model.dropped.count(passenger => passenger.activity == activity)
+      expect lane.waiting.items().map(queued => Int(queued.packet.size))
+        == model.waiting
+          .filter(passenger => passenger.activity == activity)
+          .map(passenger => passenger.size)
+    }
+
+    now_ms = model.ms
+    model.crossing.retain(passenger => passenger.due_ms > now_ms)
+  }
+
+  expect link.queue.lanes.all(lane => lane.on_its_way() == 0)
+}
+
+test "the router delivers, drops and blames as a byte-by-byte model does" (steps: List<Step>) {
+  expect_as_modeled(steps, each(false, true))
+}
+
+// Generated lists are short, and seldom have ties or a queue that stays full while turns are
+// switched on and off.
+test "it does so over a long, crowded run too" (seed: u16, is_fair: Bool) {
+  set_time_limit(120s)
+  var chance = random.new(seed), steps = List<Step>()
+  sizes: List<Small> = [2, 4, 4, 8, 13, 40]
+  for _ in 0..300 {
+    steps.push(match chance.below(40) {
+      0 => :switch_turns
+      1 => :resize(sizes[chance.below(sizes.size)])
+      2..=19 => :tick
+      else => :send(Activity.all[chance.below(activity_count)], sizes[chance.below(sizes.size)])
+    })
+  }
+
+  expect_as_modeled(steps, is_fair)
+}
+
+// This doesn't use the model, which could share a mistake about what's fair.
+test "whatever came before, fair turns keep a lone packet behind only a few of each other device's" (
+  earlier: List<Step>,
+  backlog: List<(Activity, Small)>,
+) {
+  var link = Link(capacity), model = Model { room: 100, is_fair: true }
+  for step in earlier {
+    if step is not :send(:game, _) { take_step(edit link, edit model, step) }
+  }
+
+  policy = Policy { room: 1_000_000, is_fair: true }
+  for _ in 0..10 {
+    for (activity, size) in backlog {
+      if activity != :game { link.offer(Packet { activity, size }, policy) }
     }
   }
 
-  for activity in Activity.all {
-    for expected in model.done.filter(passenger => passenger.activity == activity) {
-      trip = link.deliver(activity) else panic("a packet wasn't delivered")
-      expect trip.packet.size == expected.size and trip.wait.blame.bytes == expected.blame
-    }
+  link.offer(Packet { activity: :game, size: 40 }, policy)
+  for _ in 0..60 { link.tick(policy) }
+  blame = link.deliver(:game)?.wait.blame else panic("the game's packet was held up")
 
-    lane = link.queue.lane(activity)
-    expect lane.dropped == model.dropped.count(passenger => passenger.activity == activity)
-    expect lane.on_its_way() == 0
-  }
+  // That's what's left of the packet on the wire, and then a turn for each of four devices.
+  expect blame.total() < 5 * 40
 }
 
 test "a packet arrives after its own time on the wire and the crossing, and no sooner" {
