@@ -96,3 +96,13 @@ pub fn Link.deliver(edit self, activity: Activity) -> Trip? {
 pub proof fn delivers_within_capacity(link: Link) {
   claim link.queue.lanes.sum(lane => lane.delivered_bytes) <= link.ms * link.capacity
 }
+
+// Each delivered packet blames an activity for just the bytes of its that were sent during the
+// wait.
+pub proof fn blames_only_what_was_sent(link: Link, victim: Activity, cause: Activity) {
+  claim every trip in link.record(victim).delivered {
+    trip.wait.blame.on(cause)
+        == link.queue.wire.tape[trip.wait.from..trip.wait.to].count_of(some(cause))
+      and trip.wait.blame.total() == trip.wait.to - trip.wait.from
+  }
+}
