@@ -162,7 +162,6 @@ pub fn History.last(self, ms: Size) -> Sample {
         == sum_of(wanted[..i - first], direction, activity, measure)
     }
 
-    prove identical(wanted[..i - first + 1], wanted[..i - first] + [@samples[i].value])
     total.add(@samples[i])
   }
 

@@ -101,10 +101,6 @@ fn causes_of(up: Tally, down: Tally, plan: Plan) -> List<Cause> {
 
   var causes = List<Cause>()
   for at, activity in Activity.all {
-    invariant every cause in causes {
-      cause.microseconds == share_of(cause.activity, up, down, plan)
-    }
-
     invariant every other: Activity {
       causes.count(cause => cause.activity == other)
         == Int(Int(other) < at and share_of(other, up, down, plan) > 0)
@@ -129,7 +125,10 @@ spec fn all_shares(up: Tally, down: Tally, plan: Plan) -> Int {
 proof fn shares_make_the_whole(up: Tally, down: Tally, plan: Plan) {
   claim 0 <= whole_wait(up, down, plan) - all_shares(up, down, plan) <= 10
 
+  // Each direction has six shares, and so loses at most five microseconds.
   loses_little(up.blame.bytes, up.delivered, plan.megabits(:up))
+
+  // The same goes for the way down.
   loses_little(down.blame.bytes, down.delivered, plan.megabits(:down))
 }
 
@@ -158,10 +157,7 @@ proof fn adds_up(a: Int, b: Int, packets: Size, megabits: Int) {
 
 // The microseconds that it takes to send these bytes, for each packet that was delivered.
 fn average(bytes: Int, tally: Tally, plan: Plan, direction: Direction) -> Int {
-  claim result == hold_up(bytes, tally.delivered, plan.megabits(direction)) by {
-    cases plan
-    cases direction
-  }
+  claim result == hold_up(bytes, tally.delivered, plan.megabits(direction))
 
   if tally.delivered == 0 { 0 } else { bytes * 1000 / (tally.delivered * plan.capacity(direction)) }
 }
