@@ -34,35 +34,67 @@ The brief leaves these open, so they were decided here.
 
 ## The rules, and what's proved
 
-**Every packet is delivered, dropped or still on its way.** It's proved that each packet that's
-offered to the router is in just one of those states, and that the counts which are worked out for
-the page add up. That a packet on its way does arrive in the end is only tested.
+**Every packet is delivered, dropped or still on its way.** It's proved that:
+
+- The router is offered every packet that an activity sends, and no others. Each is then in just
+  one of the three states.
+- Nothing is dropped while everything fits in the queue, the line never rests while a packet waits,
+  and a packet that has been sent is delivered in the millisecond when it's due.
+- The packet count has the true number sent, delivered and dropped for each direction, and the rest
+  are on the way.
+- After every millisecond, the tallies behind the rooms, the chart and the comparison have counted
+  each delivery and each drop just once, in the quarter second when it happened.
+
+That every waiting packet gets its turn in the end is only tested, as is which ones a full queue
+drops, and how many.
 
 **Neither direction exceeds its capacity.** It's proved that each direction has its plan's capacity,
-that no millisecond sends more than that, and that no more has been delivered than the time so far
-allows. The speeds on the page are worked out from deliveries, which is only tested.
+that no millisecond sends more than that, that no more has been delivered than the time so far
+allows, and that the tallies have just the bytes that were delivered. Turning bytes into the speeds
+and percentages on the page is only tested.
 
-**Delay is blamed only on traffic that was sent while the packet waited.** It's proved that each
-delivered packet's blame is exactly the bytes that each activity had on the wire between that
-packet's arrival and its turn, and that those make up its whole wait. It's also proved that adding
-blame up keeps each activity's share, that an activity with no share isn't listed as a cause, and
-that the verdict names only listed causes. Picking the packets for a stretch of time, and averaging
-their blame into milliseconds, is only tested.
+**Delay is blamed only on traffic that was sent while the packet waited.** It's proved that:
 
-**Compared settings replay the same activities.** It's proved that a replay is only handed out for
-comparison when it has had the same plan, and the same activities in every millisecond, as the real
-evening. That it runs with the settings on its row is only tested, by living the same evening again
-under those settings.
+- A packet's wait runs from the moment when it's offered, even if it pushes another out, to its own
+  first byte on the wire. Its blame is exactly the bytes that each activity had on the wire in
+  between, and those make up the whole wait.
+- The blame for a stretch of time is that of just the packets that were delivered in it.
+- The time that's worked out for each name, in a room or in the chart, is that activity's share of
+  the average wait, rounded down to a microsecond in each direction. Each activity with a share is
+  listed once, and no other is. The shares add up to the room's wait, to within 0.51 ms of rounding.
+- The verdict names only the victim's own listed causes, with their shares, and never lets off
+  another activity that cost more than one that it names.
 
-The rest is only tested: which packet the router sends or drops next, how transfers speed up and back
-off, the cap, the film player, and all that the page draws. The shared queue is compared with a
-slow model that moves one byte at a time, and page tests read back the figures and the drawings.
+Which of those shares a room has space to show, the round trip, the loss, the moods, and whether
+there's trouble to blame anyone for, are only tested.
+
+**Compared settings replay the same activities.** It's proved that:
+
+- A replay is handed out for comparison just when it has caught up. By then it has had the same
+  plan as the real evening, and the same activities in every millisecond.
+- In any household, an activity that's off sends nothing, and a call or a game sends the same
+  packets at the same moments, whatever the settings.
+- A replay's queues and transfers have been given its own settings in every millisecond.
+- Each row's figures are worked out from the replay with that row's settings, and there are none
+  until it has caught up.
+
+What the cap and fair turns then do is only tested, as is working out a row's figures.
+
+**The rest is only tested:** how transfers speed up and back off, the film player, the page's clock
+and controls, and all that the page draws. The router is compared after every step with a slow model
+that moves one byte at a time, with one queue, with fair turns, and as they're switched and resized
+while packets wait. Page tests read back the figures and the drawings.
+
+The proofs are about calls that return. They don't rule out a panic, such as a counter overflowing,
+which is checked as the page runs.
 
 ## Other rules that you'd notice
 
 - The rooms and the verdict describe the last 2 seconds, and the comparison the last 10.
 - A round trip is an average packet up and an average packet down. Loss is a share of the packets in
   both directions together.
+- A room lists its three largest causes of a millisecond or more, each rounded by itself, so those
+  needn't add up to its wait. The bar above them has the others of that size too.
 - A call is choppy from 150 ms and breaks up from 400. A game is laggy from 100 ms and unplayable
   from 250. Losing 3% of packets is as bad as the first limit, and 10% as the second.
 - The verdict tells of the call first, then the game, then the film. It names whoever else cost the
