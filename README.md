@@ -63,7 +63,7 @@ and percentages on the page is only tested.
   the average wait, rounded down to a microsecond in each direction. Each activity with a share is
   listed once, and no other is. The shares add up to the room's wait, to within 0.51 ms of rounding.
 - The verdict names only the victim's own listed causes, with their shares, and never lets off
-  another activity that cost more than one that it names.
+  one that cost more than one that it names, except the victim itself.
 
 Which of those shares a room has space to show, the round trip, the loss, the moods, and whether
 there's trouble to blame anyone for, are only tested.

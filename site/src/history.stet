@@ -115,7 +115,7 @@ pub spec fn History.is_a_ms_after(self, earlier: History) -> Bool {
   if earlier.open.ms + 1 < sample_ms {
     @open.ms == earlier.open.ms + 1 and identical(@finished, earlier.finished)
   } else {
-    @open.ms == 0
+    identical(@open, Sample {})
       and @finished.size == earlier.finished.size + 1
       and identical(@finished[..earlier.finished.size], earlier.finished)
   }

@@ -109,7 +109,7 @@ pub fn Lane.send(edit self, bytes: Int) {
 // The oldest packet that's crossing, if its last byte had left the wire by the time `left_by`.
 pub spec fn Lane.next_to_arrive(self, left_by: Int) -> Trip? {
   trip = try @crossing.items().first()
-  if trip.wait.to + trip.packet.size <= left_by { trip } else { none }
+  if trip.end() <= left_by { trip } else { none }
 }
 
 // Delivers the next packet, if its last byte had left the wire by the time `left_by`.

@@ -66,7 +66,9 @@ pub fn Link.tick(edit self, policy: Policy) {
 
 // Whether one of an activity's packets has reached the far end, and hasn't been handed over.
 pub spec fn Link.has_due(self, activity: Activity) -> Bool {
-  @queue.lane(activity).next_to_arrive((@ms - crossing_ms) * @capacity) is not none
+  any trip in @queue.lane(activity).crossing.items() {
+    trip.end() <= (@ms - crossing_ms) * @capacity
+  }
 }
 
 // Delivers an activity's next packet, if that has reached the far end.
@@ -87,6 +89,7 @@ pub fn Link.deliver(edit self, activity: Activity) -> Trip? {
   }
 
   // It's handed over once its last byte has had time to cross, and not before.
+  claim (result is not none) == old @has_due(activity)
   claim result == old @queue.lane(activity).next_to_arrive((@ms - crossing_ms) * @capacity)
 
   @queue.deliver(activity, (@ms - crossing_ms) * @capacity)

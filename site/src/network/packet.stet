@@ -26,4 +26,7 @@ pub spec fn Queued.arrival(self) -> Arrival { Arrival { packet: @packet, at: @ma
 // A packet that has had its turn.
 pub data Trip { packet: Packet, wait: Wait }
 
+// When its last byte leaves the wire.
+pub spec fn Trip.end(self) -> Int { @wait.to + @packet.size }
+
 pub spec fn Trip.arrival(self) -> Arrival { Arrival { packet: @packet, at: @wait.from } }

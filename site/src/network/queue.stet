@@ -21,6 +21,15 @@ pub type Queue {
       and @lanes[Int(activity)].sent_bytes == @wire.sent[Int(activity)]
   }
   claim every activity: Activity { is_accounted(@lanes[Int(activity)], activity, @wire) }
+  claim every activity: Activity { is_in_order(@lanes[Int(activity)].crossing.items()) }
+
+// Packets cross in the order that they were sent, so none that's due is stuck behind one that
+// isn't.
+spec fn is_in_order(trips: [Trip]) -> Bool {
+  every later in 0..trips.size {
+    every earlier in 0..later { trips[earlier].end() <= trips[later].end() }
+  }
+}
 
 // Whether a lane holds only its own packets, the wire hasn't rested while one of them waited, and
 // each finished wait is blamed on exactly what the wire carried during it.

@@ -18,6 +18,8 @@ pub table habit(activity: Activity) -> Habit {
   :film            => :streaming
 }
 
+claim habit(:call) is :steady(_, _) and habit(:game) is :steady(_, _)
+
 // Whether all that an activity sends in this direction is receipts for what it gets from the other.
 pub fn sends_receipts(activity: Activity, direction: Direction) -> Bool {
   match habit(activity) {
