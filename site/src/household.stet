@@ -181,10 +181,23 @@ fn Household.receive(edit self, direction: Direction) {
     edit link = @links[Int(direction)]
     edit tally = @history.open.tally(direction, activity)
     deliver_to(edit @flows[Int(activity)], edit link, edit tally, @ms)
-    dropped = link.queue.lane(activity).dropped
-    tally.dropped += dropped - @counted_drops[Int(direction)][Int(activity)]
-    @counted_drops[Int(direction)][Int(activity)] = dropped
+    count_drops(
+      edit tally,
+      edit @counted_drops[Int(direction)][Int(activity)],
+      link.queue.lane(activity).dropped,
+    )
   }
+}
+
+fn count_drops(edit tally: Tally, edit counted: Int, dropped: Int) {
+  claim counted == dropped
+  claim every measure: Measure {
+    tally.of(measure)
+      == old tally.of(measure) + if measure is :dropped { dropped - old counted } else { 0 }
+  }
+
+  tally.dropped += dropped - counted
+  counted = dropped
 }
 
 fn deliver_to(edit flow: Flow, edit link: Link, edit tally: Tally, ms: Int) {
