@@ -72,6 +72,14 @@ test "a transfer that's stopped and started again gets back to full speed" {
   expect kilobits(home.history.last(2000), :up, :backup) >= 4990
 }
 
+test "a backup that was off for a minute is back at full speed within two seconds" {
+  var home = Household(:family)
+  live_through(edit home, 9, [:backup], Settings {})
+  live_through(edit home, 60, [], Settings {})
+  live_through(edit home, 2, [:backup], Settings {})
+  expect kilobits(home.history.last(1000), :up, :backup) >= 4990
+}
+
 test "whatever the family does, every packet ends up in the history, and the queues empty" (
   plan: Plan,
   spells: [Spell; 3],
