@@ -9,13 +9,16 @@ pub const receipt_size = 64
 const receipt_gap_ms = 4
 const reminder_ms = 250
 const least_patience_ms = 1000
+const guessed_round_trip_ms = 50.0
 
 pub type Sender {
   window: SendWindow = SendWindow(),
   next_number: Int = 0,
   heard: Receipt = Receipt {},
   heard_ms: Int = 0,
-  round_trip_ms: F64 = 50.0,
+  round_trip_ms: F64 = guessed_round_trip_ms,
+  // Pieces before this number aren't timed, since their receipt may have sat out a stop.
+  timed_from: Int = 0,
   // The window has already backed off for any loss before this number.
   forgiven_until: Int = 0,
   // The bytes that may be sent now. Saving them up spreads a window over its round trip.
@@ -24,9 +27,12 @@ pub type Sender {
 
 pub fn Sender.new() -> Sender { Sender {} }
 
-// Begins slowly again. The numbers carry on, since old packets may still be on their way.
+// Begins again, knowing nothing of the line. The numbers carry on, since old packets may still be
+// on their way.
 pub fn Sender.restart(edit self) {
   @window = SendWindow()
+  @round_trip_ms = guessed_round_trip_ms
+  @timed_from = @next_number
   @forgiven_until = @next_number
 }
 
@@ -63,7 +69,10 @@ pub fn Sender.hear(edit self, receipt: Receipt, now_ms: Int) {
   arrived = receipt.received - @heard.received
   if arrived > 0 {
     @heard_ms = now_ms
-    @round_trip_ms += (F64(now_ms - receipt.latest_sent_ms) - @round_trip_ms) / 8.0
+    if receipt.latest >= @timed_from {
+      @round_trip_ms += (F64(now_ms - receipt.latest_sent_ms) - @round_trip_ms) / 8.0
+    }
+
     is_news = @heard.latest + 1 >= @forgiven_until
     if receipt.latest - @heard.latest > arrived and is_news {
       @window.back_off(now_ms)
