@@ -49,3 +49,42 @@ test "a film whose line is choked runs dry, says that it's buffering, and the st
   expect household.flow(:film).player.buffered_ms() == 0
     and household.history.last(250).stalled_ms > 0
 }
+
+// The slowest plan, with so much of the backup in its largest queue that it takes over 2 seconds.
+fn clogged(activities: [Activity], is_fair: Bool) -> Household {
+  var household = Household(:basic)
+  for _ in 0..40_000 {
+    household.tick(Running.of(activities), Settings { queue_step: 6, is_fair })
+  }
+
+  household
+}
+
+// Each change in a room's word, while everyone shares that queue with the backup.
+fn words_beside_backup(edit household: Household, activity: Activity, ms: Int) -> List<Text> {
+  var words = List<Text>()
+  for _ in 0..ms / 250 {
+    for _ in 0..250 {
+      household.tick(Running.of([:backup, activity]), Settings { queue_step: 6 })
+    }
+
+    word = experience_of(activity, true, household).word
+    if words.last() != some(word) { words.push(word) }
+  }
+
+  words
+}
+
+test "a film with no picture after 6 seconds is buffering, and isn't starting again when one comes" {
+  var household = clogged([:backup], false)
+  expect words_beside_backup(edit household, :film, 8000) == ["Starting", "Buffering"]
+  expect household.flow(:film).player.played_ms == 0
+  expect (household.history.last(10_000).stalled_ms - 2000).abs() <= 1
+  expect words_beside_backup(edit household, :film, 8000)[..3]
+    == ["Buffering", "Blurry", "Buffering"]
+}
+
+test "a game that's cut off by the end of fair turns is unplayable, and not starting" {
+  var household = clogged([:backup, :game], true)
+  expect words_beside_backup(edit household, :game, 4000) == ["Responsive", "Unplayable"]
+}
