@@ -86,6 +86,12 @@ pub fn experience_of(activity: Activity, is_running: Bool, household: Household)
     reading_of(activity, household.history.last(recent_ms), household.plan),
   )
 
+  // What has been going for the whole of the recent past isn't starting, however little gets
+  // through.
+  claim if activity != :film and household.flow(activity).is_running and result.mood == :starting {
+    household.history.last(recent_ms).running_ms[Int(activity)] < recent_ms
+  }
+
   reading = reading_of(activity, household.history.last(recent_ms), household.plan)
   flow = household.flow(activity)
   mood: Mood = match activity {

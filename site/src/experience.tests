@@ -88,3 +88,22 @@ test "a game that's cut off by the end of fair turns is unplayable, and not star
   var household = clogged([:backup, :game], true)
   expect words_beside_backup(edit household, :game, 4000) == ["Responsive", "Unplayable"]
 }
+
+type FetchMs = Int where 1 <= it <= 8000
+
+test "however long its scenes take, a film starts only once, and a long blank screen is trouble" (
+  fetches: [FetchMs; 4],
+) {
+  set_time_limit(120s)
+  var player = Player(), asked = 0, due_ms = 0, has_started = false
+  for ms in 1..=13_000 {
+    if player.tick(ms < due_ms) is not none {
+      due_ms = ms + fetches[asked % 4]
+      asked += 1
+    }
+
+    mood = film_mood(player)
+    if mood == :starting { expect not has_started and ms <= 12_000 } else { has_started = true }
+    if player.showing() is none and (ms > 6000 or player.played_ms > 0) { expect mood == :bad }
+  }
+}
