@@ -99,7 +99,10 @@ which is checked as the page runs.
   from 250. Losing 3% of packets is as bad as the first limit, and 10% as the second.
 - The verdict tells of the call first, then the game, then the film. It names whoever else cost the
   most, and any who cost at least half as much.
-- A film's first 6 seconds don't count as trouble, unless it stops.
+- A film's first 6 seconds of play don't count as trouble, unless it has stopped. Having no picture 6
+  seconds after it's switched on counts as a stop.
+- Anything else that has been on for 2 seconds, and has had nothing arrive in one direction, is cut
+  off. A call is then breaking up, a game is unplayable and a transfer is stalled.
 - Both directions have a queue of the chosen size. Shrinking it drops what no longer fits.
 - Changing the plan begins the evening again, and keeps the activities, remedies and comparisons.
   Start over goes back to the opening. Nothing is saved.

@@ -2,13 +2,10 @@
 import ./family { Activity }
 import ./household { Household }
 import ./reading { Reading, reading_of }
-import ./traffic/film { Player, Quality, scene_ms }
+import ./traffic/film { Player, Quality }
 
 // The rooms and the verdict describe this much of the recent past.
 pub const recent_ms = 2000
-
-// A film always begins at its lowest quality, which is nobody's fault.
-const film_opening_ms = 3 * scene_ms
 
 pub type Mood = off | starting | good | strained | bad
 
@@ -54,12 +51,7 @@ pub table picture_mood(showing: Quality?) -> Mood {
 }
 
 fn film_mood(player: Player) -> Mood {
-  is_stalled = player.played_ms > 0 and player.showing() is none
-  if player.played_ms < film_opening_ms and not is_stalled {
-    :starting
-  } else {
-    picture_mood(player.showing())
-  }
+  if player.is_opening() { :starting } else { picture_mood(player.showing()) }
 }
 
 pub table word_for(activity: Activity, mood: Mood) -> Str {
@@ -74,6 +66,7 @@ pub table word_for(activity: Activity, mood: Mood) -> Str {
   :film            | :good     => "Sharp"
   :film            | :strained => "Softer"
   :film            | :bad      => "Blurry"
+  _                | :bad      => "Stalled"
   :sync or :backup | _         => "Uploading"
   :download        | _         => "Downloading"
 }
@@ -92,17 +85,20 @@ pub fn experience_of(activity: Activity, is_running: Bool, household: Household)
     household.history.last(recent_ms).running_ms[Int(activity)] < recent_ms
   }
 
-  reading = reading_of(activity, household.history.last(recent_ms), household.plan)
+  recent = household.history.last(recent_ms)
+  reading = reading_of(activity, recent, household.plan)
+  is_cut_off = reading.delay_ms is none and recent.running_ms[Int(activity)] >= recent_ms
   flow = household.flow(activity)
   mood: Mood = match activity {
     _ if not is_running => :off
     _ if not flow.is_running => :starting
-    :call | :game => steady_mood(activity, reading)
     :film => film_mood(flow.player)
+    _ if is_cut_off => :bad
+    :call | :game => steady_mood(activity, reading)
     :sync | :backup | :download => if reading.delay_ms is none { :starting } else { :good }
   }
 
-  is_stalled = activity == :film and mood == :bad and flow.player.showing() is none
+  is_stalled = mood == :bad and flow.player.is_stalled()
   Experience {
     activity,
     mood,

@@ -89,6 +89,16 @@ test "a game that's cut off by the end of fair turns is unplayable, and not star
   expect words_beside_backup(edit household, :game, 4000) == ["Responsive", "Unplayable"]
 }
 
+test "a download whose first receipts are stuck for 2 seconds is stalled" {
+  var household = clogged([:backup], false)
+  for _ in 0..5000 {
+    household.tick(Running.of([:backup]), Settings { queue_step: 6 })
+  }
+
+  expect words_beside_backup(edit household, :download, 4000)
+    == ["Starting", "Stalled", "Downloading"]
+}
+
 type FetchMs = Int where 1 <= it <= 8000
 
 test "however long its scenes take, a film starts only once, and a long blank screen is trouble" (

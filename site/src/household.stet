@@ -236,7 +236,7 @@ fn Household.measure(edit self, running: Running, settings: Settings) {
   player = @flows[Int(Activity.film)].player
   if player.showing() is some(quality) {
     sample.showing_ms[Int(quality)] += 1
-  } else if player.played_ms > 0 {
+  } else if player.is_stalled() {
     sample.stalled_ms += 1
   }
 

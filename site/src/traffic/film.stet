@@ -5,6 +5,10 @@ import ./transfer { piece_size }
 pub const scene_ms = 2000
 pub const full_buffer_ms = 16_000
 
+// A film always begins at its lowest quality, which is nobody's fault. It also has this long to
+// show its first picture.
+const opening_ms = 3 * scene_ms
+
 pub table Quality | label: Str | kilobits: Int {
   lowest          | "360p"     | 750
   low             | "480p"     | 1500
@@ -24,6 +28,8 @@ pub type Player {
   request: Request? = none,
   // How fast the last scene came, in kilobits a second.
   speed: Int = 0,
+  // Whether it has ever been left with nothing to show, when it should have been playing.
+  has_stopped: Bool = false,
 }
 
 pub fn Player.new() -> Player { Player {} }
@@ -32,6 +38,10 @@ pub fn Player.buffered_ms(self) -> Int { @scenes.size * scene_ms - @played_ms % 
 
 // This is none while the buffer is empty.
 pub fn Player.showing(self) -> Quality? { try @scenes.first() }
+
+pub fn Player.is_opening(self) -> Bool { @played_ms < opening_ms and not @has_stopped }
+
+pub fn Player.is_stalled(self) -> Bool { @has_stopped and @scenes.is_empty() }
 
 // The quality of the scene that was fetched last, if that's still to finish playing.
 pub fn Player.newest(self) -> Quality? { try @scenes.last() }
@@ -45,7 +55,12 @@ pub fn Player.tick(edit self, is_still_fetching: Bool) -> Quality? {
 
   if edit @request is some(request) {
     request.age_ms += 1
-    if is_still_fetching { return none }
+    if is_still_fetching {
+      is_due = @played_ms > 0 or request.age_ms >= opening_ms
+      if is_due and @scenes.is_empty() { @has_stopped = true }
+      return none
+    }
+
     @speed = request.quality.kilobits * scene_ms / request.age_ms
     @scenes.push_back(request.quality)
     @request = none
