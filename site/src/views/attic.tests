@@ -59,3 +59,16 @@ test "a queue that's too short is blamed for loss, and no person is" {
   lost = number_of(tab, ".room.of-call .figures small")
   expect lost >= 3.0 and number_of(tab, ".evidence") == lost
 }
+
+test "all isn't well while a new game's first packets are still behind the backup" {
+  set_time_limit(120s)
+  tab = open_page()
+  for activity in ["call", "game", "film"] { flip(tab, activity) }
+  wait(7s)
+  flip(tab, "game")
+  wait(500ms)
+  expect number_of(tab, ".up .occupants .of-game") > 10.0
+  expect text_of(tab, ".attic h2") == "It's too soon to tell."
+  wait(1s)
+  expect text_of(tab, ".attic h2") == "Sam did. Leo's online game is unplayable."
+}
