@@ -20,6 +20,23 @@ pub fn verdict_on(experiences: [Experience]) -> Verdict {
       and if trouble is :held_up(named) { is_fair_to_name(named, victim) }
   }
 
+  // All is well just when something is on, and each call, game or film that's on is known to be
+  // good.
+  claim (result == :quiet) == every experience in experiences { experience.mood == :off }
+  claim (result == :smooth)
+    == (result != :quiet and every experience in experiences {
+      if experience.activity is :call | :game | :film { experience.mood is :off | :good }
+    })
+
+  // Trouble is told once there's a round trip to judge by, and nobody is let off without one.
+  claim every experience in experiences {
+    if experience.activity is :call | :game | :film and experience.mood.is_troubled() {
+      result is :troubled(_, _) or experience.reading.delay_ms is none
+    }
+  }
+
+  claim if result is :troubled(victim, :short_of_speed) { victim.reading.delay_ms is not none }
+
   for activity in sensitive {
     experience = experiences.first_where(it => it.activity == activity) else continue
     if experience.mood.is_troubled() { return :troubled(experience, trouble_of(experience)) }
