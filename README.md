@@ -64,9 +64,12 @@ and percentages on the page is only tested.
   listed once, and no other is. The shares add up to the room's wait, to within 0.51 ms of rounding.
 - The verdict names only the victim's own listed causes, with their shares, and never lets off
   one that cost more than one that it names, except the victim itself.
+- The verdict is "All is well" just when something is on, and each call, game or film that's on has a
+  good mood. One with a troubled mood and a round trip always gets a verdict of trouble, and without
+  a round trip none is said to have little traffic ahead of it.
 
 Which of those shares a room has space to show, the round trip, the loss, the moods, and whether
-there's trouble to blame anyone for, are only tested.
+trouble is put down to waiting, to loss or to speed, are only tested.
 
 **Compared settings replay the same activities.** It's proved that:
 
@@ -98,7 +101,8 @@ which is checked as the page runs.
 - A call is choppy from 150 ms and breaks up from 400. A game is laggy from 100 ms and unplayable
   from 250. Losing 3% of packets is as bad as the first limit, and 10% as the second.
 - The verdict tells of the call first, then the game, then the film. It names whoever else cost the
-  most, and any who cost at least half as much.
+  most, and any who cost at least half as much. If it has no trouble to tell of, but one of the three
+  is starting or cut off, it's too soon to tell.
 - A film's first 6 seconds of play don't count as trouble, unless it has stopped. Having no picture 6
   seconds after it's switched on counts as a stop.
 - Anything else that has been on for 2 seconds, and has had nothing arrive in one direction, is cut

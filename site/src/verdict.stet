@@ -11,7 +11,7 @@ const sensitive: List<Activity> = [:call, :game, :film]
 const film_patience_microseconds = 20_000
 
 pub type Trouble = held_up(List<Cause>) | losing_packets | short_of_speed | recovering
-pub type Verdict = quiet | smooth | troubled(Experience, Trouble)
+pub type Verdict = quiet | smooth | too_soon | troubled(Experience, Trouble)
 
 pub fn verdict_on(experiences: [Experience]) -> Verdict {
   claim if result is :troubled(victim, trouble) {
@@ -29,20 +29,32 @@ pub fn verdict_on(experiences: [Experience]) -> Verdict {
     })
 
   // Trouble is told once there's a round trip to judge by, and nobody is let off without one.
-  claim every experience in experiences {
-    if experience.activity is :call | :game | :film and experience.mood.is_troubled() {
-      result is :troubled(_, _) or experience.reading.delay_ms is none
-    }
+  claim result is :troubled(_, _) or every experience in experiences {
+    if experience.activity is :call | :game | :film { has_nothing_to_tell(experience) }
   }
 
   claim if result is :troubled(victim, :short_of_speed) { victim.reading.delay_ms is not none }
 
-  for activity in sensitive {
-    experience = experiences.first_where(it => it.activity == activity) else continue
-    if experience.mood.is_troubled() { return :troubled(experience, trouble_of(experience)) }
+  for rank, activity in sensitive {
+    invariant every it in experiences {
+      not sensitive[..rank].has(it.activity) or has_nothing_to_tell(it)
+    }
+
+    for at, experience in experiences {
+      invariant every it in experiences[..at] { it.activity != activity or has_nothing_to_tell(it) }
+
+      if experience.activity != activity or not experience.mood.is_troubled() { continue }
+      if trouble_of(experience) is some(trouble) { return :troubled(experience, trouble) }
+    }
   }
 
-  if experiences.all(experience => experience.mood == :off) { :quiet } else { :smooth }
+  if experiences.all(it => it.mood == :off) { return :quiet }
+  is_in_doubt = experiences.any(it => sensitive.has(it.activity) and it.mood is not :off | :good)
+  if is_in_doubt { :too_soon } else { :smooth }
+}
+
+spec fn has_nothing_to_tell(experience: Experience) -> Bool {
+  experience.mood is not :strained | :bad or experience.reading.delay_ms is none
 }
 
 // Whether all who are named are among the victim's causes, with the same shares, and none is named
@@ -61,8 +73,9 @@ spec fn is_fair_to_name(named: [Cause], victim: Experience) -> Bool {
     }
 }
 
-fn trouble_of(experience: Experience) -> Trouble {
-  claim if result is :held_up(named) { is_fair_to_name(named, experience) }
+// This is none while there's too little to go on, since a wait is measured only once it's over.
+fn trouble_of(experience: Experience) -> Trouble? {
+  claim if result is some(:held_up(named)) { is_fair_to_name(named, experience) }
 
   if experience.is_recovering { return :recovering }
   Experience { activity, reading, .. } = experience
@@ -80,7 +93,8 @@ fn trouble_of(experience: Experience) -> Trouble {
     return :held_up(named)
   }
 
-  if reading.lost_percent >= noticeable_loss_percent { :losing_packets } else { :short_of_speed }
+  if reading.lost_percent >= noticeable_loss_percent { return :losing_packets }
+  if reading.delay_ms is none { none } else { :short_of_speed }
 }
 
 pub type Suggestion = start(Activity) | take_turns | cap_transfers | shorten_queue
@@ -95,6 +109,7 @@ pub fn shares_a_device(activity: Activity, running: Running) -> Bool {
 
 // While all is well this looks for trouble, and otherwise for a remedy that hasn't been tried.
 pub fn suggest(verdict: Verdict, running: Running, settings: Settings) -> Suggestion? {
+  if verdict == :too_soon { return none }
   :troubled(victim, trouble) =
     verdict else return :start(try provocations.first_where(activity => not running.has(activity)))
 

@@ -15,7 +15,7 @@ fn felt(
 }
 
 fn named(experience: Experience) -> List<Activity> {
-  :held_up(causes) = trouble_of(experience) else return []
+  some(:held_up(causes)) = trouble_of(experience) else return []
   causes.map(cause => cause.activity)
 }
 
@@ -36,6 +36,15 @@ test "the call's trouble is told before the game's, and a calm house has none" {
   expect verdict_on([game, call]) is :troubled(victim, _) and victim.activity == :call
   expect verdict_on([felt(:call, :good, []), felt(:game, :off, [])]) == :smooth
   expect verdict_on([felt(:call, :off, [])]) == :quiet
+}
+
+test "a call with no round trip gets no verdict or suggestion, but doesn't hide the game's trouble" {
+  var call = felt(:call, each(Mood.starting, :bad), [])
+  call.reading.delay_ms = none
+  expect verdict_on([call, felt(:game, :good, [])]) == :too_soon
+  expect suggest(:too_soon, Running.of([:call, :game]), Settings {}) is none
+  game = felt(:game, :bad, [(:backup, 300)])
+  expect verdict_on([call, game]) is :troubled(victim, _) and victim.activity == :game
 }
 
 test "a suggestion is never something that's been done" (

@@ -15,7 +15,7 @@ pub view Attic() {
     <h2 aria-live="polite"><Headline verdict={@verdict}/></h2>
     <p class="evidence">{evidence(@verdict)}</p>
     <div class="next" tabindex="-1">
-      if session.is_settling {
+      if session.is_settling or @verdict == :too_soon {
         <p class="muted">
           if session.is_paused { "Resume to see what happens." } else { "Watch what happens…" }
         </p>
@@ -33,6 +33,7 @@ view Headline(verdict: Verdict) {
   match verdict {
     :quiet => "Nobody. The house is quiet."
     :smooth => <span class="relief">"Nobody."</span> " All is well."
+    :too_soon => "It's too soon to tell."
     :troubled(victim, :held_up(named)) => {
       <Culprits named={named}/>
       " did. {victim.activity.title()} is {victim.word.lower_ascii()}."
@@ -61,6 +62,8 @@ fn evidence(verdict: Verdict) -> Text {
   match verdict {
     :quiet => "Switch something on, and its packets will go straight through."
     :smooth => "No call, game or film is in trouble just now."
+    :too_soon =>
+      "A call, a game or a film is just starting, or its packets have yet to get through."
     :troubled(victim, :held_up(named)) => held_up_text(victim, named)
     :troubled(victim, :losing_packets) => "The router has no room for {percent_text(victim.reading.lost_percent)} of them, and drops them."
     :troubled(_, :short_of_speed) => "Little of anyone else's traffic is ahead of it, but it isn't getting all the data that it needs."
