@@ -1,4 +1,4 @@
-import test_tabs { css, wait }
+import test_tabs { css, role, wait }
 import ../family { Running }
 import ../helpers { flip, moods, number_of, open_page, style_number, text_of }
 import ../household { Household }
@@ -87,4 +87,16 @@ test "each room shows its own wait, and beside each name that activity's share" 
         == F64(cause.microseconds)
     }
   }
+}
+
+test "an upload whose first packets are still behind the backup isn't said to hardly wait" {
+  set_time_limit(120s)
+  tab = open_page()
+  flip(tab, "sync")
+  wait(500ms)
+  expect number_of(tab, ".up .occupants .of-sync") > 0.0
+  expect text_of(tab, ".room.of-sync .causes") == "No wait measured yet"
+  tab.click(role(:tab, "file sync"))
+  expect text_of(tab, ".plot")
+    == "No wait has been measured for Maya's file sync in the last minute."
 }
