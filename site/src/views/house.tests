@@ -1,6 +1,6 @@
 import test_tabs { css, role, wait }
 import ../family { Running }
-import ../helpers { flip, moods, number_of, open_page, style_number, text_of }
+import ../helpers { flip, moods, number_in, number_of, open_page, style_number, text_of }
 import ../household { Household }
 import ../reading { reading_of }
 import ../settings { Settings }
@@ -99,4 +99,25 @@ test "an upload whose first packets are still behind the backup isn't said to ha
   tab.click(role(:tab, "file sync"))
   expect text_of(tab, ".plot")
     == "No wait has been measured for Maya's file sync in the last minute."
+}
+
+// With one lane, whatever joins 300 kB in the upload queue has 480 ms to wait.
+test "from the moment that it's switched on, no room makes light of a long queue" {
+  set_time_limit(120s)
+  activity = each(Activity.all)
+  tab = open_page()
+  if activity == :backup { flip(tab, "sync") }
+  if activity is not :sync | :download { flip(tab, activity.name) }
+  wait(4s)
+  flip(tab, activity.name)
+  var heading = ""
+  for _ in 0..8 {
+    expect number_of(tab, ".up .fill") >= 300.0
+    heading = text_of(tab, ".room.of-{activity.name} h3")
+    is_open_ended = heading == "No wait measured yet" or heading.starts_with("Waits at least ")
+    expect is_open_ended or (heading.starts_with("Waits ") and number_in(heading) >= 480.0)
+    wait(250ms)
+  }
+
+  expect number_in(heading) >= 480.0 and not heading.contains("at least")
 }
