@@ -96,6 +96,8 @@ which is checked as the page runs.
 - The rooms and the verdict describe the last 2 seconds, and the comparison the last 10.
 - A round trip is an average packet up and an average packet down. Loss is a share of the packets in
   both directions together.
+- A wait is measured once its packet arrives. Until packets have arrived in both directions, a room
+  says that it waits "at least" so long, or that no wait has been measured.
 - A room lists its three largest causes of a millisecond or more, each rounded by itself, so those
   needn't add up to its wait. The bar above them has the others of that size too.
 - A call is choppy from 150 ms and breaks up from 400. A game is laggy from 100 ms and unplayable

@@ -1,7 +1,17 @@
 // How figures are written on the page.
+import ./reading { Reading }
 import ./settings { Settings, uncapped }
 
 pub fn ms_text(ms: Int) -> Text { "{ms.with_commas()} ms" }
+
+// Without a round trip, the wait in one direction is still unknown.
+pub fn wait_text(reading: Reading) -> Text {
+  if reading.delay_ms is none {
+    "at least {ms_text(reading.wait_ms)}"
+  } else {
+    ms_text(reading.wait_ms)
+  }
+}
 
 pub fn clock_text(ms: Int) -> Text { "{ms / 60_000}:{(ms / 1000 % 60).zero_pad(2)}" }
 
@@ -42,3 +52,16 @@ expect [0.0, 0.01, 3.26].map(percent_text) == ["0%", "<0.1%", "3.3%"]
 expect gigabyte_text(4.0) == "1 GB takes 33 min" and gigabyte_text(0.4) == "1 GB takes 6 hours"
 expect list_text(["a"]) == "a" and list_text(["a", "b", "c"]) == "a, b and c"
 expect gigabyte_text(0.0) == "1 GB takes all night"
+
+test "a wait that's known in only one direction is at least that long" {
+  reading = Reading {
+    causes: [],
+    wait_ms: 20,
+    delay_ms: 46,
+    longer_queue: :down,
+    lost_percent: 0.0,
+  }
+
+  expect wait_text(reading) == "20 ms"
+  expect wait_text(Reading { ..reading, delay_ms: none }) == "at least 20 ms"
+}

@@ -5,7 +5,7 @@ import ../reading { Cause, to_ms }
 import ../session
 import ../settings { gentle_cap }
 import ../verdict { Suggestion, Verdict, shares_a_device, suggest, verdict_on }
-import ../words { list_text, ms_text, percent_text }
+import ../words { list_text, ms_text, percent_text, wait_text }
 
 live verdict = verdict_on(session.experiences)
 live suggestion = suggest(@verdict, session.running, session.settings)
@@ -74,7 +74,7 @@ fn evidence(verdict: Verdict) -> Text {
 
 fn held_up_text(victim: Experience, named: [Cause]) -> Text {
   cost = ms_text(to_ms(named.sum(cause => cause.microseconds)))
-  "An average round trip waits {ms_text(victim.reading.wait_ms)}, mostly in the {victim.reading.longer_queue.noun} queue. "
+  "An average round trip waits {wait_text(victim.reading)}, mostly in the {victim.reading.longer_queue.noun} queue. "
     + "For {cost} of that, the line is sending {list_text(named.map(cause => cause.activity.title()))}."
 }
 

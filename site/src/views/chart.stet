@@ -58,7 +58,7 @@ view Waits() {
       }
     </svg>
     if @longest == 0 {
-      <p class="muted">"{@chosen.title()} hasn't had to wait in the last minute."</p>
+      <p class="muted">"No wait has been measured for {@chosen.title()} in the last minute."</p>
     }
   </div>
 }

@@ -52,6 +52,6 @@ test "the tracks show when each activity ran, and each setting that the router h
 test "an activity that hasn't run has an empty chart, which says so" {
   tab = open_page()
   tab.click(role(:tab, "download"))
-  expect text_of(tab, ".plot") == "Ivy's download hasn't had to wait in the last minute."
+  expect text_of(tab, ".plot") == "No wait has been measured for Ivy's download in the last minute."
   expect bars(tab, "backup").is_empty()
 }

@@ -5,7 +5,7 @@ import ../reading { Reading, megabits, to_ms }
 import ../session
 import ../traffic/film { full_buffer_ms }
 import ../traffic/flow { habit }
-import ../words { gigabyte_text, ms_text, percent_text, speed_text }
+import ../words { gigabyte_text, ms_text, percent_text, speed_text, wait_text }
 import ./screens { Screen }
 
 pub view House() {
@@ -72,10 +72,12 @@ view Causes(activity: Activity, reading: Reading) {
 
   <div class="causes">
     <h3>
-      if named.is_empty() {
-        "Hardly waits at all"
+      if not named.is_empty() {
+        "Waits {wait_text(reading)} behind"
+      } else if reading.delay_ms is none {
+        "No wait measured yet"
       } else {
-        "Waits {ms_text(reading.wait_ms)} behind"
+        "Hardly waits at all"
       }
     </h3>
     <div class="shares" aria-hidden="true">
