@@ -1,6 +1,7 @@
 import ./experience { Mood, experience_of }
 import ./household { Household }
 import ./reading { Reading }
+import ./settings { Plan }
 
 fn felt(
   activity: Activity,
@@ -76,4 +77,25 @@ test "a film that's only playing out its old, poor scenes blames nobody and asks
 
   verdict = verdict_on([experience_of(:film, true, household)])
   expect verdict is :troubled(_, :recovering) and suggest(verdict, running, Settings {}) is none
+}
+
+// Counts the scenes below 4K that were on their way while the film was said to be recovering. Each
+// takes a round trip or more, so one that has just come had been asked for 20 ms ago.
+fn false_recoveries(plan: Plan, rival: Activity, settings: Settings) -> Int {
+  var household = Household(plan), count = 0
+  running = Running.of([:film, rival])
+  while household.ms < 40_000 {
+    verdict = verdict_on([experience_of(:film, true, household)])
+    buffered_ms = household.flow(:film).player.buffered_ms()
+    for _ in 0..20 { household.tick(running, settings) }
+    player = household.flow(:film).player
+    is_worse = player.buffered_ms() > buffered_ms and player.newest() != some(:highest)
+    count += Int(is_worse and verdict is :troubled(_, :recovering))
+  }
+
+  count
+}
+
+test "a film that a download has pushed back below 4K isn't said to be fetching 4K again" {
+  expect false_recoveries(:family, :download, Settings {}) == 0
 }
