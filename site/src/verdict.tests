@@ -99,3 +99,9 @@ fn false_recoveries(plan: Plan, rival: Activity, settings: Settings) -> Int {
 test "a film that a download has pushed back below 4K isn't said to be fetching 4K again" {
   expect false_recoveries(:family, :download, Settings {}) == 0
 }
+
+test "whatever it's up against, a film is recovering only while the scene on its way is in 4K" {
+  set_time_limit(120s)
+  settings = Settings { queue_step: each(2, 5), is_fair: each(false, true) }
+  expect false_recoveries(each(Plan.all), each(Activity.backup, :download), settings) == 0
+}
