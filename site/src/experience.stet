@@ -104,6 +104,6 @@ pub fn experience_of(activity: Activity, is_running: Bool, household: Household)
     mood,
     word: if is_stalled { "Buffering" } else { word_for(activity, mood) },
     reading,
-    is_recovering: mood.is_troubled() and flow.player.newest() == some(:highest),
+    is_recovering: mood.is_troubled() and flow.player.is_fetching_its_best(),
   }
 }

@@ -46,6 +46,11 @@ pub fn Player.is_stalled(self) -> Bool { @has_stopped and @scenes.is_empty() }
 // The quality of the scene that was fetched last, if that's still to finish playing.
 pub fn Player.newest(self) -> Quality? { try @scenes.last() }
 
+// Whether the last scene came in the best quality, and it hasn't had to ask for a worse one since.
+pub fn Player.is_fetching_its_best(self) -> Bool {
+  @newest() == some(:highest) and (@request?.quality else :highest) == :highest
+}
+
 // Plays for a millisecond, and returns the quality of the scene to ask for, if it's time to.
 pub fn Player.tick(edit self, is_still_fetching: Bool) -> Quality? {
   if not @scenes.is_empty() {
