@@ -91,3 +91,15 @@ test "each line is as thick as its capacity, and each activity fills its share o
   expect (style_number(tab, ".down .line .of-call", "height") - 2.0).abs() <= 0.1
   expect style_number(tab, ".up .line .of-download", "height") == 0.0
 }
+
+test "a queue that's shrunk during a pause says that it has yet to be cut, and is on resuming" {
+  set_time_limit(120s)
+  tab = open_page()
+  tab.click("Pause")
+  held = number_of(tab, ".up .fill").to_fixed(0)
+  tab.type("Resize the queue", "0")
+  expect text_of(tab, ".up .fill") == "{held} kB, to be cut to 16"
+  tab.click("Resume")
+  wait(600ms)
+  expect text_of(tab, ".up .fill").ends_with(" of 16 kB")
+}
