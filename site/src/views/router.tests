@@ -103,3 +103,22 @@ test "a queue that's shrunk during a pause says that it has yet to be cut, and i
   wait(600ms)
   expect text_of(tab, ".up .fill").ends_with(" of 16 kB")
 }
+
+test "at no size is either queue said to be fuller than full" {
+  set_time_limit(120s)
+  way = each("up", "down")
+  tab = open_page()
+  if way == "down" {
+    for activity in ["backup", "download"] { flip(tab, activity) }
+    wait(4s)
+  }
+
+  tab.click("Pause")
+  held = number_of(tab, ".{way} .fill")
+  expect held > 64.0
+  for step in reverse 0..=6 {
+    tab.type("Resize the queue", "{step}")
+    expect number_of(tab, ".{way} .fill") == held
+    expect text_of(tab, ".{way} .fill").contains(" of ") == (held <= number_of(tab, ".size output"))
+  }
+}
