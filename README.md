@@ -109,7 +109,8 @@ which is checked as the page runs.
   seconds after it's switched on counts as a stop.
 - Anything else that has been on for 2 seconds, and has had nothing arrive in one direction, is cut
   off. A call is then breaking up, a game is unplayable and a transfer is stalled.
-- Both directions have a queue of the chosen size. Shrinking it drops what no longer fits.
+- Both directions have a queue of the chosen size. Shrinking it drops what no longer fits, as soon as
+  the evening is running.
 - Changing the plan begins the evening again, and keeps the activities, remedies and comparisons.
   Start over goes back to the opening. Nothing is saved.
 - A setting that you add is replayed from the evening's start, so late in a long evening it takes a

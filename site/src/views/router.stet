@@ -24,14 +24,11 @@ pub view Router() {
 
 view Way(direction: Direction) {
   live dropped = Activity.all.sum(activity => @recent.tally(direction, activity).dropped)
-  live kilobytes = session.evening.household.link(direction).queue.waiting_bytes() / 1000
 
   <div class="way {direction.name}">
     <h3>
       <strong>"{direction.noun} queue"</strong>
-      <span class="fill">
-        "{@kilobytes.with_commas()} of {session.settings.queue_kilobytes().with_commas()} kB"
-      </span>
+      <span class="fill">{fill_text(direction)}</span>
       if @dropped > 0 {
         <span class="drops">"{@dropped} dropped in {recent_ms / 1000} s"</span>
       }
@@ -45,6 +42,17 @@ view Way(direction: Direction) {
     </div>
     <Occupants direction={direction}/>
   </div>
+}
+
+// A queue that has been shrunk is cut in the next millisecond, which a pause puts off.
+fn fill_text(direction: Direction) -> Text {
+  held = session.evening.household.link(direction).queue.waiting_bytes() / 1000
+  size = session.settings.queue_kilobytes()
+  if held > size {
+    return "{held.with_commas()} kB, to be cut to {size.with_commas()}"
+  }
+
+  "{held.with_commas()} of {size.with_commas()} kB"
 }
 
 // The share of the line's capacity that an activity has lately used.

@@ -109,7 +109,7 @@ test "at no size is either queue said to be fuller than full" {
   way = each("up", "down")
   tab = open_page()
   if way == "down" {
-    for activity in ["backup", "download"] { flip(tab, activity) }
+    for activity in ["backup", "film", "download"] { flip(tab, activity) }
     wait(4s)
   }
 
