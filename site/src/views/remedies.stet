@@ -40,7 +40,7 @@ pub view Remedies() {
         on.input={resize(value)}
       />
       <small>
-        "When it's full, a packet waits {drain_text(:up)} going up, or {drain_text(:down)} coming down."
+        "When it's full, it takes {drain_text(:up)} to empty going up, or {drain_text(:down)} coming down."
       </small>
     </label>
     <label class="cap">

@@ -9,7 +9,7 @@ test "a shorter queue clears the call up" {
   tab.type("Resize the queue", "1")
   expect text_of(tab, ".size output") == "32 kB"
   expect text_of(tab, ".size small")
-    == "When it's full, a packet waits 51 ms going up, or 5 ms coming down."
+    == "When it's full, it takes 51 ms to empty going up, or 5 ms coming down."
   wait(6s)
   expect moods(tab)[0] == "Clear"
     and number_of(tab, ".room.of-call .figures strong") <= 26.0 + 51.0 + 5.0
