@@ -31,6 +31,19 @@ The brief leaves these open, so they were decided here.
   slowing the whole line would only make each wait longer.
 - **Is a fair turn for a device or for an app?** It's for a device, as the brief says. So it doesn't
   save Maya's call from her own laptop's sync, and the page points that out.
+- **Should loss be judged by the worse direction?** Here both are counted together, which halves it
+  when only the upload queue drops. On the slowest plan, with both uploads and a 16 kB queue, the call
+  can lose 5.2% of what Maya sends, and be rated clear with 2.8% lost. That flatters a short queue.
+- **Should someone be named for taking the line's speed?** Here people are named only for waits. So
+  on the slowest plan with a short queue, Ivy's download softens Gran's film, and the roof says just
+  that it's short of speed. It could name whoever is using the most, apart from the blame for delay.
+- **Should packets that are still waiting count?** Here a wait counts once its packet arrives. So when
+  fair turns end, a call can look clear for about a second while it's stuck, and a new one has no
+  culprit for up to 3 seconds. Counting the oldest packet's wait so far would show both sooner.
+- **Should a room list all of its causes?** Here it has space for three, which with everything on can
+  leave out a tenth of the call's wait. A line for "others" would make up the rest.
+- **Should the evening be kept?** Here a new plan ends it without asking, and Start over or a reload
+  also forgets the settings that you added. The page could ask first, or save those.
 
 ## The rules, and what's proved
 
@@ -64,9 +77,9 @@ and percentages on the page is only tested.
   listed once, and no other is. The shares add up to the room's wait, to within 0.51 ms of rounding.
 - The verdict names only the victim's own listed causes, with their shares, and never lets off
   one that cost more than one that it names, except the victim itself.
-- The verdict is "All is well" just when something is on, and each call, game or film that's on has a
-  good mood. One with a troubled mood and a round trip always gets a verdict of trouble, and without
-  a round trip none is said to have little traffic ahead of it.
+- Given the rooms' moods, the verdict is "All is well" just when something is on, and each call, game
+  or film that's on is good. If any of those is troubled and has a round trip, the verdict tells of
+  someone's trouble. None is said to be just short of speed until it has a round trip.
 
 Which of those shares a room has space to show, the round trip, the loss, the moods, and whether
 trouble is put down to waiting, to loss or to speed, are only tested.
@@ -105,8 +118,9 @@ which is checked as the page runs.
 - The verdict tells of the call first, then the game, then the film. It names whoever else cost the
   most, and any who cost at least half as much. If it has no trouble to tell of, but one of the three
   is starting or cut off, it's too soon to tell.
-- A film's first 6 seconds of play don't count as trouble, unless it has stopped. Having no picture 6
-  seconds after it's switched on counts as a stop.
+- In its room and the verdict, a film's first 6 seconds of play don't count as trouble, unless it has
+  stopped. Having no picture 6 seconds after it's switched on counts as a stop.
+- A transfer that's switched back on begins as a new one would, however long it was off.
 - Anything else that has been on for 2 seconds, and has had nothing arrive in one direction, is cut
   off. A call is then breaking up, a game is unplayable and a transfer is stalled.
 - Both directions have a queue of the chosen size. Shrinking it drops what no longer fits, as soon as
