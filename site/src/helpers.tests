@@ -32,3 +32,19 @@ pub fn style_number(tab: BrowserTab, selector: Str, property: Str) -> F64 {
   style = tab.attribute(css(selector), "style") else ""
   number_in((style.cut_text("{property}:").1 else "").replace(";", " "))
 }
+
+// Begins an evening on this plan, with just these activities and this queue from its first moment.
+pub fn open_evening(plan: Str, activities: [Str], queue_step: Int = 5) -> BrowserTab {
+  tab = open_page()
+  for activity in ["call", "sync", "backup", "game", "download", "film"] {
+    is_on = tab.is_checked(css(".room.of-{activity} input"))
+    if is_on != activities.has(activity) { flip(tab, activity) }
+  }
+
+  tab.type("Resize the queue", "{queue_step}")
+
+  // Only a change of plan begins the evening again, and the page opens on this one.
+  if plan == "family" { tab.type("Internet plan", "basic") }
+  tab.type("Internet plan", plan)
+  tab
+}

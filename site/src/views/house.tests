@@ -1,6 +1,8 @@
 import test_tabs { css, role, wait }
 import ../family { Running }
-import ../helpers { flip, moods, number_in, number_of, open_page, style_number, text_of }
+import ../helpers {
+  flip, moods, number_in, number_of, open_evening, open_page, style_number, text_of,
+}
 import ../household { Household }
 import ../reading { reading_of }
 import ../settings { Settings }
@@ -120,4 +122,18 @@ test "from the moment that it's switched on, no room makes light of a long queue
   }
 
   expect number_in(heading) >= 480.0 and not heading.contains("at least")
+}
+
+// Of the call's packets, 11 of 199 were dropped going up, and none of 200 coming down. Over the
+// comparison's 10 seconds, it's 33 of 999 going up.
+test "a call that loses 5.5% of what Maya sends is choppy, in its room and in the comparison" {
+  set_time_limit(120s)
+  tab = open_evening("basic", ["call", "sync", "backup"], queue_step: 0)
+  wait(35s)
+  expect moods(tab)[0] == "Choppy"
+  expect text_of(tab, ".room.of-call .figures small") == "round trip, 5.5% lost going up"
+  expect tab.texts(css(".what-if tbody td"))[1] == "62 ms 3.3% lost"
+  expect tab.texts(css(".what-if .mood.is-strained"))[0] == "62 ms"
+  expect text_of(tab, ".evidence")
+    == "The router has no room for 5.5% of them going up, and drops them."
 }
