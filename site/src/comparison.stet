@@ -1,7 +1,7 @@
 // How the same evening goes under each of several settings.
 import fields
 import ./evening { Evening }
-import ./experience { Mood, picture_mood, steady_mood }
+import ./experience { Mood, owns_up_to_loss, picture_mood, steady_mood }
 import ./family { Activity }
 import ./history { Sample }
 import ./household { Household }
@@ -99,6 +99,9 @@ fn measured(row: Outcome, household: Household) -> Outcome {
 }
 
 fn with_figures(row: Outcome, sample: Sample, plan: Plan) -> Outcome {
+  claim owns_up_to_loss(result.call_mood, :call, sample)
+  claim owns_up_to_loss(result.game_mood, :game, sample)
+
   (call, game) = (reading_of(:call, sample, plan), reading_of(:game, sample, plan))
   film = usual_quality(sample)
   Outcome {

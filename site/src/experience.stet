@@ -1,7 +1,9 @@
 // What the figures feel like to the person who's on the call, in the game or watching the film.
 import ./family { Activity }
+import ./history { Sample }
 import ./household { Household }
 import ./reading { Reading, reading_of }
+import ./settings { Direction }
 import ./traffic/film { Player, Quality }
 
 // The rooms and the verdict describe this much of the recent past.
@@ -31,6 +33,18 @@ const ruinous_loss_percent = 10.0
 
 pub fn is_delayed(activity: Activity, reading: Reading) -> Bool {
   reading.delay_ms is some(ms) and ms >= delay_limits_ms(activity).0
+}
+
+// Whether a call's or a game's mood owns up to its loss. It isn't good if 3% of its packets were
+// dropped in either direction, and it's bad if 10% were.
+pub spec fn owns_up_to_loss(mood: Mood, activity: Activity, sample: Sample) -> Bool {
+  every direction: Direction {
+    tally = sample.tally(direction, activity)
+    packets = tally.dropped + tally.delivered
+    tally.dropped <= 0
+      or ((mood != :good or 100 * tally.dropped < 3 * packets)
+        and (mood == :bad or 100 * tally.dropped < 10 * packets))
+  }
 }
 
 pub fn steady_mood(activity: Activity, reading: Reading) -> Mood {
@@ -83,6 +97,10 @@ pub fn experience_of(activity: Activity, is_running: Bool, household: Household)
   // through.
   claim if activity != :film and household.flow(activity).is_running and result.mood == :starting {
     household.history.last(recent_ms).running_ms[Int(activity)] < recent_ms
+  }
+
+  claim if activity is :call | :game and is_running and household.flow(activity).is_running {
+    owns_up_to_loss(result.mood, activity, household.history.last(recent_ms))
   }
 
   recent = household.history.last(recent_ms)

@@ -44,3 +44,21 @@ test "with no packets there's no delay, and nobody is named" {
   reading = reading_of(:game, worked_example(), :family)
   expect reading.delay_ms is none and reading.causes.is_empty() and reading.lost_percent == 0.0
 }
+
+type Few = Int where 0 <= it <= 40
+
+test "whatever was dropped and delivered each way, the loss is that of the worse direction" (
+  activity: Activity,
+  dropped: [Few; 2],
+  delivered: [Few; 2],
+) {
+  var sample = Sample { ms: 2000 }, percents = [0.0, 0.0]
+  for i, direction in Direction.all {
+    sample.tally(direction, activity) = Tally { dropped: dropped[i], delivered: delivered[i] }
+    packets = dropped[i] + delivered[i]
+    if packets > 0 { percents[i] = F64(100 * dropped[i]) / F64(packets) }
+  }
+
+  reading = reading_of(activity, sample, :family)
+  expect reading.lost_percent == max(percents[0], percents[1])
+}
