@@ -31,9 +31,6 @@ The brief leaves these open, so they were decided here.
   slowing the whole line would only make each wait longer.
 - **Is a fair turn for a device or for an app?** It's for a device, as the brief says. So it doesn't
   save Maya's call from her own laptop's sync, and the page points that out.
-- **Should loss be judged by the worse direction?** Here both are counted together, which halves it
-  when only the upload queue drops. On the slowest plan, with both uploads and a 16 kB queue, the call
-  can lose 5.2% of what Maya sends, and be rated clear with 2.8% lost. That flatters a short queue.
 - **Should someone be named for taking the line's speed?** Here people are named only for waits. So
   on the slowest plan with a short queue, Ivy's download softens Gran's film, and the roof says just
   that it's short of speed. It could name whoever is using the most, apart from the blame for delay.
@@ -81,8 +78,17 @@ and percentages on the page is only tested.
   or film that's on is good. If any of those is troubled and has a round trip, the verdict tells of
   someone's trouble. None is said to be just short of speed until it has a round trip.
 
-Which of those shares a room has space to show, the round trip, the loss, the moods, and whether
+Which of those shares a room has space to show, the round trip, what it does to a mood, and whether
 trouble is put down to waiting, to loss or to speed, are only tested.
+
+**Loss is never less than that of the worse direction.** It's proved that:
+
+- An activity's loss has the counts of the direction that it names, and the other direction lost no
+  larger a share.
+- In its room and in the comparison, a call or a game that's running is never good while either
+  direction loses 3%, and is always bad while either loses 10%.
+
+Writing those counts as a percentage, and that a tie is up, are only tested.
 
 **Compared settings replay the same activities.** It's proved that:
 
@@ -107,8 +113,10 @@ which is checked as the page runs.
 ## Other rules that you'd notice
 
 - The rooms and the verdict describe the last 2 seconds, and the comparison the last 10.
-- A round trip is an average packet up and an average packet down. Loss is a share of the packets in
-  both directions together.
+- A round trip is an average packet up and an average packet down.
+- Loss is that of the worse direction: its dropped packets as a share of its dropped and delivered
+  ones, or 0% if it has neither. A room and the roof say which direction it is, unless nothing was
+  lost. A tie is up.
 - A wait is measured once its packet arrives. Until packets have arrived in both directions, a room
   says that it waits "at least" so long, or that no wait has been measured.
 - A room lists its three largest causes of a millisecond or more, each rounded by itself, so those
@@ -139,7 +147,7 @@ which is checked as the page runs.
 | network/ | One direction of the connection: its wire, lanes and queue, with most of the claims |
 | traffic/ | What the activities send: transfers, their window, and the film player |
 | household, diary, evening | A household, when its activities ran, and its replays |
-| history, reading, experience, verdict | From measurements to figures, moods and a culprit |
+| history, loss, reading, experience, verdict | From measurements to figures, moods and a culprit |
 | lineup, timeline, comparison, ledger | The data for each panel |
 | session | The page's state and its clock |
 | views/ | The page, each part with its styles and its tests |

@@ -107,10 +107,10 @@ fn with_figures(row: Outcome, sample: Sample, plan: Plan) -> Outcome {
   Outcome {
     ..row,
     call_ms: call.delay_ms,
-    call_lost_percent: call.lost_percent,
+    call_lost_percent: call.loss.percent(),
     call_mood: steady_mood(:call, call),
     game_ms: game.delay_ms,
-    game_lost_percent: game.lost_percent,
+    game_lost_percent: game.loss.percent(),
     game_mood: steady_mood(:game, game),
     film,
     film_stalled_ms: sample.stalled_ms,

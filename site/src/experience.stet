@@ -3,7 +3,7 @@ import ./family { Activity }
 import ./history { Sample }
 import ./household { Household }
 import ./reading { Reading, reading_of }
-import ./settings { Direction }
+import ./settings { Direction, Plan }
 import ./traffic/film { Player, Quality }
 
 // The rooms and the verdict describe this much of the recent past.
@@ -28,8 +28,8 @@ table delay_limits_ms(activity: Activity) -> (Int, Int) {
   else  => (150, 400)
 }
 
-pub const noticeable_loss_percent = 3.0
-const ruinous_loss_percent = 10.0
+pub const noticeable_loss_percent = 3
+const ruinous_loss_percent = 10
 
 pub fn is_delayed(activity: Activity, reading: Reading) -> Bool {
   reading.delay_ms is some(ms) and ms >= delay_limits_ms(activity).0
@@ -48,14 +48,18 @@ pub spec fn owns_up_to_loss(mood: Mood, activity: Activity, sample: Sample) -> B
 }
 
 pub fn steady_mood(activity: Activity, reading: Reading) -> Mood {
-  if reading.lost_percent >= ruinous_loss_percent { return :bad }
+  if reading.loss.reaches(ruinous_loss_percent) { return :bad }
   delay_ms = reading.delay_ms else return :starting
   if delay_ms >= delay_limits_ms(activity).1 { return :bad }
-  if is_delayed(activity, reading) or reading.lost_percent >= noticeable_loss_percent {
+  if is_delayed(activity, reading) or reading.loss.reaches(noticeable_loss_percent) {
     return :strained
   }
 
   :good
+}
+
+proof fn steady_mood_owns_up(activity: Activity, sample: Sample, plan: Plan) {
+  claim owns_up_to_loss(steady_mood(activity, reading_of(activity, sample, plan)), activity, sample)
 }
 
 pub table picture_mood(showing: Quality?) -> Mood {
@@ -105,6 +109,7 @@ pub fn experience_of(activity: Activity, is_running: Bool, household: Household)
 
   recent = household.history.last(recent_ms)
   reading = reading_of(activity, recent, household.plan)
+  proof steady_mood_owns_up(activity, recent, household.plan)
   is_cut_off = reading.delay_ms is none and recent.running_ms[Int(activity)] >= recent_ms
   flow = household.flow(activity)
   mood: Mood = match activity {

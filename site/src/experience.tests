@@ -1,27 +1,27 @@
 import ./family { Running }
+import ./loss { Loss }
 import ./settings { Settings }
 
-fn mood_at(activity: Activity, delay_ms: Int?, lost_percent: F64) -> Mood {
+fn mood_at(activity: Activity, delay_ms: Int?, lost_of_1000: Int) -> Mood {
   steady_mood(activity, Reading {
     causes: [],
     wait_ms: 0,
     delay_ms,
     longer_queue: :up,
-    lost_percent,
+    loss: Loss { dropped: lost_of_1000, delivered: 1000 - lost_of_1000 },
   })
 }
 
 test "a call and a game get worse with delay, each at its own limits" {
-  expect [149, 150, 399, 400].map(ms => mood_at(:call, ms, 0.0))
+  expect [149, 150, 399, 400].map(ms => mood_at(:call, ms, 0))
     == [:good, :strained, :strained, :bad]
-  expect [99, 100, 249, 250].map(ms => mood_at(:game, ms, 0.0))
-    == [:good, :strained, :strained, :bad]
+  expect [99, 100, 249, 250].map(ms => mood_at(:game, ms, 0)) == [:good, :strained, :strained, :bad]
 }
 
 test "loss spoils a call that has no delay, or that nothing gets through to" {
-  expect [2.9, 3.0, 9.9, 10.0].map(lost => mood_at(:call, 30, lost))
+  expect [29, 30, 99, 100].map(lost => mood_at(:call, 30, lost))
     == [:good, :strained, :strained, :bad]
-  expect mood_at(:call, none, 50.0) == :bad and mood_at(:call, none, 0.0) == :starting
+  expect mood_at(:call, none, 500) == :bad and mood_at(:call, none, 0) == :starting
 }
 
 test "a film's poor opening isn't counted as trouble" {

@@ -1,6 +1,7 @@
 // Turns a stretch of measurements into the figures for one activity.
 import ./family { Activity }
 import ./history { Sample, Tally }
+import ./loss { Loss, is_no_less, worse_loss }
 import ./network/link { crossing_ms }
 import ./settings { Direction, Plan }
 
@@ -14,7 +15,7 @@ pub data Reading {
   // This is none unless packets arrived in both directions.
   delay_ms: Int?,
   longer_queue: Direction,
-  lost_percent: F64,
+  loss: Loss,
 }
 
 // How long these bytes held up each of so many packets, in whole microseconds. A line sends a bit a
@@ -68,23 +69,21 @@ pub fn reading_of(activity: Activity, sample: Sample, plan: Plan) -> Reading {
   claim -500 <= whole_wait(going_up, going_down, plan) - result.wait_ms * 1000 < 500
   claim -510 <= result.causes.sum(cause => cause.microseconds) - result.wait_ms * 1000 < 500
 
+  // The loss is never less than that of either direction.
+  claim is_no_less(result.loss, going_up) and is_no_less(result.loss, going_down)
+
   (up, down) = (sample.tally(:up, activity), sample.tally(:down, activity))
   proof shares_make_the_whole(up, down, plan)
   up_wait = average(up.blame.total(), up, plan, :up)
   down_wait = average(down.blame.total(), down, plan, :down)
   on_the_wire = average(up.bytes, up, plan, :up) + average(down.bytes, down, plan, :down)
   delay_ms = to_ms(up_wait + down_wait + on_the_wire) + 2 * crossing_ms
-  dropped = up.dropped + down.dropped
   Reading {
     causes: causes_of(up, down, plan),
     wait_ms: to_ms(up_wait + down_wait),
     delay_ms: if up.delivered > 0 and down.delivered > 0 { delay_ms } else { none },
     longer_queue: if up_wait >= down_wait { :up } else { :down },
-    lost_percent: if dropped == 0 {
-      0.0
-    } else {
-      100.0 * F64(dropped) / F64(dropped + up.delivered + down.delivered)
-    },
+    loss: worse_loss(up, down),
   }
 }
 

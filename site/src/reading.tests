@@ -31,7 +31,7 @@ test "each direction is averaged over its own packets, at its own speed" {
     wait_ms: 131,
     delay_ms: 131 + 2 + 24,
     longer_queue: :up,
-    lost_percent: 6.25,
+    loss: Loss { direction: :up, dropped: 2, delivered: 10 },
   }
 }
 
@@ -42,7 +42,7 @@ test "a speed is over the whole stretch, so a backlog can't seem faster than the
 
 test "with no packets there's no delay, and nobody is named" {
   reading = reading_of(:game, worked_example(), :family)
-  expect reading.delay_ms is none and reading.causes.is_empty() and reading.lost_percent == 0.0
+  expect reading.delay_ms is none and reading.causes.is_empty() and reading.loss.percent() == 0.0
 }
 
 type Few = Int where 0 <= it <= 40
@@ -60,5 +60,13 @@ test "whatever was dropped and delivered each way, the loss is that of the worse
   }
 
   reading = reading_of(activity, sample, :family)
-  expect reading.lost_percent == max(percents[0], percents[1])
+  expect reading.loss.percent() == max(percents[0], percents[1])
+}
+
+test "loss is told in the direction that lost the larger share, and a tie is up" {
+  up = Tally { dropped: 2, delivered: 18 }
+  expect worse_loss(up, Tally { dropped: 4, delivered: 37 }).direction == :up
+  expect worse_loss(up, Tally { dropped: 4, delivered: 36 }).direction == :up
+  expect worse_loss(up, Tally { dropped: 1, delivered: 8 }).direction == :down
+  expect worse_loss(Tally {}, up).direction == :down and worse_loss(up, Tally {}).direction == :up
 }

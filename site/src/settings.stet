@@ -2,9 +2,9 @@
 import ./network/link { Capacity }
 import ./network/queue { Policy }
 
-pub table Direction | noun: Str {
-  up                | "upload"
-  down              | "download"
+pub table Direction | noun: Str  | way: Str {
+  up                | "upload"   | "going up"
+  down              | "download" | "coming down"
 }
 
 pub fn Direction.opposite(self) -> Direction {

@@ -93,7 +93,7 @@ fn trouble_of(experience: Experience) -> Trouble? {
     return :held_up(named)
   }
 
-  if reading.lost_percent >= noticeable_loss_percent { return :losing_packets }
+  if reading.loss.reaches(noticeable_loss_percent) { return :losing_packets }
   if reading.delay_ms is none { none } else { :short_of_speed }
 }
 

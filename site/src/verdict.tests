@@ -1,5 +1,6 @@
 import ./experience { Mood, experience_of }
 import ./household { Household }
+import ./loss { Loss }
 import ./reading { Reading }
 import ./settings { Plan }
 
@@ -7,11 +8,11 @@ fn felt(
   activity: Activity,
   mood: Mood,
   waits_ms: [(Activity, Int)],
-  lost_percent: F64 = 0.0,
+  loss: Loss = Loss {},
 ) -> Experience {
   wait_ms = waits_ms.sum(wait => wait.1)
   causes = waits_ms.map(((cause, ms)) => Cause { activity: cause, microseconds: ms * 1000 })
-  reading = Reading { causes, wait_ms, delay_ms: wait_ms + 26, longer_queue: :up, lost_percent }
+  reading = Reading { causes, wait_ms, delay_ms: wait_ms + 26, longer_queue: :up, loss }
   Experience { activity, mood, word: "", reading }
 }
 
@@ -27,7 +28,8 @@ test "the worst of the others is named, with any that cost half as much, and nev
 }
 
 test "nobody is blamed for a short wait" {
-  expect trouble_of(felt(:call, :strained, [(:backup, 15)], lost_percent: 4.0)) == :losing_packets
+  loss = Loss { dropped: 4, delivered: 96 }
+  expect trouble_of(felt(:call, :strained, [(:backup, 15)], loss)) == :losing_packets
   expect trouble_of(felt(:film, :strained, [(:film, 70), (:download, 19)])) == :short_of_speed
   expect named(felt(:film, :strained, [(:film, 70), (:download, 20)])) == [:download]
 }

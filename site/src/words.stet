@@ -1,4 +1,5 @@
 // How figures are written on the page.
+import ./loss { Loss }
 import ./reading { Reading }
 import ./settings { Settings, uncapped }
 
@@ -32,6 +33,11 @@ pub fn percent_text(percent: F64) -> Text {
   }
 }
 
+pub fn loss_text(loss: Loss) -> Text {
+  if loss.dropped == 0 { return "0% lost" }
+  "{percent_text(loss.percent())} lost {loss.direction.way}"
+}
+
 pub fn settings_text(settings: Settings) -> Text {
   var text = "{settings.queue_kilobytes().with_commas()} kB queue"
   if settings.cap_percent != uncapped { text.add(", {settings.cap_percent}% cap") }
@@ -49,18 +55,14 @@ pub fn gigabyte_text(megabits: F64) -> Text {
 
 expect ms_text(1204) == "1,204 ms" and clock_text(605_999) == "10:05"
 expect [0.0, 0.01, 3.26].map(percent_text) == ["0%", "<0.1%", "3.3%"]
+expect loss_text(Loss { delivered: 200 }) == "0% lost"
+expect loss_text(Loss { direction: :down, dropped: 14, delivered: 186 }) == "7.0% lost coming down"
 expect gigabyte_text(4.0) == "1 GB takes 33 min" and gigabyte_text(0.4) == "1 GB takes 6 hours"
 expect list_text(["a"]) == "a" and list_text(["a", "b", "c"]) == "a, b and c"
 expect gigabyte_text(0.0) == "1 GB takes all night"
 
 test "a wait that's known in only one direction is at least that long" {
-  reading = Reading {
-    causes: [],
-    wait_ms: 20,
-    delay_ms: 46,
-    longer_queue: :down,
-    lost_percent: 0.0,
-  }
+  reading = Reading { causes: [], wait_ms: 20, delay_ms: 46, longer_queue: :down, loss: Loss {} }
 
   expect wait_text(reading) == "20 ms"
   expect wait_text(Reading { ..reading, delay_ms: none }) == "at least 20 ms"

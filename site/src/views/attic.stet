@@ -1,6 +1,7 @@
 // The roof of the house, which says who slowed the Internet and what to try next.
 import ../experience { Experience }
 import ../family { Device }
+import ../loss { Loss }
 import ../reading { Cause, to_ms }
 import ../session
 import ../settings { gentle_cap }
@@ -65,7 +66,7 @@ fn evidence(verdict: Verdict) -> Text {
     :too_soon =>
       "A call, a game or a film is just starting, or its packets have yet to get through."
     :troubled(victim, :held_up(named)) => held_up_text(victim, named)
-    :troubled(victim, :losing_packets) => "The router has no room for {percent_text(victim.reading.lost_percent)} of them, and drops them."
+    :troubled(victim, :losing_packets) => dropping_text(victim.reading.loss)
     :troubled(_, :short_of_speed) => "Little of anyone else's traffic is ahead of it, but it isn't getting all the data that it needs."
     :troubled(_, :recovering) =>
       "It's fetching 4K again, but first it has to play what it fetched while the line was slow."
@@ -76,6 +77,10 @@ fn held_up_text(victim: Experience, named: [Cause]) -> Text {
   cost = ms_text(to_ms(named.sum(cause => cause.microseconds)))
   "An average round trip waits {wait_text(victim.reading)}, mostly in the {victim.reading.longer_queue.noun} queue. "
     + "For {cost} of that, the line is sending {list_text(named.map(cause => cause.activity.title()))}."
+}
+
+fn dropping_text(loss: Loss) -> Text {
+  "The router has no room for {percent_text(loss.percent())} of them {loss.direction.way}, and drops them."
 }
 
 fn reason(suggestion: Suggestion) -> Str {

@@ -39,11 +39,13 @@
 
 .figures { display: grid; line-height: 1.25; font-variant-numeric: tabular-nums }
 .figures strong { font-size: 1.3rem }
-.figures small { color: var(--muted-foreground) }
+
+/* A loss and its direction can take a second line. */
+.figures small { min-height: 2lh; color: var(--muted-foreground) }
 
 /* These have room for three causes, so that the house doesn't jump as they come and go. */
 .causes { min-height: 4.9rem; font-size: 0.75rem; font-variant-numeric: tabular-nums }
-.idle { min-height: 7.6rem; font-size: 0.8rem }
+.idle { min-height: 8.6rem; font-size: 0.8rem }
 
 .causes h3 { font-size: inherit; font-weight: 500; color: var(--muted-foreground) }
 .causes ul { padding: 0; margin: 0; list-style: none }

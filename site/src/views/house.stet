@@ -5,7 +5,7 @@ import ../reading { Reading, megabits, to_ms }
 import ../session
 import ../traffic/film { full_buffer_ms }
 import ../traffic/flow { habit }
-import ../words { gigabyte_text, ms_text, percent_text, speed_text, wait_text }
+import ../words { gigabyte_text, loss_text, ms_text, speed_text, wait_text }
 import ./screens { Screen }
 
 pub view House() {
@@ -50,7 +50,7 @@ view Figures(activity: Activity, reading: Reading) {
     match habit(activity) {
       :steady(_, _) => {
         <strong>{reading.delay_ms.map(ms_text) else "…"}</strong>
-        <small>"round trip, {percent_text(reading.lost_percent)} lost"</small>
+        <small>"round trip, {loss_text(reading.loss)}"</small>
       }
       :bulk(direction) => {
         speed = megabits(activity, direction, session.evening.household.history.last(recent_ms))
