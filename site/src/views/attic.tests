@@ -1,5 +1,5 @@
 import test_tabs { css, wait }
-import ../helpers { flip, number_of, open_page, text_of }
+import ../helpers { flip, number_of, open_evening, open_page, text_of }
 
 with test_tabs
 
@@ -71,4 +71,22 @@ test "all isn't well while a new game's first packets are still behind the backu
   expect text_of(tab, ".attic h2") == "It's too soon to tell."
   wait(1s)
   expect text_of(tab, ".attic h2") == "Sam did. Leo's online game is unplayable."
+}
+
+test "a download that fills the line is named when the film is short of speed" {
+  set_time_limit(120s)
+  tab = open_evening("basic", ["download", "film"], queue_step: 1)
+  wait(20s)
+  expect text_of(tab, ".attic h2") == "Ivy did. Gran's film is short of speed."
+  expect text_of(tab, ".evidence")
+    == "It isn't getting all the data that it needs. Ivy's download is using 20.1 of the 25 Mbit/s coming down."
+}
+
+test "two uploads that fill the line are named when the call is losing packets" {
+  set_time_limit(120s)
+  tab = open_evening("basic", ["call", "sync", "backup"], queue_step: 0)
+  wait(35s)
+  expect text_of(tab, ".attic h2") == "Maya and Sam did. Maya's video call is losing packets."
+  expect text_of(tab, ".evidence")
+    == "The router has no room for 5.5% of them going up, and drops them. Maya's file sync is using 1.0 and Sam's photo backup 1.1 of the 3 Mbit/s."
 }
