@@ -1,5 +1,9 @@
 import test_tabs { css, wait }
-import ../helpers { flip, number_of, open_evening, open_page, text_of }
+import ../experience { experience_of }
+import ../family { Activity, Running }
+import ../helpers { flip, number_in, number_of, open_evening, open_page, text_of }
+import ../household { Household }
+import ../settings { Direction, Plan, Settings }
 
 with test_tabs
 
@@ -89,4 +93,52 @@ test "two uploads that fill the line are named when the call is losing packets" 
   expect text_of(tab, ".attic h2") == "Maya and Sam did. Maya's video call is losing packets."
   expect text_of(tab, ".evidence")
     == "The router has no room for 5.5% of them going up, and drops them. Maya's file sync is using 1.0 and Sam's photo backup 1.1 of the 3 Mbit/s."
+}
+
+// Each activity that should be named for filling a direction, with its speed in Mbit/s.
+fn rivals(home: Household, victim: Activity, direction: Direction) -> List<(Activity, F64)> {
+  recent = home.history.last(2000)
+  bits = Activity.all.map(activity => recent.tally(direction, activity).bytes * 8)
+  room = home.plan.megabits(direction) * 1000 * recent.ms
+  if bits.sum() < room * 9 / 10 { return [] }
+  Activity.all
+    .filter(activity => activity != victim and bits[Int(activity)] >= room / 4)
+    .map(activity => (activity, F64(bits[Int(activity)]) / F64(1000 * recent.ms)))
+}
+
+fn expect_rivals_named(home: Household, running: Running) {
+  told = verdict_on(Activity.all.map(it => experience_of(it, running.has(it), home)))
+  :troubled(victim, trouble) = told else return
+  direction: Direction = match trouble {
+    :losing_packets => victim.reading.loss.direction
+    :short_of_speed => :down
+    else => return
+  }
+
+  (text, named) = (evidence(told), rivals(home, victim.activity, direction))
+  expect Activity.all.filter(it => text.contains(it.title())) == named.map(rival => rival.0)
+  for (activity, speed) in named {
+    figure = number_in(text.cut_text(activity.title()).1 else "")
+    expect (figure - speed).abs() < 0.0501
+    expect text.contains(" of the {home.plan.megabits(direction)} Mbit/s")
+  }
+
+  expect not text.contains("wait")
+}
+
+type ShortQueue = Int where 0 <= it <= 2
+
+test "in any evening, the roof gives the speed of just those who fill the line" (
+  plan: Plan,
+  queue_step: ShortQueue,
+  is_fair: Bool,
+  switched_off: [Activity; 2],
+) {
+  set_time_limit(120s)
+  var home = Household(plan), running = Running.of(Activity.all)
+  for quarter in 1..=40 {
+    if quarter % 16 == 0 { running = running.toggled(switched_off[quarter / 16 - 1]) }
+    for _ in 0..250 { home.tick(running, Settings { queue_step, is_fair }) }
+    expect_rivals_named(home, running)
+  }
 }
