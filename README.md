@@ -31,9 +31,6 @@ The brief leaves these open, so they were decided here.
   slowing the whole line would only make each wait longer.
 - **Is a fair turn for a device or for an app?** It's for a device, as the brief says. So it doesn't
   save Maya's call from her own laptop's sync, and the page points that out.
-- **Should someone be named for taking the line's speed?** Here people are named only for waits. So
-  on the slowest plan with a short queue, Ivy's download softens Gran's film, and the roof says just
-  that it's short of speed. It could name whoever is using the most, apart from the blame for delay.
 - **Should packets that are still waiting count?** Here a wait counts once its packet arrives. So when
   fair turns end, a call can look clear for about a second while it's stuck, and a new one has no
   culprit for up to 3 seconds. Counting the oldest packet's wait so far would show both sooner.
@@ -90,6 +87,16 @@ trouble is put down to waiting, to loss or to speed, are only tested.
 
 Writing those counts as a percentage, and that a tie is up, are only tested.
 
+**Someone who's named for filling the line had the speed that's given.** It's proved that:
+
+- If a direction delivered 90% of its capacity in the last 2 seconds, each activity but the victim
+  that had a quarter of that capacity is named once. Nobody else is named.
+- Each one's speed is worked out from its own bytes in that direction and that time, and the capacity
+  is the plan's.
+- The verdict looks at the way down for speed, and at the worse direction for loss.
+
+Turning those bytes into Mbit/s, the order of the names and the roof's wording are only tested.
+
 **Compared settings replay the same activities.** It's proved that:
 
 - A replay is handed out for comparison just when it has caught up. By then it has had the same
@@ -126,6 +133,9 @@ which is checked as the page runs.
 - The verdict tells of the call first, then the game, then the film. It names whoever else cost the
   most, and any who cost at least half as much. If it has no trouble to tell of, but one of the three
   is starting or cut off, it's too soon to tell.
+- For lost packets or a want of speed, the verdict names those who fill the line, as above, each person
+  once and in the family's order. That's use of the line, and never blame for a wait. Someone who has
+  just switched off can still be named, for what was delivered in those 2 seconds.
 - In its room and the verdict, a film's first 6 seconds of play don't count as trouble, unless it has
   stopped. Having no picture 6 seconds after it's switched on counts as a stop.
 - A transfer that's switched back on begins as a new one would, however long it was off.
@@ -147,7 +157,7 @@ which is checked as the page runs.
 | network/ | One direction of the connection: its wire, lanes and queue, with most of the claims |
 | traffic/ | What the activities send: transfers, their window, and the film player |
 | household, diary, evening | A household, when its activities ran, and its replays |
-| history, loss, reading, experience, verdict | From measurements to figures, moods and a culprit |
+| history, loss, reading, filling, experience, verdict | From measurements to figures, moods and a culprit |
 | lineup, timeline, comparison, ledger | The data for each panel |
 | session | The page's state and its clock |
 | views/ | The page, each part with its styles and its tests |

@@ -1,5 +1,6 @@
 // What the figures feel like to the person who's on the call, in the game or watching the film.
 import ./family { Activity }
+import ./filling { Filling, filling_of, is_true_filling }
 import ./history { Sample }
 import ./household { Household }
 import ./reading { Reading, reading_of }
@@ -19,6 +20,8 @@ pub data Experience {
   mood: Mood,
   word: Text,
   reading: Reading,
+  // Who else is filling each direction.
+  fillings: [Filling; 2],
   is_recovering: Bool = false,
 }
 
@@ -97,6 +100,16 @@ pub fn experience_of(activity: Activity, is_running: Bool, household: Household)
     reading_of(activity, household.history.last(recent_ms), household.plan),
   )
 
+  claim every direction: Direction {
+    is_true_filling(
+      result.fillings[Int(direction)],
+      activity,
+      direction,
+      household.history.last(recent_ms),
+      household.plan,
+    )
+  }
+
   // What has been going for the whole of the recent past isn't starting, however little gets
   // through.
   claim if activity != :film and household.flow(activity).is_running and result.mood == :starting {
@@ -127,6 +140,10 @@ pub fn experience_of(activity: Activity, is_running: Bool, household: Household)
     mood,
     word: if is_stalled { "Buffering" } else { word_for(activity, mood) },
     reading,
+    fillings: [
+      filling_of(activity, :up, recent, household.plan),
+      filling_of(activity, :down, recent, household.plan),
+    ],
     is_recovering: mood.is_troubled() and flow.player.is_fetching_its_best(),
   }
 }

@@ -172,5 +172,9 @@ pub fn to_ms(microseconds: Int) -> Int {
 // stretch, since packets go on arriving after their activity has stopped.
 pub fn megabits(activity: Activity, direction: Direction, sample: Sample) -> F64? {
   if sample.running_ms[Int(activity)] == 0 { return none }
+  delivered_megabits(activity, direction, sample)
+}
+
+pub fn delivered_megabits(activity: Activity, direction: Direction, sample: Sample) -> F64 {
   F64(sample.tally(direction, activity).bytes) / 125.0 / F64(sample.ms)
 }

@@ -1,8 +1,9 @@
 // Answers the page's question, and suggests what to try next.
 import ./experience { Experience, is_delayed, noticeable_loss_percent }
 import ./family { Activity, Running }
+import ./filling { Filling }
 import ./reading { Cause }
-import ./settings { Settings, gentle_cap, short_queue }
+import ./settings { Direction, Settings, gentle_cap, short_queue }
 
 // Whose trouble is told first. Transfers aren't here, since nobody sits waiting on their packets.
 const sensitive: List<Activity> = [:call, :game, :film]
@@ -10,13 +11,19 @@ const sensitive: List<Activity> = [:call, :game, :film]
 // A film that waits less than this for others is slow for some other reason.
 const film_patience_microseconds = 20_000
 
-pub type Trouble = held_up(List<Cause>) | losing_packets | short_of_speed | recovering
+pub type Trouble =
+  | held_up(List<Cause>)
+  | losing_packets(Filling)
+  | short_of_speed(Filling)
+  | recovering
+
 pub type Verdict = quiet | smooth | too_soon | troubled(Experience, Trouble)
 
 pub fn verdict_on(experiences: [Experience]) -> Verdict {
   claim if result is :troubled(victim, trouble) {
     victim.mood.is_troubled()
       and (any experience in experiences { identical(experience, victim) })
+      and looks_the_right_way(trouble, victim)
       and if trouble is :held_up(named) { is_fair_to_name(named, victim) }
   }
 
@@ -33,7 +40,7 @@ pub fn verdict_on(experiences: [Experience]) -> Verdict {
     if experience.activity is :call | :game | :film { has_nothing_to_tell(experience) }
   }
 
-  claim if result is :troubled(victim, :short_of_speed) { victim.reading.delay_ms is not none }
+  claim if result is :troubled(victim, :short_of_speed(_)) { victim.reading.delay_ms is not none }
 
   for rank, activity in sensitive {
     invariant every it in experiences {
@@ -73,12 +80,23 @@ spec fn is_fair_to_name(named: [Cause], victim: Experience) -> Bool {
     }
 }
 
+// Loss is put down to those who fill the direction that's losing, and a want of speed to those who
+// fill the way down.
+spec fn looks_the_right_way(trouble: Trouble, victim: Experience) -> Bool {
+  match trouble {
+    :losing_packets(filling) =>
+      identical(filling, victim.fillings[Int(victim.reading.loss.direction)])
+    :short_of_speed(filling) => identical(filling, victim.fillings[Int(Direction.down)])
+    else => true
+  }
+}
+
 // This is none while there's too little to go on, since a wait is measured only once it's over.
 fn trouble_of(experience: Experience) -> Trouble? {
   claim if result is some(:held_up(named)) { is_fair_to_name(named, experience) }
 
   if experience.is_recovering { return :recovering }
-  Experience { activity, reading, .. } = experience
+  Experience { activity, reading, fillings, .. } = experience
   others = reading.causes.filter(cause => cause.activity != activity)
   is_held_up = if activity == :film {
     others.sum(cause => cause.microseconds) >= film_patience_microseconds
@@ -93,8 +111,11 @@ fn trouble_of(experience: Experience) -> Trouble? {
     return :held_up(named)
   }
 
-  if reading.loss.reaches(noticeable_loss_percent) { return :losing_packets }
-  if reading.delay_ms is none { none } else { :short_of_speed }
+  if reading.loss.reaches(noticeable_loss_percent) {
+    return :losing_packets(fillings[Int(reading.loss.direction)])
+  }
+
+  if reading.delay_ms is none { none } else { :short_of_speed(fillings[Int(Direction.down)]) }
 }
 
 pub type Suggestion = start(Activity) | take_turns | cap_transfers | shorten_queue

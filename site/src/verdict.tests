@@ -4,6 +4,9 @@ import ./loss { Loss }
 import ./reading { Reading }
 import ./settings { Plan }
 
+const upward = Filling { direction: :up, capacity_megabits: 5 }
+const downward = Filling { direction: :down, capacity_megabits: 50 }
+
 fn felt(
   activity: Activity,
   mood: Mood,
@@ -13,7 +16,7 @@ fn felt(
   wait_ms = waits_ms.sum(wait => wait.1)
   causes = waits_ms.map(((cause, ms)) => Cause { activity: cause, microseconds: ms * 1000 })
   reading = Reading { causes, wait_ms, delay_ms: wait_ms + 26, longer_queue: :up, loss }
-  Experience { activity, mood, word: "", reading }
+  Experience { activity, mood, word: "", reading, fillings: [upward, downward] }
 }
 
 fn named(experience: Experience) -> List<Activity> {
@@ -24,14 +27,20 @@ fn named(experience: Experience) -> List<Activity> {
 test "the worst of the others is named, with any that cost half as much, and never the victim" {
   expect named(felt(:call, :bad, [(:call, 300), (:backup, 200), (:sync, 100), (:game, 99)]))
     == [:sync, :backup]
-  expect trouble_of(felt(:call, :bad, [(:call, 500)])) == :short_of_speed
+  expect trouble_of(felt(:call, :bad, [(:call, 500)])) == :short_of_speed(downward)
 }
 
 test "nobody is blamed for a short wait" {
   loss = Loss { dropped: 4, delivered: 96 }
-  expect trouble_of(felt(:call, :strained, [(:backup, 15)], loss)) == :losing_packets
-  expect trouble_of(felt(:film, :strained, [(:film, 70), (:download, 19)])) == :short_of_speed
+  expect trouble_of(felt(:call, :strained, [(:backup, 15)], loss)) == :losing_packets(upward)
+  expect trouble_of(felt(:film, :strained, [(:film, 70), (:download, 19)]))
+    == :short_of_speed(downward)
   expect named(felt(:film, :strained, [(:film, 70), (:download, 20)])) == [:download]
+}
+
+test "loss coming down is put down to those who fill the way down" {
+  loss = Loss { direction: :down, dropped: 4, delivered: 96 }
+  expect trouble_of(felt(:call, :strained, [], loss)) == :losing_packets(downward)
 }
 
 test "the call's trouble is told before the game's, and a calm house has none" {

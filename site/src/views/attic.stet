@@ -1,6 +1,7 @@
 // The roof of the house, which says who slowed the Internet and what to try next.
 import ../experience { Experience }
-import ../family { Device }
+import ../family { Activity, Device }
+import ../filling { Filling }
 import ../loss { Loss }
 import ../reading { Cause, to_ms }
 import ../session
@@ -36,20 +37,24 @@ view Headline(verdict: Verdict) {
     :smooth => <span class="relief">"Nobody."</span> " All is well."
     :too_soon => "It's too soon to tell."
     :troubled(victim, :held_up(named)) => {
-      <Culprits named={named}/>
-      " did. {victim.activity.title()} is {victim.word.lower_ascii()}."
+      <Culprits named={named.map(cause => cause.activity)}/>
+      "{victim.activity.title()} is {victim.word.lower_ascii()}."
     }
-    :troubled(victim, :losing_packets) => "{victim.activity.title()} is losing packets."
-    :troubled(victim, :short_of_speed) => "{victim.activity.title()} is short of speed."
+    :troubled(victim, :losing_packets(filling)) => {
+      <Culprits named={filling.fillers.map(filler => filler.activity)}/>
+      "{victim.activity.title()} is losing packets."
+    }
+    :troubled(victim, :short_of_speed(filling)) => {
+      <Culprits named={filling.fillers.map(filler => filler.activity)}/>
+      "{victim.activity.title()} is short of speed."
+    }
     :troubled(victim, :recovering) => "{victim.activity.title()} is recovering."
   }
 }
 
 // Each person is named once, in the color of their first activity.
-view Culprits(named: [Cause]) {
-  people = Device.all.filter_map(
-    device => named.first_where(cause => cause.activity.device == device)?.activity
-  )
+view Culprits(named: [Activity]) {
+  people = Device.all.filter_map(device => named.first_where(activity => activity.device == device))
 
   for i, activity in people key i {
     if i > 0 {
@@ -57,6 +62,7 @@ view Culprits(named: [Cause]) {
     }
     <span class="culprit of-{activity.name}">{activity.device.owner}</span>
   }
+  if not people.is_empty() { " did. " }
 }
 
 fn evidence(verdict: Verdict) -> Text {
@@ -66,8 +72,11 @@ fn evidence(verdict: Verdict) -> Text {
     :too_soon =>
       "A call, a game or a film is just starting, or its packets have yet to get through."
     :troubled(victim, :held_up(named)) => held_up_text(victim, named)
-    :troubled(victim, :losing_packets) => dropping_text(victim.reading.loss)
-    :troubled(_, :short_of_speed) => "Little of anyone else's traffic is ahead of it, but it isn't getting all the data that it needs."
+    :troubled(victim, :losing_packets(filling)) =>
+      dropping_text(victim.reading.loss) + filling_text(filling)
+    :troubled(_, :short_of_speed(filling)) if not filling.fillers.is_empty() =>
+      "It isn't getting all the data that it needs." + filling_text(filling)
+    :troubled(_, :short_of_speed(_)) => "Little of anyone else's traffic is ahead of it, but it isn't getting all the data that it needs."
     :troubled(_, :recovering) =>
       "It's fetching 4K again, but first it has to play what it fetched while the line was slow."
   }
@@ -81,6 +90,18 @@ fn held_up_text(victim: Experience, named: [Cause]) -> Text {
 
 fn dropping_text(loss: Loss) -> Text {
   "The router has no room for {percent_text(loss.percent())} of them {loss.direction.way}, and drops them."
+}
+
+// A further sentence, if anyone is filling the line.
+fn filling_text(filling: Filling) -> Text {
+  if filling.fillers.is_empty() { return "" }
+  var speeds = List<Text>()
+  for i, filler in filling.fillers {
+    verb = if i == 0 { " is using" } else { "" }
+    speeds.push("{filler.activity.title()}{verb} {filler.megabits.to_fixed(1)}")
+  }
+
+  " {list_text(speeds)} of the {filling.capacity_megabits} Mbit/s {filling.direction.way}."
 }
 
 fn reason(suggestion: Suggestion) -> Str {

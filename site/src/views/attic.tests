@@ -50,7 +50,7 @@ test "an empty house is quiet, and the way out is to start the call" {
   expect tab.is_checked(css(".room.of-call input"))
 }
 
-test "a queue that's too short is blamed for loss, and no person is" {
+test "a queue that's too short is blamed for loss, along with those who fill the line" {
   set_time_limit(120s)
   tab = open_page()
   for activity in ["sync", "game", "film"] { flip(tab, activity) }
@@ -59,7 +59,7 @@ test "a queue that's too short is blamed for loss, and no person is" {
 
   // The loss is worst while the two uploads are still speeding up.
   wait(1500ms)
-  expect text_of(tab, ".attic h2") == "Maya's video call is losing packets."
+  expect text_of(tab, ".attic h2") == "Maya and Sam did. Maya's video call is losing packets."
   lost = number_of(tab, ".room.of-call .figures small")
   expect lost >= 3.0 and number_of(tab, ".evidence") == lost
 }
@@ -92,7 +92,7 @@ test "two uploads that fill the line are named when the call is losing packets" 
   wait(35s)
   expect text_of(tab, ".attic h2") == "Maya and Sam did. Maya's video call is losing packets."
   expect text_of(tab, ".evidence")
-    == "The router has no room for 5.5% of them going up, and drops them. Maya's file sync is using 1.0 and Sam's photo backup 1.1 of the 3 Mbit/s."
+    == "The router has no room for 5.5% of them going up, and drops them. Maya's file sync is using 1.0 and Sam's photo backup 1.1 of the 3 Mbit/s going up."
 }
 
 // Each activity that should be named for filling a direction, with its speed in Mbit/s.
@@ -110,8 +110,8 @@ fn expect_rivals_named(home: Household, running: Running) {
   told = verdict_on(Activity.all.map(it => experience_of(it, running.has(it), home)))
   :troubled(victim, trouble) = told else return
   direction: Direction = match trouble {
-    :losing_packets => victim.reading.loss.direction
-    :short_of_speed => :down
+    :losing_packets(_) => victim.reading.loss.direction
+    :short_of_speed(_) => :down
     else => return
   }
 
@@ -141,4 +141,13 @@ test "in any evening, the roof gives the speed of just those who fill the line" 
     for _ in 0..250 { home.tick(running, Settings { queue_step, is_fair }) }
     expect_rivals_named(home, running)
   }
+}
+
+test "with nobody filling the line, the roof tells of the trouble alone" {
+  var victim = experience_of(:film, true, Household(:basic))
+  victim.reading.loss = Loss { direction: :down, dropped: 4, delivered: 96 }
+  expect evidence(:troubled(victim, :losing_packets(victim.fillings[1])))
+    == "The router has no room for 4.0% of them coming down, and drops them."
+  expect evidence(:troubled(victim, :short_of_speed(victim.fillings[1])))
+    == "Little of anyone else's traffic is ahead of it, but it isn't getting all the data that it needs."
 }
