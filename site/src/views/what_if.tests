@@ -1,5 +1,5 @@
 import test_tabs { BrowserTab, css, wait }
-import ../helpers { flip, number_in, open_page, text_of }
+import ../helpers { flip, moods, number_in, open_evening, open_page, text_of }
 
 with test_tabs
 
@@ -99,4 +99,16 @@ test "with Maya's own sync running, fair turns save the game but not her call" {
   expect number_in(game) <= 29.0 and game.ends_with(" 0% lost")
   expect tab.texts(css(".what-if .mood.is-bad")).any(text => call.starts_with(text))
   expect not tab.texts(css(".what-if .mood.is-bad")).any(text => game.starts_with(text))
+}
+
+test "a film on an empty line is starting in every row, and then in 4K" {
+  set_time_limit(120s)
+  tab = open_evening("basic", ["film"])
+  wait(4s)
+  expect moods(tab)[5] == "Starting"
+  for number in 0..6 { expect row(tab, number)[3] == "Starting no stops" }
+  expect tab.count(css(".what-if .mood.is-starting")) == 6
+  wait(4s)
+  for number in 0..6 { expect row(tab, number)[3] == "4K no stops" }
+  expect tab.count(css(".what-if .mood.is-good")) == 6
 }
