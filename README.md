@@ -136,8 +136,10 @@ which is checked as the page runs.
 - For lost packets or a want of speed, the verdict names those who fill the line, as above, each person
   once and in the family's order. That's use of the line, and never blame for a wait. Someone who has
   just switched off can still be named, for what was delivered in those 2 seconds.
-- In its room and the verdict, a film's first 6 seconds of play don't count as trouble, unless it has
-  stopped. Having no picture 6 seconds after it's switched on counts as a stop.
+- Each time that a film is switched on, its opening doesn't count as trouble. That lasts for 6 seconds
+  of play, or until it stops. Having no picture 6 seconds after it's switched on counts as a stop.
+- A row of the comparison leaves the opening out of the film's quality and color, and says "Starting"
+  if its 10 seconds hold no more of the film than that. Stops always count.
 - A transfer that's switched back on begins as a new one would, however long it was off.
 - Anything else that has been on for 2 seconds, and has had nothing arrive in one direction, is cut
   off. A call is then breaking up, a game is unplayable and a transfer is stalled.

@@ -114,13 +114,19 @@ fn with_figures(row: Outcome, sample: Sample, plan: Plan) -> Outcome {
     game_mood: steady_mood(:game, game),
     film,
     film_stalled_ms: sample.stalled_ms,
-    film_mood: if sample.stalled_ms > 0 { :bad } else { picture_mood(film) },
+    film_mood: usual_film_mood(film, sample),
     upload_megabits: speed_of([:sync, :backup], :up, sample),
     download_megabits: speed_of([:download], :down, sample),
   }
 }
 
-// The quality that was shown for longest.
+fn usual_film_mood(quality: Quality?, sample: Sample) -> Mood {
+  if sample.stalled_ms > 0 { return :bad }
+  if quality is not none { return picture_mood(quality) }
+  if sample.opening_ms > 0 { :starting } else { :off }
+}
+
+// The quality that was shown for longest, once the film's opening was over.
 fn usual_quality(sample: Sample) -> Quality? {
   shown = Quality.all.filter(quality => sample.showing_ms[Int(quality)] > 0)
   try shown.max_by(quality => sample.showing_ms[Int(quality)])

@@ -56,7 +56,9 @@ pub fn Tally.add(edit self, other: Tally) {
 pub data Sample {
   tallies: [[Tally; activity_count]; 2] = [[Tally {}; activity_count]; 2],
   running_ms: [Int; activity_count] = [0; activity_count],
-  // How long the film showed each quality, and how long it was stopped for want of data.
+  // How long the film was opening, how long it showed each quality after that, and how long it was
+  // stopped for want of data.
+  opening_ms: Int = 0,
   showing_ms: [Int; Quality.all.size] = [0; Quality.all.size],
   stalled_ms: Int = 0,
   // The router's settings at the end.
@@ -91,6 +93,7 @@ fn Sample.add(edit self, other: Sample) {
     }
   }
 
+  @opening_ms += other.opening_ms
   for i, ms in other.showing_ms { @showing_ms[i] += ms }
   @stalled_ms += other.stalled_ms
   @settings = other.settings

@@ -234,7 +234,9 @@ fn Household.measure(edit self, running: Running, settings: Settings) {
   }
 
   player = @flows[Int(Activity.film)].player
-  if player.showing() is some(quality) {
+  if running.has(:film) and player.is_opening() {
+    sample.opening_ms += 1
+  } else if player.showing() is some(quality) {
     sample.showing_ms[Int(quality)] += 1
   } else if player.is_stalled() {
     sample.stalled_ms += 1

@@ -81,11 +81,13 @@ view Speed(megabits: F64?) {
 }
 
 view Picture(row: Outcome) {
-  if row.film is none and row.film_stalled_ms == 0 {
+  if row.film_mood == :off {
     "–"
   } else {
     <div class="two-lines">
-      <span class="mood is-{row.film_mood.name}">{row.film?.label else "Buffering"}</span>
+      <span class="mood is-{row.film_mood.name}">
+        if row.film_mood == :starting { "Starting" } else { {row.film?.label else "Buffering"} }
+      </span>
       <small>
         if row.film_stalled_ms == 0 {
           "no stops"
