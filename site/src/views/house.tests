@@ -137,3 +137,26 @@ test "a call that loses 5.5% of what Maya sends is choppy, in its room and in th
   expect text_of(tab, ".evidence")
     .starts_with("The router has no room for 5.5% of them going up, and drops them.")
 }
+
+test "with everything on, the call's causes and Others make up its wait" {
+  set_time_limit(120s)
+  tab = open_evening("family", ["call", "sync", "backup", "game", "download", "film"])
+  wait(20s)
+  expect text_of(tab, ".room.of-call h3") == "Waits 738 ms behind"
+  expect tab.texts(css(".room.of-call li span:first-child"))
+    == ["Maya's file sync", "Sam's photo backup", "Its own packets", "Others"]
+  expect tab.texts(css(".room.of-call li span:last-child"))
+    == ["263 ms", "255 ms", "153 ms", "67 ms"]
+  expect text_of(tab, ".room.of-call .figures small") == "round trip, 7.0% lost coming down"
+  expect text_of(tab, ".attic h2") == "Maya and Sam did. Maya's video call is breaking up."
+  expect text_of(tab, ".evidence").contains("For 518 ms of that")
+}
+
+test "a film with two causes has no Others, though they're rounded to less than its wait" {
+  set_time_limit(120s)
+  tab = open_evening("basic", ["download", "film"], queue_step: 1)
+  wait(20s)
+  expect text_of(tab, ".room.of-film h3") == "Waits 7 ms behind"
+  expect tab.texts(css(".room.of-film li span"))
+    == ["Ivy's download", "5 ms", "Its own packets", "1 ms"]
+}
