@@ -154,6 +154,36 @@ proof fn adds_up(a: Int, b: Int, packets: Size, megabits: Int) {
     <= 1
 }
 
+// A room has space for this many causes.
+const most_listed = 3
+
+// The causes that cost a millisecond or more, which are those that a room's bar shows.
+pub fn notable(causes: [Cause]) -> List<Cause> {
+  causes.filter(cause => cause.microseconds >= 1000)
+}
+
+// The lines under a room's wait.
+pub data Listing { causes: List<Cause>, others_ms: Int? = none }
+
+pub fn listing_of(causes: [Cause]) -> Listing {
+  spec large = causes.filter(cause => cause.microseconds >= 1000)
+  claim result.causes == large[..min(large.size, 3)]
+  claim (result.others_ms is not none) == (large.size > 3)
+
+  // With Others, the lines account for every share, however small, to within one rounding.
+  claim if result.others_ms is some(ms) and every cause in causes { cause.microseconds >= 0 } {
+    -500
+      <= causes.sum(cause => cause.microseconds)
+        - result.causes.sum(cause => cause.microseconds)
+        - ms * 1000
+      < 500
+  }
+
+  var listed = notable(causes)
+  listed.truncate(most_listed)
+  Listing { causes: listed }
+}
+
 // The microseconds that it takes to send these bytes, for each packet that was delivered.
 fn average(bytes: Int, tally: Tally, plan: Plan, direction: Direction) -> Int {
   claim result == hold_up(bytes, tally.delivered, plan.megabits(direction))

@@ -1,7 +1,7 @@
 // The house, with a room for each activity.
 import ../experience { Experience, recent_ms }
 import ../family { Activity }
-import ../reading { Reading, megabits, to_ms }
+import ../reading { Reading, listing_of, megabits, notable, to_ms }
 import ../session
 import ../traffic/film { full_buffer_ms }
 import ../traffic/flow { habit }
@@ -68,7 +68,8 @@ view Figures(activity: Activity, reading: Reading) {
 
 // Names the traffic that was sent while this activity's packets waited.
 view Causes(activity: Activity, reading: Reading) {
-  named = reading.causes.filter(cause => cause.microseconds >= 1000)
+  named = notable(reading.causes)
+  listing = listing_of(reading.causes)
 
   <div class="causes">
     <h3>
@@ -86,7 +87,7 @@ view Causes(activity: Activity, reading: Reading) {
       }
     </div>
     <ul>
-      for cause in named[..min(named.size, 3)] {
+      for cause in listing.causes {
         <li class="of-{cause.activity.name}">
           <span>
             if cause.activity == activity { "Its own packets" } else { {cause.activity.title()} }
