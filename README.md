@@ -34,8 +34,6 @@ The brief leaves these open, so they were decided here.
 - **Should packets that are still waiting count?** Here a wait counts once its packet arrives. So when
   fair turns end, a call can look clear for about a second while it's stuck, and a new one has no
   culprit for up to 3 seconds. Counting the oldest packet's wait so far would show both sooner.
-- **Should a room list all of its causes?** Here it has space for three, which with everything on can
-  leave out a tenth of the call's wait. A line for "others" would make up the rest.
 - **Should the evening be kept?** Here a new plan ends it without asking, and Start over or a reload
   also forgets the settings that you added. The page could ask first, or save those.
 
@@ -69,14 +67,16 @@ and percentages on the page is only tested.
 - The time that's worked out for each name, in a room or in the chart, is that activity's share of
   the average wait, rounded down to a microsecond in each direction. Each activity with a share is
   listed once, and no other is. The shares add up to the room's wait, to within 0.51 ms of rounding.
-- The verdict names only the victim's own listed causes, with their shares, and never lets off
+- A room lists the three largest shares of a millisecond or more, and has "Others" just when there's a
+  fourth. That's then all the rest of the shares, to the nearest millisecond.
+- For a wait, the verdict names only the victim's own causes, with their shares, and never lets off
   one that cost more than one that it names, except the victim itself.
 - Given the rooms' moods, the verdict is "All is well" just when something is on, and each call, game
   or film that's on is good. If any of those is troubled and has a round trip, the verdict tells of
   someone's trouble. None is said to be just short of speed until it has a round trip.
 
-Which of those shares a room has space to show, the round trip, what it does to a mood, and whether
-trouble is put down to waiting, to loss or to speed, are only tested.
+The round trip, what it does to a mood, and whether trouble is put down to waiting, to loss or to
+speed, are only tested.
 
 **Loss is never less than that of the worse direction.** It's proved that:
 
@@ -126,8 +126,10 @@ which is checked as the page runs.
   lost. A tie is up.
 - A wait is measured once its packet arrives. Until packets have arrived in both directions, a room
   says that it waits "at least" so long, or that no wait has been measured.
-- A room lists its three largest causes of a millisecond or more, each rounded by itself, so those
-  needn't add up to its wait. The bar above them has the others of that size too.
+- A room lists its three largest causes of a millisecond or more. If there are more of that size, a
+  last line, "Others", has the sum of every share that isn't listed, rounded once. Each line is rounded
+  by itself, and without "Others" the shares under a millisecond are left out, so the lines can still
+  miss the wait by a few milliseconds. The bar above them has each cause of a millisecond or more.
 - A call is choppy from 150 ms and breaks up from 400. A game is laggy from 100 ms and unplayable
   from 250. Losing 3% of packets is as bad as the first limit, and 10% as the second.
 - The verdict tells of the call first, then the game, then the film. It names whoever else cost the

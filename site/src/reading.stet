@@ -180,8 +180,10 @@ pub fn listing_of(causes: [Cause]) -> Listing {
   }
 
   var listed = notable(causes)
+  if listed.size <= most_listed { return Listing { causes: listed } }
   listed.truncate(most_listed)
-  Listing { causes: listed }
+  unlisted = causes.sum(cause => cause.microseconds) - listed.sum(cause => cause.microseconds)
+  Listing { causes: listed, others_ms: to_ms(unlisted) }
 }
 
 // The microseconds that it takes to send these bytes, for each packet that was delivered.

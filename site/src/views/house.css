@@ -43,14 +43,15 @@
 /* A loss and its direction can take a second line. */
 .figures small { min-height: 2lh; color: var(--muted-foreground) }
 
-/* These have room for three causes, so that the house doesn't jump as they come and go. */
-.causes { min-height: 4.9rem; font-size: 0.75rem; font-variant-numeric: tabular-nums }
-.idle { min-height: 8.6rem; font-size: 0.8rem }
+/* These have room for three causes and "Others", so that the house doesn't jump as they come and go. */
+.causes { min-height: 6.1rem; font-size: 0.75rem; font-variant-numeric: tabular-nums }
+.idle { min-height: 9.8rem; font-size: 0.8rem }
 
 .causes h3 { font-size: inherit; font-weight: 500; color: var(--muted-foreground) }
 .causes ul { padding: 0; margin: 0; list-style: none }
 .causes li { display: flex; justify-content: space-between; gap: 4px; margin: 0; white-space: nowrap }
 .causes li span:first-child { overflow: hidden; text-overflow: ellipsis; color: var(--tint) }
+.causes .others { --tint: var(--muted-foreground) }
 
 .shares { display: flex; gap: 1px; height: 6px; margin: 4px 0; overflow: hidden; border-radius: 3px; background: var(--well) }
 .shares span { flex-basis: 0; background: var(--tint) }

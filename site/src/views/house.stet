@@ -95,6 +95,9 @@ view Causes(activity: Activity, reading: Reading) {
           <span>{ms_text(to_ms(cause.microseconds))}</span>
         </li>
       }
+      if listing.others_ms is some(ms) {
+        <li class="others"><span>"Others"</span><span>{ms_text(ms)}</span></li>
+      }
     </ul>
   </div>
 }

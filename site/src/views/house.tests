@@ -76,10 +76,13 @@ test "each room shows its own wait, and beside each name that activity's share" 
     room = ".room.of-{activity.name}"
     reading = reading_of(activity, home.history.last(2000), :family)
     expect text_of(tab, "{room} h3") == "Waits {reading.wait_ms} ms behind"
-    expect tab.texts(css("{room} li span")) == reading.causes[..3].flat_map(cause => [
-      if cause.activity == activity { Text("Its own packets") } else { cause.activity.title() },
-      "{(F64(cause.microseconds) / 1000.0).round().to_fixed(0)} ms",
-    ])
+    expect reading.causes.size == 4 and reading.causes[3].microseconds >= 1000
+    others = "{(F64(reading.causes[3].microseconds) / 1000.0).round().to_fixed(0)} ms"
+    expect tab.texts(css("{room} li span"))
+      == reading.causes[..3].flat_map(cause => [
+        if cause.activity == activity { Text("Its own packets") } else { cause.activity.title() },
+        "{(F64(cause.microseconds) / 1000.0).round().to_fixed(0)} ms",
+      ]) + ["Others", others]
 
     // The bar has every cause of a millisecond or more, so it's the whole wait but for the rest.
     drawn = reading.causes.filter(cause => cause.microseconds >= 1000)
