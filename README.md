@@ -89,13 +89,14 @@ Writing those counts as a percentage, and that a tie is up, are only tested.
 
 **Someone who's named for filling the line had the speed that's given.** It's proved that:
 
-- If a direction delivered 90% of its capacity in the last 2 seconds, each activity but the victim
-  that had a quarter of that capacity is named once. Nobody else is named.
-- Each one's speed is worked out from its own bytes in that direction and that time, and the capacity
-  is the plan's.
-- The verdict looks at the way down for speed, and at the worse direction for loss.
+- A verdict of "short of speed" looks at the way down, and one of "losing packets" at the worse
+  direction.
+- If that delivered 90% of its capacity in the last 2 seconds, each activity but the victim that had a
+  quarter of that capacity is named once. Nobody else is named.
+- Each one's speed is that of its own bytes in that direction and that time, and the capacity is the
+  plan's.
 
-Turning those bytes into Mbit/s, the order of the names and the roof's wording are only tested.
+Rounding those speeds, the order of the names and the roof's wording are only tested.
 
 **Compared settings replay the same activities.** It's proved that:
 

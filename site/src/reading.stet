@@ -69,7 +69,9 @@ pub fn reading_of(activity: Activity, sample: Sample, plan: Plan) -> Reading {
   claim -500 <= whole_wait(going_up, going_down, plan) - result.wait_ms * 1000 < 500
   claim -510 <= result.causes.sum(cause => cause.microseconds) - result.wait_ms * 1000 < 500
 
-  // The loss is never less than that of either direction.
+  // The loss is that of the direction that it names, and never less than that of the other.
+  spec losing = sample.tally(result.loss.direction, activity)
+  claim result.loss.dropped == losing.dropped and result.loss.delivered == losing.delivered
   claim is_no_less(result.loss, going_up) and is_no_less(result.loss, going_down)
 
   (up, down) = (sample.tally(:up, activity), sample.tally(:down, activity))
@@ -208,5 +210,12 @@ pub fn megabits(activity: Activity, direction: Direction, sample: Sample) -> F64
 }
 
 pub fn delivered_megabits(activity: Activity, direction: Direction, sample: Sample) -> F64 {
+  // At this speed, the stretch would carry the bits that were delivered, to within one. The limit
+  // is more than the fastest plan delivers in the minute that's kept.
+  spec bytes = sample.tally(direction, activity).bytes
+  claim if 0 < sample.ms <= 60_000 and 0 <= bytes <= 1_000_000_000 {
+    (result * 1000.0 * F64(sample.ms) - 8.0 * F64(bytes)).abs() < 1.0
+  }
+
   F64(sample.tally(direction, activity).bytes) / 125.0 / F64(sample.ms)
 }

@@ -151,3 +151,11 @@ test "with nobody filling the line, the roof tells of the trouble alone" {
   expect evidence(:troubled(victim, :short_of_speed(victim.fillings[1])))
     == "Little of anyone else's traffic is ahead of it, but it isn't getting all the data that it needs."
 }
+
+// The film's first burst overflows the short queue, though the line is far from full on the whole.
+test "the headline names nobody for loss on a line that isn't full" {
+  tab = open_evening("basic", ["call", "film"], queue_step: 1)
+  wait(750ms)
+  expect number_of(tab, ".down .load") < 22.5
+  expect text_of(tab, ".attic h2") == "Maya's video call is losing packets."
+}
