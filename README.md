@@ -22,21 +22,6 @@ stet release        # writes the site to site/dist
 It's written in Stet, and needs Node 22.15 or later. Stet's pages are experimental, and this one has
 only been tried in Chromium.
 
-## Open questions
-
-The brief leaves these open, so they were decided here.
-
-- **What does "caps the rate" cap?** Here it's the sync, the backup and the download, at their
-  source. Those in each direction share a percentage of its capacity equally. With one queue,
-  slowing the whole line would only make each wait longer.
-- **Is a fair turn for a device or for an app?** It's for a device, as the brief says. So it doesn't
-  save Maya's call from her own laptop's sync, and the page points that out.
-- **Should packets that are still waiting count?** Here a wait counts once its packet arrives. So when
-  fair turns end, a call can look clear for about a second while it's stuck, and a new one has no
-  culprit for up to 3 seconds. Counting the oldest packet's wait so far would show both sooner.
-- **Should the evening be kept?** Here a new plan ends it without asking, and Start over or a reload
-  also forgets the settings that you added. The page could ask first, or save those.
-
 ## The rules, and what's proved
 
 **Every packet is delivered, dropped or still on its way.** It's proved that:
@@ -124,9 +109,12 @@ which is checked as the page runs.
 - A round trip is an average packet up and an average packet down.
 - Loss is that of the worse direction: its dropped packets as a share of its dropped and delivered
   ones, or 0% if it has neither. A room and the roof say which direction it is, unless nothing was
-  lost. A tie is up.
-- A wait is measured once its packet arrives. Until packets have arrived in both directions, a room
-  says that it waits "at least" so long, or that no wait has been measured.
+  lost. A tie is up. A drop counts at once, so a new call's loss can be high while its first packets
+  are still in the queue.
+- A wait counts once its packet arrives. So when fair turns end, a call can look clear for about a
+  second while it's stuck, and a new one can have no culprit for up to 3 seconds. Until packets have
+  arrived in both directions, a room says that it waits "at least" so long, or that no wait has been
+  measured.
 - A room lists its three largest causes of a millisecond or more. If there are more of that size, a
   last line, "Others", has the sum of every share that isn't listed, rounded once. Each line is rounded
   by itself, and without "Others" the shares under a millisecond are left out, so the lines can still
@@ -146,10 +134,16 @@ which is checked as the page runs.
 - A transfer that's switched back on begins as a new one would, however long it was off.
 - Anything else that has been on for 2 seconds, and has had nothing arrive in one direction, is cut
   off. A call is then breaking up, a game is unplayable and a transfer is stalled.
+- The cap is on the big transfers, at their source: the sync, the backup and the download. Those in
+  each direction share a percentage of its capacity equally. It doesn't slow the line, or cap the call,
+  the game or the film.
+- Fair turns are by device. So they don't save Maya's call from her own laptop's sync, and the page
+  points that out.
 - Both directions have a queue of the chosen size. Shrinking it drops what no longer fits, as soon as
   the evening is running.
-- Changing the plan begins the evening again, and keeps the activities, remedies and comparisons.
-  Start over goes back to the opening. Nothing is saved.
+- Changing the plan begins the evening again without asking, and keeps the activities, remedies and
+  comparisons. Nothing is saved: Start over or a reload goes back to the opening, and forgets the
+  settings that you added.
 - A setting that you add is replayed from the evening's start, so late in a long evening it takes a
   while to show.
 - It's a model. Transfers follow a simplified CUBIC and never finish, every server is 12 ms away,
