@@ -70,7 +70,8 @@ speed, are only tested.
 - In its room and in the comparison, a call or a game that's running is never good while either
   direction loses 3%, and is always bad while either loses 10%.
 
-Writing those counts as a percentage, and that a tie is up, are only tested.
+Writing those counts as a percentage, that a tie is up, and that a smaller loss spoils no mood, are
+only tested.
 
 **Someone who's named for filling the line had the speed that's given.** It's proved that:
 
