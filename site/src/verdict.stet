@@ -47,9 +47,7 @@ pub fn verdict_on(experiences: [Experience]) -> Verdict {
       not sensitive[..rank].has(it.activity) or has_nothing_to_tell(it)
     }
 
-    for at, experience in experiences {
-      invariant every it in experiences[..at] { it.activity != activity or has_nothing_to_tell(it) }
-
+    for experience in experiences {
       if experience.activity != activity or not experience.mood.is_troubled() { continue }
       if trouble_of(experience) is some(trouble) { return :troubled(experience, trouble) }
     }
