@@ -22,6 +22,12 @@ stet release        # writes the site to site/dist
 It's written in Stet, and needs Node 22.15 or later. Stet's pages are experimental, and this one has
 only been tried in Chromium.
 
+## An open question
+
+Should "time on" count the whole of a quarter second in which something was switched on or off? It
+does for now, since trouble comes in whole quarters, and could otherwise be more than the time on. So
+each start or stop can add up to a quarter second.
+
 ## The rules, and what's proved
 
 **Every packet is delivered, dropped or still on its way.** It's proved that:
@@ -103,6 +109,35 @@ while packets wait. Page tests read back the figures and the drawings.
 
 The proofs are about calls that return. They don't rule out a panic, such as a counter overflowing,
 which is checked as the page runs.
+
+## How the best setting is found
+
+**The search** can begin once the evening is 10 seconds old. It replays the evening, up to the last whole
+quarter second before the press, under 30 settings: a queue of 32, 128 or 512 kB, with no cap or one of
+90, 70, 50 or 30%, and fair turns off or on. The settings in use are tried too, if they're different.
+Nothing that's switched meanwhile alters it. A result stays until another search finishes, even if one
+is stopped. A new plan or Start over ends the search and clears the result.
+
+**A score** judges the call, the game and the film at the end of each quarter second that they were on
+in. That quarter is trouble if the room would say Choppy, Breaking up, Laggy, Unplayable, Softer, Blurry
+or Buffering. One that was switched off partway through says "Off", which isn't trouble. The score also
+has the data that the uploads and the download delivered, without receipts, including what arrived after
+they were switched off.
+
+**The choice** narrows the settings in this order, by their exact figures:
+
+1. For the call, the game and the film in turn, if it's ticked, keep those whose trouble exceeds the
+   least of those left by at most 2% of its time on.
+2. Add the uploads' share of the upward capacity to the download's share of the downward. Keep those
+   with at least 98% of the highest sum left.
+3. The best has the least ticked trouble in all. Ties go to the fewest remedies changed from the
+   router's defaults, then the longer queue, then the higher cap. No cap is the highest.
+
+A new plan keeps the ticks, and Start over ticks all three again.
+
+**The answer** compares the best with doing nothing, and tells of any trouble that it adds or leaves,
+ticked or not. What it costs a transfer is the difference between the two figures as they're shown, each
+to the nearest 0.1 MB.
 
 ## Other rules that you'd notice
 
