@@ -12,6 +12,7 @@
 
 .room {
   display: grid;
+  grid-template-columns: minmax(0, 1fr);
   grid-template-rows: auto auto auto 1fr;
   gap: 8px;
   padding: 10px;
@@ -47,10 +48,16 @@
 .causes { min-height: 6.1rem; font-size: 0.75rem; font-variant-numeric: tabular-nums }
 .idle { min-height: 9.8rem; font-size: 0.8rem }
 
+/* On a small phone, the longest name takes a second line. */
+@media (max-width: 400px) {
+  .causes { min-height: 7.3rem }
+  .idle { min-height: 11rem }
+}
+
 .causes h3 { font-size: inherit; font-weight: 500; color: var(--muted-foreground) }
 .causes ul { padding: 0; margin: 0; list-style: none }
 .causes li { display: flex; justify-content: space-between; gap: 4px; margin: 0; white-space: nowrap }
-.causes li span:first-child { overflow: hidden; text-overflow: ellipsis; color: var(--tint) }
+.causes li span:first-child { white-space: normal; color: var(--tint) }
 .causes .others { --tint: var(--muted-foreground) }
 
 .shares { display: flex; gap: 1px; height: 6px; margin: 4px 0; overflow: hidden; border-radius: 3px; background: var(--well) }

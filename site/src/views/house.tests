@@ -163,3 +163,21 @@ test "a film with two causes has no Others, though they're rounded to less than 
   expect tab.texts(css(".room.of-film li span"))
     == ["Ivy's download", "5 ms", "Its own packets", "1 ms"]
 }
+
+test "on a phone, a long cause stays inside its room, with everything else there" {
+  set_time_limit(120s)
+  tab = open_page()
+  tab.resize(360, 800)
+  for activity in ["sync", "download"] { flip(tab, activity) }
+  wait(12s)
+  expect tab.texts(css(".room.of-call li")).has("Sam's photo backup 408 ms")
+  for activity in Activity.all {
+    room = tab.bounding_box(css(".room.of-{activity.name}"))
+    for part in tab.bounding_boxes(css(".room.of-{activity.name} :is(.screen, input, li span)")) {
+      // A room has 10 pixels of padding.
+      expect part.x + part.width <= room.x + room.width - 10.0
+    }
+  }
+
+  expect not tab.overflows_horizontally(css(".room, .room li, .room li span"))
+}
