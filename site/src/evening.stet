@@ -3,6 +3,7 @@
 import ./diary { Diary }
 import ./family { Activity, Running }
 import ./household { Household }
+import ./score { Scorecard }
 import ./settings { Plan, Settings }
 
 pub type Replay { pub readonly settings: Settings, pub readonly household: Household }
@@ -22,9 +23,11 @@ spec fn went_on_with(settings: Settings, household: Household, earlier: Househol
 pub type Evening {
   pub readonly household: Household,
   pub readonly replays: List<Replay> = [],
+  pub readonly card: Scorecard = Scorecard(),
   diary: Diary,
 }
   claim follows(@household, @diary)
+  claim @card.is_of(@household)
   claim every replay in @replays { is_replay_of(@household, replay.household, @diary) }
 
 spec fn follows(household: Household, diary: Diary) -> Bool {
@@ -51,7 +54,7 @@ pub fn Evening.advance(edit self, ms: Size, settings: Settings) {
   claim @household.ms == old @household.ms + ms
   claim went_on_with(settings, @household, old @household)
 
-  run_until(edit @household, @household.ms + ms, @diary, settings)
+  score_until(edit @household, edit @card, @household.ms + ms, @diary, settings)
 }
 
 // Brings each replay up to `most_ms` nearer to the present, so that a new one can't freeze the
@@ -75,6 +78,21 @@ fn run_until(edit household: Household, until: Int, diary: Diary, settings: Sett
   claim went_on_with(settings, household, old household)
 
   while household.ms < until { household.tick(diary.at(household.ms), settings) }
+}
+
+// The same, for a household whose score is kept.
+fn score_until(
+  edit household: Household,
+  edit card: Scorecard,
+  until: Int,
+  diary: Diary,
+  settings: Settings,
+) {
+  proved require follows(household, diary) and household.ms <= until and card.is_of(household)
+  claim follows(household, diary) and household.ms == until and household.plan == old household.plan
+  claim went_on_with(settings, household, old household) and card.is_of(household)
+
+  while household.ms < until { card.tick(edit household, diary.at(household.ms), settings) }
 }
 
 pub fn Evening.is_comparing(self, settings: Settings) -> Bool {
