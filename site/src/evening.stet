@@ -9,12 +9,12 @@ import ./settings { Plan, Settings }
 pub type Replay { pub readonly settings: Settings, pub readonly household: Household }
   claim has_only_had(@settings, @household)
 
-spec fn has_only_had(settings: Settings, household: Household) -> Bool {
+pub spec fn has_only_had(settings: Settings, household: Household) -> Bool {
   every used in household.settings_used { used == settings }
 }
 
 // Whether a household has had the same settings as before, and then only these.
-spec fn went_on_with(settings: Settings, household: Household, earlier: Household) -> Bool {
+pub spec fn went_on_with(settings: Settings, household: Household, earlier: Household) -> Bool {
   household.ms >= earlier.ms and every ms, used in household.settings_used {
     used == if ms < earlier.ms { earlier.settings_used[ms] } else { settings }
   }
@@ -24,13 +24,13 @@ pub type Evening {
   pub readonly household: Household,
   pub readonly replays: List<Replay> = [],
   pub readonly card: Scorecard = Scorecard(),
-  diary: Diary,
+  pub readonly diary: Diary,
 }
   claim follows(@household, @diary)
   claim @card.is_of(@household)
   claim every replay in @replays { is_replay_of(@household, replay.household, @diary) }
 
-spec fn follows(household: Household, diary: Diary) -> Bool {
+pub spec fn follows(household: Household, diary: Diary) -> Bool {
   every ms, running in household.lived { running == diary.at(ms) }
 }
 
@@ -81,7 +81,7 @@ fn run_until(edit household: Household, until: Int, diary: Diary, settings: Sett
 }
 
 // The same, for a household whose score is kept.
-fn score_until(
+pub fn score_until(
   edit household: Household,
   edit card: Scorecard,
   until: Int,
