@@ -1,4 +1,8 @@
 import test_tabs { BrowserTab, css, open_tab }
+import ./evening { Evening }
+import ./family { Running }
+import ./search { Findings, Search }
+import ./settings { Settings }
 
 // Opens the page at a low frame rate, which makes a long wait cheap.
 pub fn open_page() -> BrowserTab {
@@ -47,4 +51,20 @@ pub fn open_evening(plan: Str, activities: [Str], queue_step: Int = 5) -> Browse
   if plan == "family" { tab.type("Internet plan", "basic") }
   tab.type("Internet plan", plan)
   tab
+}
+
+pub fn finish(take search: Search, step_ms: Size = 7001) -> Findings {
+  loop {
+    if search.findings() is some(found) { return found }
+    search.advance(step_ms)
+  }
+}
+
+// The evening that the page opens on.
+pub fn opening() -> Evening {
+  var evening = Evening(:family, Running.of([:call, :game, :film]))
+  evening.advance(12_000, Settings {})
+  evening.toggle(:backup)
+  evening.advance(8000, Settings {})
+  evening
 }

@@ -1,21 +1,6 @@
 import ./experience { experience_of }
 import ./family { Activity }
-
-pub fn finish(take search: Search, step_ms: Size = 7001) -> Findings {
-  loop {
-    if search.findings() is some(found) { return found }
-    search.advance(step_ms)
-  }
-}
-
-// The evening that the page opens on.
-pub fn opening() -> Evening {
-  var evening = Evening(:family, Running.of([:call, :game, :film]))
-  evening.advance(12_000, Settings {})
-  evening.toggle(:backup)
-  evening.advance(8000, Settings {})
-  evening
-}
+import ./helpers { finish, opening }
 
 test "the settings in use are tried too, but not twice" {
   expect settings_to_try(Settings { cap_percent: 70, is_fair: true }).size == 30
