@@ -1,0 +1,94 @@
+// The search's answer, in plain sentences.
+import ./family { Activity }
+import ./score { Score, judged }
+import ./search { Trial }
+import ./settings { Settings, uncapped }
+import ./words { list_text }
+
+// Says which setting is best, what it spares and costs against doing nothing, and what's left.
+pub fn answer(best: Trial, nothing: Score, protected: [Activity]) -> List<Text> {
+  remaining = remaining_text(best.score, protected)
+  if best.settings == Settings {} { return ["No remedy is called for.", remaining] }
+
+  var sentences: List<Text> = ["The best setting is {remedies_text(best.settings)}."]
+  spared = savings_text(nothing, best.score) else "nobody any trouble"
+  sentences.push("Against doing nothing, it spares {spared}.")
+  if savings_text(best.score, nothing) is some(added) {
+    sentences.push("It gives {added} that doing nothing wouldn't.")
+  }
+
+  if (nothing.uploaded(), best.score.uploaded()) is (some(before), some(after)) {
+    sentences.push(cost_text("the uploads", before, after))
+  }
+
+  if (nothing.downloaded(), best.score.downloaded()) is (some(before), some(after)) {
+    sentences.push(cost_text("the download", before, after))
+  }
+
+  sentences + [remaining]
+}
+
+fn remedies_text(settings: Settings) -> Text {
+  var remedies = List<Text>()
+  if settings.queue_step != (Settings {}).queue_step {
+    remedies.push("a {settings.queue_kilobytes().with_commas()} kB queue")
+  }
+
+  if settings.cap_percent != uncapped { remedies.push("a cap of {settings.cap_percent}%") }
+  if settings.is_fair { remedies.push("fair turns") }
+  if remedies.size == 1 { "{remedies[0]} alone" } else { list_text(remedies) }
+}
+
+// Who has less trouble after than before, and by how much.
+fn savings_text(before: Score, after: Score) -> Text? {
+  var parts = List<Text>()
+  for activity in judged {
+    ms = before.trouble(activity) - after.trouble(activity)
+    if ms > 0 { parts.push("{activity.title()} {seconds_text(ms)} s") }
+  }
+
+  if parts.is_empty() { none } else { "{list_text(parts)} of trouble" }
+}
+
+// The difference is that of the rounded figures, so that the sentence adds up.
+fn cost_text(transfer: Str, before: Int, after: Int) -> Text {
+  lost = rounded(before) - rounded(after)
+  if lost == 0 {
+    return "Either way, {transfer} would move {megabytes_text(after)}."
+  }
+
+  verb = if lost > 0 { "costs" } else { "gains" }
+  "It {verb} {transfer} {megabytes_text(lost.abs())}: {megabytes_text(after)} instead of {megabytes_text(before)}."
+}
+
+fn remaining_text(score: Score, protected: [Activity]) -> Text {
+  parts = judged.filter(activity => score.trouble(activity) > 0).map(activity => {
+    note = if protected.has(activity) { "" } else { " (not protected)" }
+    "{trouble_text(score, activity)} for {activity.title()}{note}"
+  })
+
+  if parts.is_empty() {
+    "Nobody has any trouble."
+  } else {
+    "Some trouble remains: {list_text(parts)}."
+  }
+}
+
+pub fn trouble_text(score: Score, activity: Activity) -> Text {
+  "{seconds_text(score.trouble(activity))} of {seconds_text(score.time_on(activity))} s"
+}
+
+fn seconds_text(ms: Int) -> Text {
+  require ms % 250 == 0
+
+  fraction = ["", ".25", ".5", ".75"][ms % 1000 / 250]
+  "{(ms / 1000).with_commas()}{fraction}"
+}
+
+// To the nearest tenth of a megabyte.
+fn rounded(bytes: Int) -> Int { (bytes + 50_000) / 100_000 * 100_000 }
+
+pub fn megabytes_text(bytes: Int) -> Text {
+  tenths = rounded(bytes) / 100_000
+  "{(tenths / 10).with_commas()}.{tenths % 10} MB"
+}

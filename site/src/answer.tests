@@ -1,0 +1,45 @@
+expect [0, 250, 59_500, 7750, 3_600_000].map(seconds_text) == ["0", "0.25", "59.5", "7.75", "3,600"]
+expect [49_999, 50_000, 1_999_950_000].map(megabytes_text) == ["0.0 MB", "0.1 MB", "2,000.0 MB"]
+
+const nothing = Score {
+  on_ms: [60_000, 0, 30_000, 40_000, 60_000, 50_000],
+  trouble_ms: [59_500, 0, 0, 7750, 0, 1000],
+  uploaded_bytes: 4_040_000,
+  downloaded_bytes: 90_000_000,
+}
+
+test "the answer owns up to trouble that the best setting adds, and to what it leaves" {
+  score = Score {
+    ..nothing,
+    trouble_ms: [250, 0, 0, 0, 0, 6000],
+    uploaded_bytes: 3_860_000,
+    downloaded_bytes: 91_500_000,
+  }
+
+  settings = Settings { queue_step: 1, cap_percent: 90, is_fair: true }
+  expect answer(Trial { settings, score }, nothing, [:call, :game]) == [
+    "The best setting is a 32 kB queue, a cap of 90% and fair turns.",
+    "Against doing nothing, it spares Maya's video call 59.25 s and Leo's online game 7.75 s of trouble.",
+    "It gives Gran's film 5 s of trouble that doing nothing wouldn't.",
+    "It costs the uploads 0.1 MB: 3.9 MB instead of 4.0 MB.",
+    "It gains the download 1.5 MB: 91.5 MB instead of 90.0 MB.",
+    "Some trouble remains: 0.25 of 60 s for Maya's video call and 6 of 50 s for Gran's film (not protected).",
+  ]
+}
+
+test "the answer claims no gain that isn't there, and leaves out a transfer that was never on" {
+  score = Score { on_ms: [0, 10_000, 0, 0, 0, 0], uploaded_bytes: 6_000_000 }
+  expect answer(Trial { settings: Settings { queue_step: 3 }, score }, score, judged) == [
+    "The best setting is a 128 kB queue alone.",
+    "Against doing nothing, it spares nobody any trouble.",
+    "Either way, the uploads would move 6.0 MB.",
+    "Nobody has any trouble.",
+  ]
+}
+
+test "if the defaults win, their trouble is still told" {
+  expect answer(Trial { settings: Settings {}, score: nothing }, nothing, judged) == [
+    "No remedy is called for.",
+    "Some trouble remains: 59.5 of 60 s for Maya's video call, 7.75 of 40 s for Leo's online game and 1 of 50 s for Gran's film.",
+  ]
+}
