@@ -42,7 +42,7 @@ body, .page { background: none }
 
 /* The remedies stay in view beside whatever they change. */
 .bench { display: grid; grid-template-columns: minmax(0, 1fr) 300px; gap: 14px; align-items: start; margin-top: 14px }
-.bench > .remedies { position: sticky; top: 14px; grid-area: 1 / 2 / span 4 }
+.bench > .remedies { position: sticky; top: 14px; grid-area: 1 / 2 / span 5 }
 
 @media (max-width: 1120px) {
   .bench { grid-template-columns: minmax(0, 1fr) }

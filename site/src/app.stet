@@ -2,6 +2,7 @@
 import ./views/attic { Attic }
 import ./views/books { Books }
 import ./views/chart { Chart }
+import ./views/finder { Finder }
 import ./views/house { House }
 import ./views/remedies { Remedies }
 import ./views/router { Router }
@@ -18,6 +19,7 @@ view Page() {
       <Router/>
       <Chart/>
       <WhatIf/>
+      <Finder/>
       <Books/>
     </div>
   </main>

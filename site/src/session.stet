@@ -3,6 +3,7 @@ import ./comparison { most_own_settings, presets }
 import ./evening { Evening }
 import ./experience { experience_of }
 import ./family { Activity, Running }
+import ./searching
 import ./settings { Plan, Settings, gentle_cap, short_queue }
 import ./verdict { Suggestion }
 
@@ -72,6 +73,7 @@ pub fn change_plan(plan: Plan) {
   var fresh = Evening(plan, @running)
   for replay in @evening.replays { fresh.compare(replay.settings) }
   @evening = fresh
+  searching.clear()
   note_change()
 }
 
@@ -84,6 +86,7 @@ pub fn stop_comparing(settings: Settings) { @evening.stop_comparing(settings) }
 pub fn start_over() {
   (@evening, @settings, @pace, @is_paused) = (opening(), Settings {}, :real, false)
   @settled_at_ms = 0
+  searching.start_over()
 }
 
 pub fn set_pace(pace: Pace) { (@pace, @is_paused) = (pace, false) }
