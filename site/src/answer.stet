@@ -3,7 +3,7 @@ import ./family { Activity }
 import ./score { Score, judged }
 import ./search { Trial }
 import ./settings { Settings, uncapped }
-import ./words { list_text }
+import ./words { clock_text, list_text }
 
 // Says which setting is best, what it spares and costs against doing nothing, and what's left.
 pub fn answer(best: Trial, nothing: Score, protected: [Activity]) -> List<Text> {
@@ -74,21 +74,45 @@ fn remaining_text(score: Score, protected: [Activity]) -> Text {
   }
 }
 
-pub fn trouble_text(score: Score, activity: Activity) -> Text {
+pub table Figure | label: Str {
+  call           | "Call trouble"
+  game           | "Game trouble"
+  film           | "Film trouble"
+  uploads        | "Uploads"
+  download       | "Download"
+}
+
+// What was never on has a dash.
+pub fn figure_text(figure: Figure, score: Score) -> Text {
+  activity: Activity = match figure {
+    :call => :call
+    :game => :game
+    :film => :film
+    :uploads => return score.uploaded().map(megabytes_text) else "–"
+    :download => return score.downloaded().map(megabytes_text) else "–"
+  }
+
+  if score.time_on(activity) == 0 { "–" } else { trouble_text(score, activity) }
+}
+
+fn trouble_text(score: Score, activity: Activity) -> Text {
   "{seconds_text(score.trouble(activity))} of {seconds_text(score.time_on(activity))} s"
 }
 
-fn seconds_text(ms: Int) -> Text {
+fn seconds_text(ms: Int) -> Text { "{(ms / 1000).with_commas()}{quarters_text(ms)}" }
+
+pub fn moment_text(ms: Int) -> Text { "{clock_text(ms)}{quarters_text(ms)}" }
+
+fn quarters_text(ms: Int) -> Text {
   require ms % 250 == 0
 
-  fraction = ["", ".25", ".5", ".75"][ms % 1000 / 250]
-  "{(ms / 1000).with_commas()}{fraction}"
+  ["", ".25", ".5", ".75"][ms % 1000 / 250]
 }
 
 // To the nearest tenth of a megabyte.
 fn rounded(bytes: Int) -> Int { (bytes + 50_000) / 100_000 * 100_000 }
 
-pub fn megabytes_text(bytes: Int) -> Text {
+fn megabytes_text(bytes: Int) -> Text {
   tenths = rounded(bytes) / 100_000
   "{(tenths / 10).with_commas()}.{tenths % 10} MB"
 }

@@ -1,5 +1,6 @@
 expect [0, 250, 59_500, 7750, 3_600_000].map(seconds_text) == ["0", "0.25", "59.5", "7.75", "3,600"]
 expect [49_999, 50_000, 1_999_950_000].map(megabytes_text) == ["0.0 MB", "0.1 MB", "2,000.0 MB"]
+expect [20_000, 61_750].map(moment_text) == ["0:20", "1:01.75"]
 
 const nothing = Score {
   on_ms: [60_000, 0, 30_000, 40_000, 60_000, 50_000],

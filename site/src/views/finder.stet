@@ -1,13 +1,13 @@
 // The panel that searches for the best setting, and gives its answer.
 import icons { Icon }
-import ../answer { answer }
+import ../answer { answer, moment_text }
 import ../choice { choose }
 import ../score { judged }
 import ../search { Findings, shortest_search_ms }
 import ../searching
 import ../session
 import ../settings { Settings }
-import ../words { clock_text }
+import ./scores { ThreeScores }
 
 live is_too_soon = session.evening.household.ms < shortest_search_ms
 
@@ -66,11 +66,12 @@ view Controls() {
 
 view Result(found: Findings) {
   live choice = choose(found.trials, found.plan, searching.protected)
-  live sentences = answer(@choice.best, found.score_of(Settings {}), searching.protected)
+  live nothing = found.score_of(Settings {})
+  live sentences = answer(@choice.best, @nothing, searching.protected)
   live is_in_use = @choice.best.settings == session.settings
 
   <div class="result">
-    <small class="until">"For the evening from 0:00 to {clock_text(found.until_ms)}"</small>
+    <small class="until">"For the evening from 0:00 to {moment_text(found.until_ms)}"</small>
     <div class="headline">
       <h3 aria-live="polite">{@sentences[0]}</h3>
       <button
@@ -82,5 +83,6 @@ view Result(found: Findings) {
       </button>
     </div>
     <p class="answer">{@sentences[1..].join(" ")}</p>
+    <ThreeScores happened={found.happened} nothing={@nothing} best={@choice.best.score}/>
   </div>
 }

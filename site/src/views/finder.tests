@@ -15,12 +15,23 @@ fn pause_and_search(tab: BrowserTab) {
   let_it_finish(tab)
 }
 
+// The scores of what happened, of doing nothing and of the best.
+fn three_scores(tab: BrowserTab) -> List<Text> {
+  cells = tab.texts(css(".three-scores tbody :is(th, td)"))
+  [1, 2, 3].map(column => List.filled_by(5, row => cells[row * 4 + column]).join(", "))
+}
+
 fn expect_the_openings_result(tab: BrowserTab) {
   expect text_of(tab, ".until") == "For the evening from 0:00 to 0:20"
   expect text_of(tab, ".finder h3") == "The best setting is fair turns alone."
   expect text_of(tab, ".finder .answer")
     == "Against doing nothing, it spares Maya's video call 9.25 s and Leo's online game 7.75 s of trouble. "
       + "It costs the uploads 0.1 MB: 3.9 MB instead of 4.0 MB. Nobody has any trouble."
+  expect three_scores(tab) == [
+    "9.25 of 20 s, 7.75 of 20 s, 0 of 20 s, 4.0 MB, –",
+    "9.25 of 20 s, 7.75 of 20 s, 0 of 20 s, 4.0 MB, –",
+    "0 of 20 s, 0 of 20 s, 0 of 20 s, 3.9 MB, –",
+  ]
 }
 
 test "the opening's best setting can be used, and the ticks choose again at once" {
@@ -99,4 +110,38 @@ test "a quiet evening calls for no remedy" {
   pause_and_search(tab)
   expect text_of(tab, ".finder h3") == "No remedy is called for."
   expect text_of(tab, ".finder .answer") == "Nobody has any trouble."
+  expect three_scores(tab).all(score => score == "0 of 20 s, 0 of 20 s, –, –, –")
+}
+
+test "what happened has her changes as she made them, and the best is shown as in use" {
+  set_time_limit(480s)
+  tab = open_evening("family", ["call"])
+  tab.click("Fast")
+  wait(2500ms)
+  flip(tab, "backup")
+  wait(2500ms)
+  tab.click("Give each device a fair turn")
+  wait(2500ms)
+  flip(tab, "backup")
+  wait(22_500ms)
+  pause_and_search(tab)
+  expect tab.texts(css(".three-scores thead th"))
+    == ["Score", "What happened", "Do nothing", "The best"]
+  scores = three_scores(tab)
+  expect scores[..2] == ["11.25 of 120 s, –, –, 10.5 MB, –", "22 of 120 s, –, –, 10.6 MB, –"]
+  expect scores[2].starts_with("0 of 120 s, ")
+  expect text_of(tab, ".finder h3") == "The best setting is fair turns alone."
+  expect text_of(tab, ".apply") == "In use"
+}
+
+test "on a phone, the three scores are side by side, and nothing is cut off" {
+  set_time_limit(240s)
+  tab = open_page()
+  tab.resize(360, 800)
+  expect not tab.overflows_horizontally(css("html"))
+  pause_and_search(tab)
+  headings = tab.bounding_boxes(css(".three-scores thead th"))
+  expect headings.size == 4
+    and headings.all(box => box.y == headings[0].y and box.x + box.width < 360.0)
+  expect not tab.overflows_horizontally(css("html, .finder, .three-scores :is(div, th, td)"))
 }

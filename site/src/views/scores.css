@@ -1,0 +1,8 @@
+.three-scores { max-width: 40rem }
+.three-scores :global(table) { width: 100%; min-width: 0; table-layout: fixed }
+.three-scores :global(:is(th, td)) { white-space: normal }
+.three-scores :global(:is(th, td):last-child) { font-weight: 600; color: var(--strained) }
+
+@media (max-width: 620px) {
+  .three-scores :global(:is(th, td)) { padding-inline: 4px; font-size: 0.78rem }
+}
