@@ -7,7 +7,7 @@ import ../search { Findings, shortest_search_ms }
 import ../searching
 import ../session
 import ../settings { Settings }
-import ./scores { ThreeScores }
+import ./scores { AllTried, ThreeScores }
 
 live is_too_soon = session.evening.household.ms < shortest_search_ms
 
@@ -84,5 +84,6 @@ view Result(found: Findings) {
     </div>
     <p class="answer">{@sentences[1..].join(" ")}</p>
     <ThreeScores happened={found.happened} nothing={@nothing} best={@choice.best.score}/>
+    <AllTried trials={found.trials} fates={@choice.fates}/>
   </div>
 }

@@ -145,3 +145,22 @@ test "on a phone, the three scores are side by side, and nothing is cut off" {
     and headings.all(box => box.y == headings[0].y and box.x + box.width < 360.0)
   expect not tab.overflows_horizontally(css("html, .finder, .three-scores :is(div, th, td)"))
 }
+
+test "the fold-out has every setting, her own too, with what ruled it out" {
+  set_time_limit(240s)
+  tab = open_page()
+  tab.click("Pause")
+  tab.type("Resize the queue", "0")
+  tab.click(find)
+  let_it_finish(tab)
+  expect_the_openings_result(tab)
+  tab.click("All 31 settings tried")
+  cells = tab.texts(css(".all-tried tbody td"))
+  expect cells[30 * 6..30 * 6 + 3]
+    == ["16 kB queue Too much trouble for the call", "1.75 of 20 s", "1.75 of 20 s"]
+  expect cells[21 * 6..22 * 6].join("; ")
+    == "512 kB queue, fair turns The best; 0 of 20 s; 0 of 20 s; 0 of 20 s; 3.9 MB; –"
+  fates = tab.texts(css(".all-tried .setting small"))
+  expect fates.size == 31 and fates.count(fate => fate == "Moves too little data") == 12
+  expect fates.count(fate => fate == "Too much trouble for the call") == 12
+}

@@ -6,3 +6,7 @@
 @media (max-width: 620px) {
   .three-scores :global(:is(th, td)) { padding-inline: 4px; font-size: 0.78rem }
 }
+
+.setting { display: grid; line-height: 1.3 }
+.setting small { font-weight: 400; color: var(--muted-foreground) }
+.setting.best > * { color: var(--strained) }

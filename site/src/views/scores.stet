@@ -1,8 +1,11 @@
 // The tables under the search's answer.
 import fields
 import extra/data_table
-import ../answer { Figure, figure_text }
+import ../answer { Figure, fate_text, figure_text }
+import ../choice { Fate }
 import ../score { Score }
+import ../search { Trial }
+import ../words { settings_text }
 
 const compared_columns = [
   data_table.column("name", "Score", sortable: false),
@@ -28,4 +31,52 @@ pub view ThreeScores(happened: Score, nothing: Score, best: Score) {
   <div class="three-scores">
     <data_table.Table table={@table} label="Three scores, side by side" cards={false}/>
   </div>
+}
+
+const tried_columns = [
+  data_table.column("name", "Setting", sortable: false, cell_class: "wrap"),
+  data_table.column("call", Figure.call.label, sortable: false, numeric: true),
+  data_table.column("game", Figure.game.label, sortable: false, numeric: true),
+  data_table.column("film", Figure.film.label, sortable: false, numeric: true),
+  data_table.column("uploads", Figure.uploads.label, sortable: false, numeric: true),
+  data_table.column("download", Figure.download.label, sortable: false, numeric: true),
+]
+
+data Tried { name: Text, fate: Text, is_best: Bool, call: Text, game: Text, film: Text, uploads: Text, download: Text }
+
+Tried is fields.Fields
+
+fn row_of(trial: Trial, fate: Fate) -> Tried {
+  Tried {
+    name: settings_text(trial.settings),
+    fate: fate_text(fate),
+    is_best: fate == :best,
+    call: figure_text(:call, trial.score),
+    game: figure_text(:game, trial.score),
+    film: figure_text(:film, trial.score),
+    uploads: figure_text(:uploads, trial.score),
+    download: figure_text(:download, trial.score),
+  }
+}
+
+pub view AllTried(trials: List<Trial>, fates: List<Fate>) {
+  live rows = List.filled_by(trials.size, i => row_of(trials[i], fates[i]))
+  live one_page = data_table.Query { page_size: trials.size }
+  live table = data_table.table(@rows, row => row.name, tried_columns, @one_page)
+
+  <details class="all-tried">
+    <summary>"All {trials.size} settings tried"</summary>
+    <data_table.Table table={@table} label="Every setting tried" class="in-pane">
+      view cell(row, field) {
+        if field == "name" {
+          <div class="setting" class.best={row.is_best}>
+            <strong>{row.name}</strong>
+            <small>{row.fate}</small>
+          </div>
+        } else {
+          {@table.cell_text(row, field)}
+        }
+      }
+    </data_table.Table>
+  </details>
 }
