@@ -76,13 +76,13 @@ fn remaining_text(score: Score, protected: [Activity]) -> Text {
 }
 
 pub table fate_text(fate: Fate) -> Text {
-  :best => "The best"
+  :best                       => "The best"
   :too_much_trouble(activity) => "Too much trouble for the {activity.name}"
-  :too_little_data => "Moves too little data"
-  :more_trouble => "Close, but more protected trouble in all"
-  :more_remedies => "A tie, but changes more remedies"
-  :shorter_queue => "A tie, but has a shorter queue"
-  :lower_cap => "A tie, but has a lower cap"
+  :too_little_data            => "Moves too little data"
+  :more_trouble               => "Close, but more protected trouble in all"
+  :more_remedies              => "A tie, but changes more remedies"
+  :shorter_queue              => "A tie, but has a shorter queue"
+  :lower_cap                  => "A tie, but has a lower cap"
 }
 
 pub table Figure | label: Str {

@@ -51,10 +51,14 @@ pub type Scorecard {
   }
 
 spec fn was_on(activity: Activity, household: Household) -> Bool {
+  opaque
+
   household.history.last(250).running_ms[Int(activity)] > 0
 }
 
 spec fn is_trouble(activity: Activity, household: Household) -> Bool {
+  opaque
+
   activity is :call | :game | :film
     and was_on(activity, household)
     and experience_of(activity, household.flow(activity).is_running, household).mood is :strained
@@ -96,17 +100,39 @@ pub fn Scorecard.tick(edit self, edit household: Household, running: Running, se
 fn Scorecard.judge(edit self, household: Household) {
   claim identical(@quarters, old @quarters + [household])
 
-  quarter = household.history.last(sample_ms)
-  for activity in Activity.all {
-    if quarter.running_ms[Int(activity)] == 0 { continue }
-    @score.on_ms[Int(activity)] += sample_ms
-    if not judged.has(activity) { continue }
-    room = experience_of(activity, household.flow(activity).is_running, household)
-    if room.mood.is_troubled() { @score.trouble_ms[Int(activity)] += sample_ms }
+  for at, activity in Activity.all {
+    invariant identical(@quarters, old @quarters)
+    invariant every other: Activity {
+      @score.time_on(other)
+        == old @score.time_on(other)
+          + if Int(other) < at and was_on(other, household) { 250 } else { 0 }
+    }
+
+    invariant every other: Activity {
+      @score.trouble(other)
+        == old @score.trouble(other)
+          + if Int(other) < at and is_trouble(other, household) { 250 } else { 0 }
+    }
+
+    (is_on, is_troubled) = judgment_of(activity, household)
+    if is_on { @score.on_ms[Int(activity)] += sample_ms }
+    if is_troubled { @score.trouble_ms[Int(activity)] += sample_ms }
   }
 
   up = household.link(:up).queue
   @score.uploaded_bytes = up.lane(:sync).delivered_bytes + up.lane(:backup).delivered_bytes
   @score.downloaded_bytes = household.link(:down).queue.lane(:download).delivered_bytes
   @quarters = proof_only(@quarters + [household])
+}
+
+// Whether an activity was on in the quarter second that has just ended, and whether that's trouble.
+fn judgment_of(activity: Activity, household: Household) -> (Bool, Bool) {
+  claim result.0 == was_on(activity, household)
+  claim result.1 == is_trouble(activity, household)
+  claim result.0 or not result.1
+
+  if household.history.last(sample_ms).running_ms[Int(activity)] <= 0 { return (false, false) }
+  if not judged.has(activity) { return (true, false) }
+  room = experience_of(activity, household.flow(activity).is_running, household)
+  (true, room.mood.is_troubled())
 }

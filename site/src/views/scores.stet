@@ -26,6 +26,7 @@ pub view ThreeScores(happened: Score, nothing: Score, best: Score) {
     nothing: figure_text(figure, nothing),
     best: figure_text(figure, best),
   })
+
   live table = data_table.table(@rows, row => row.name, compared_columns)
 
   <div class="three-scores">
@@ -42,7 +43,16 @@ const tried_columns = [
   data_table.column("download", Figure.download.label, sortable: false, numeric: true),
 ]
 
-data Tried { name: Text, fate: Text, is_best: Bool, call: Text, game: Text, film: Text, uploads: Text, download: Text }
+data Tried {
+  name: Text,
+  fate: Text,
+  is_best: Bool,
+  call: Text,
+  game: Text,
+  film: Text,
+  uploads: Text,
+  download: Text,
+}
 
 Tried is fields.Fields
 
