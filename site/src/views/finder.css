@@ -11,7 +11,7 @@ progress { flex: 1 1 8rem; width: auto; max-width: 18rem }
 .result { display: grid; grid-template-columns: minmax(0, 1fr); gap: 8px; padding-top: 12px; margin-top: 12px; border-top: 1px solid var(--wall) }
 .headline { display: flex; align-items: center; gap: 12px }
 h3 { font-size: 1.1rem }
-.answer { max-width: 78ch }
+.answer { display: grid; gap: 4px; max-width: 78ch }
 
 .apply { flex: none; min-width: 4.2rem }
 .apply[aria-pressed="true"] { background: none; box-shadow: inset 0 0 0 1px var(--strained); color: var(--strained) }

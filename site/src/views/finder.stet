@@ -82,7 +82,9 @@ view Result(found: Findings) {
         if @is_in_use { "In use" } else { "Use" }
       </button>
     </div>
-    <p class="answer">{@sentences[1..].join(" ")}</p>
+    <div class="answer">
+      for sentence in @sentences[1..] { <p>{sentence}</p> }
+    </div>
     <ThreeScores happened={found.happened} nothing={@nothing} best={@choice.best.score}/>
     <AllTried trials={found.trials} fates={@choice.fates}/>
   </div>

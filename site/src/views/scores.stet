@@ -30,7 +30,13 @@ pub view ThreeScores(happened: Score, nothing: Score, best: Score) {
   live table = data_table.table(@rows, row => row.name, compared_columns)
 
   <div class="three-scores">
-    <data_table.Table table={@table} label="Three scores, side by side" cards={false}/>
+    <data_table.Table table={@table} label="Three scores, side by side" cards={false}>
+      view cell(row, field) {
+        (amount, time_on) = @table.cell_text(row, field).cut_text(" of ")
+        {amount}
+        if time_on is some(time) { <span class="time-on">" of {time}"</span> }
+      }
+    </data_table.Table>
   </div>
 }
 
