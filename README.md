@@ -11,6 +11,7 @@ try next.
 - **Try a remedy:** resize the router's queue, cap big transfers, or give each device a fair turn.
 - **Look inside the router,** where every waiting packet is drawn. Slow motion lets you follow one.
 - **Compare** in "What if?", which replays your evening under five settings, and up to three of your own.
+- **Find our best setting,** which replays the whole evening under 30 settings or 31, and picks one.
 
 ```sh
 stet run --watch    # serves it at http://127.0.0.1:8080
@@ -101,6 +102,32 @@ Rounding those speeds, the order of the names and the roof's wording are only te
   until it has caught up.
 
 What the cap and fair turns then do is only tested, as is working out a row's figures.
+
+**A setting's score is what its rooms would have shown, and its transfers delivered.** It's proved that:
+
+- The real evening, and each of a search's replays, is judged once at the end of every quarter second.
+- A call's, a game's or a film's trouble is just the quarters that it was on in and that ended with its
+  room's mood strained or bad. It's never more than its time on.
+- The data is just the bytes that the sync and the backup had delivered going up, and the download coming
+  down, by the end of the last of those quarters.
+
+Measuring whether something was on in a quarter, the word for each mood, and writing a score out are only
+tested. Scores are compared with a slow model that reads each room's word four times a second.
+
+**No best is named until every setting has replayed the same evening, and it's the one that the steps
+give.** It's proved that:
+
+- A search has each of the 30 settings and those in use just once, and no others.
+- It has findings just when all of them have been replayed. Each has then had the real evening's plan, and
+  its activities and the replay's own settings in every millisecond, up to the last whole quarter second.
+- Given the scores, the best gets through steps 1 and 2 below, and no other that does beats it in step 3.
+- A protected call never has more trouble than under any other setting, beyond 2% of its time on.
+
+What's said to have ruled out each of the others, the answer's sentences, and the page's handing of the
+findings and the ticks to the choice are only tested.
+
+**Searching never changes the running evening.** A search only reads the evening, which the compiler
+checks, and runs in a worker on its own copy. That the packet count is the same is tested.
 
 **The rest is only tested:** how transfers speed up and back off, the film player, the page's clock
 and controls, and all that the page draws. The router is compared after every step with a slow model
@@ -194,7 +221,8 @@ to the nearest 0.1 MB.
 | household, diary, evening | A household, when its activities ran, and its replays |
 | history, loss, reading, filling, experience, verdict | From measurements to figures, moods and a culprit |
 | lineup, timeline, comparison, ledger | The data for each panel |
-| session | The page's state and its clock |
+| score, search, choice, answer | From an evening to its best setting, in words |
+| session, searching | The page's state, its clock, and the search's worker |
 | views/ | The page, each part with its styles and its tests |
 
 The page uses Stet's look, icons, tabs and extra/data_table. It leaves out toasts and tooltips,
