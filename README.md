@@ -145,6 +145,17 @@ quarter second before the press, under 30 settings: a queue of 32, 128 or 512 kB
 Nothing that's switched meanwhile alters it. A result stays until another search finishes, even if one
 is stopped. A new plan or Start over ends the search and clears the result.
 
+**It takes** a sixth to a quarter as long as the evening did, or about a third with everything on, on
+100/10, while the page runs at Fast. It uses one core, so a slower device takes longer. These times are
+from headless Chromium on four cores, with the evening running:
+
+| Evening | Search |
+|-|-|
+| The opening, at 0:20 | 3.3 s |
+| 100/10 with all six on, at 0:30 | 6.2 s |
+| The same at 1:00 | 15 s |
+| The same at 5:07, running at Fast | 98 s |
+
 **A score** judges the call, the game and the film at the end of each quarter second that they were on
 in. That quarter is trouble if the room would say Choppy, Breaking up, Laggy, Unplayable, Softer, Blurry
 or Buffering. One that was switched off partway through says "Off", which isn't trouble. The score also
