@@ -23,11 +23,21 @@ stet release        # writes the site to site/dist
 It's written in Stet, and needs Node 22.15 or later. Stet's pages are experimental, and this one has
 only been tried in Chromium.
 
-## An open question
+## Your own line
 
-Should "time on" count the whole of a quarter second in which something was switched on or off? It
-does for now, since trouble comes in whole quarters, and could otherwise be more than the time on. So
-each start or stop can add up to a quarter second.
+The plan menu has three plans, 25/3, 50/5 and 100/10, and "Our own line". That shows two boxes, filled
+from the line in use. Nothing changes until "Use these speeds" is pressed, or Enter in a box.
+
+- **The download is from 2 to 200 Mbit/s, and the upload from 1 to 50.** Either may be the faster.
+- A box takes digits with at most one decimal point or comma, and ignores spaces at either end. So "5."
+  is 5, and "1,000" is 1. It's rounded to the nearest tenth, halves up, before its range is checked.
+- Anything else is refused, with a sentence by its box that stays until the next press. Both boxes then
+  keep what was typed, and the line, the evening and the search are as they were.
+- New speeds are a new plan. Speeds that are already in use, typed or chosen, let the evening go on.
+- Choosing one of the three plans hides the boxes, and so does Start over, which goes back to 50/5.
+- A line's speeds are written as "2.4" or "20". Measured speeds and the cap's keep their one decimal.
+- The wider direction is drawn at full thickness, and the other in proportion. The page says which is the
+  narrow one, or that they're equal.
 
 ## The rules, and what's proved
 
@@ -160,7 +170,8 @@ from headless Chromium on four cores, with the evening running:
 in. That quarter is trouble if the room would say Choppy, Breaking up, Laggy, Unplayable, Softer, Blurry
 or Buffering. One that was switched off partway through says "Off", which isn't trouble. The score also
 has the data that the uploads and the download delivered, without receipts, including what arrived after
-they were switched off.
+they were switched off. Time on counts whole quarter seconds, as trouble does, so each start or stop can
+add up to a quarter second to it.
 
 **The choice** narrows the settings in this order, by their exact figures:
 
