@@ -63,7 +63,7 @@ and percentages on the page is only tested.
 **Delay is blamed only on traffic that was sent while the packet waited.** It's proved that:
 
 - A packet's wait runs from the moment when it's offered, even if it pushes another out, to its own
-  first byte on the wire. Its blame is exactly the bytes that each activity had on the wire in
+  first bit on the wire. Its blame is exactly the bits that each activity had on the wire in
   between, and those make up the whole wait.
 - The blame for a stretch of time is that of just the packets that were delivered in it.
 - The time that's worked out for each name, in a room or in the chart, is that activity's share of
@@ -141,7 +141,7 @@ checks, and runs in a worker on its own copy. That the packet count is the same 
 
 **The rest is only tested:** how transfers speed up and back off, the film player, the page's clock
 and controls, and all that the page draws. The router is compared after every step with a slow model
-that moves one byte at a time, with one queue, with fair turns, and as they're switched and resized
+that moves one bit at a time, with one queue, with fair turns, and as they're switched and resized
 while packets wait. Page tests read back the figures and the drawings.
 
 The proofs are about calls that return. They don't rule out a panic, such as a counter overflowing,

@@ -14,16 +14,16 @@ pub fn filling_of(victim: Activity, direction: Direction, sample: Sample, plan: 
 
   var filling = Filling { direction, capacity_megabits: plan.megabits(direction) }
   room = plan.capacity(direction) * sample.ms
-  delivered = Activity.all.sum(activity => sample.tally(direction, activity).bytes)
+  delivered = Activity.all.sum(activity => sample.tally(direction, activity).bits())
   if room <= 0 or delivered * 10 < room * 9 { return filling }
   for at, activity in Activity.all {
     invariant every other: Activity {
       filling.fillers.count(filler => filler.activity == other) == Int(
-        Int(other) < at and other != victim and sample.tally(direction, other).bytes * 4 >= room
+        Int(other) < at and other != victim and sample.tally(direction, other).bits() * 4 >= room
       )
     }
 
-    if activity == victim or sample.tally(direction, activity).bytes * 4 < room { continue }
+    if activity == victim or sample.tally(direction, activity).bits() * 4 < room { continue }
     megabits = delivered_megabits(activity, direction, sample)
     filling.fillers.push(Filler { activity, megabits })
   }

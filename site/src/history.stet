@@ -11,6 +11,8 @@ pub const kept_samples = 240
 // What became of one activity's packets in one direction. The blame is for the delivered ones.
 pub data Tally { delivered: Size = 0, dropped: Int = 0, bytes: Int = 0, blame: Blame = Blame {} }
 
+pub fn Tally.bits(self) -> Int { 8 * @bytes }
+
 // Each of the numbers in a tally, so that one claim can speak of them all.
 pub spec type Measure = delivered | dropped | bytes | blame_on(Activity)
 

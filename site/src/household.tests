@@ -16,7 +16,7 @@ fn settled(activities: [Activity], settings: Settings) -> Sample {
 
 fn upload_wait_ms(sample: Sample, activity: Activity) -> Int {
   tally = sample.tally(:up, activity)
-  tally.blame.total() / tally.delivered / 625
+  tally.blame.total() / tally.delivered / 5000
 }
 
 fn kilobits(sample: Sample, direction: Direction, activity: Activity) -> Int {
@@ -99,7 +99,7 @@ test "packets that wait behind a whole megabyte end up in the history too" {
   live_through(edit home, 20, [:call, :sync, :backup], Settings { queue_step: 6 })
   expect home.history.samples.any(
     sample => sample.tally(:up, :call).blame.total()
-      > 1_000_000 * sample.tally(:up, :call).delivered
+      > 8_000_000 * sample.tally(:up, :call).delivered
   )
   expect_all_tallied(edit home)
 }
@@ -112,10 +112,10 @@ fn expect_all_tallied(edit home: Household) {
     for activity in Activity.all {
       (lane, tally) = (home.link(direction).queue.lane(activity), total.tally(direction, activity))
       expect lane.on_its_way() == 0 and lane.offered == tally.delivered + tally.dropped
-      expect tally.bytes == lane.sent_bytes
+      expect tally.bytes * 8 == lane.sent_bits
     }
 
-    // A packet counts when it arrives, so a sample can have all but a byte of one from before it.
+    // A packet counts when it arrives, so a sample can have all but a bit of one from before it.
     for sample in home.history.samples {
       bytes = Activity.all.sum(activity => sample.tally(direction, activity).bytes)
       expect bytes < home.plan.megabits(direction) * 1_000_000 / 8 / 4 + 1500

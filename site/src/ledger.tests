@@ -4,7 +4,7 @@ import ./network/queue { Policy }
 
 test "each packet is counted in the column for its own state" {
   policy = Policy { room: 7000, is_fair: false }
-  var link = Link(1000)
+  var link = Link(8000)
   for activity in Activity.all[..] + [Activity.call, :call] {
     link.offer(Packet { activity, size: 1000 }, policy)
   }

@@ -2,7 +2,7 @@ import ./network/packet { Packet }
 import ./settings { Settings }
 
 fn positions(is_fair: Bool) -> List<(Activity, Int, Int, Int)> {
-  var link = Link(625)
+  var link = Link(5000)
   for (activity, size) in [(Activity.backup, 1500), (:call, 1250), (:backup, 1400), (:sync, 1000)] {
     link.offer(Packet { activity, size }, Settings {}.policy())
   }

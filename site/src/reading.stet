@@ -18,15 +18,15 @@ pub data Reading {
   loss: Loss,
 }
 
-// How long these bytes held up each of so many packets, in whole microseconds. A line sends a bit a
+// How long these bits held up each of so many packets, in whole microseconds. A line sends a bit a
 // microsecond for each megabit of its speed.
-spec fn hold_up(bytes: Int, packets: Int, megabits: Int) -> Int {
+spec fn hold_up(bits: Int, packets: Int, megabits: Int) -> Int {
   opaque
 
   require megabits > 0
-  claim if bytes >= 0 and packets >= 0 { result >= 0 }
+  claim if bits >= 0 and packets >= 0 { result >= 0 }
 
-  if packets == 0 { 0 } else { bytes * 8 / (packets * megabits) }
+  if packets == 0 { 0 } else { bits / (packets * megabits) }
 }
 
 // The microseconds of an average round trip's wait during which `cause` was being sent.
@@ -37,8 +37,8 @@ pub spec fn share_of(cause: Activity, up: Tally, down: Tally, plan: Plan) -> Int
 
 // The microseconds of its whole wait.
 spec fn whole_wait(up: Tally, down: Tally, plan: Plan) -> Int {
-  hold_up(up.blame.bytes.sum(), up.delivered, plan.megabits(:up))
-    + hold_up(down.blame.bytes.sum(), down.delivered, plan.megabits(:down))
+  hold_up(up.blame.bits.sum(), up.delivered, plan.megabits(:up))
+    + hold_up(down.blame.bits.sum(), down.delivered, plan.megabits(:down))
 }
 
 // Whether each activity that had a share of the wait is listed just once, with that share.
@@ -78,7 +78,7 @@ pub fn reading_of(activity: Activity, sample: Sample, plan: Plan) -> Reading {
   proof shares_make_the_whole(up, down, plan)
   up_wait = average(up.blame.total(), up, plan, :up)
   down_wait = average(down.blame.total(), down, plan, :down)
-  on_the_wire = average(up.bytes, up, plan, :up) + average(down.bytes, down, plan, :down)
+  on_the_wire = average(up.bits(), up, plan, :up) + average(down.bits(), down, plan, :down)
   delay_ms = to_ms(up_wait + down_wait + on_the_wire) + 2 * crossing_ms
   Reading {
     causes: causes_of(up, down, plan),
@@ -93,7 +93,7 @@ fn causes_of(up: Tally, down: Tally, plan: Plan) -> List<Cause> {
   claim are_the_shares(result, up, down, plan)
   claim result.sum(cause => cause.microseconds) == all_shares(up, down, plan)
 
-  // Nobody is named unless some of their bytes were sent during a wait.
+  // Nobody is named unless some of their bits were sent during a wait.
   claim every cause in result {
     up.blame.on(cause.activity) != 0 or down.blame.on(cause.activity) != 0
   }
@@ -127,10 +127,10 @@ proof fn shares_make_the_whole(up: Tally, down: Tally, plan: Plan) {
   claim 0 <= whole_wait(up, down, plan) - all_shares(up, down, plan) <= 10
 
   // Each direction has six shares, and so loses at most five microseconds.
-  loses_little(up.blame.bytes, up.delivered, plan.megabits(:up))
+  loses_little(up.blame.bits, up.delivered, plan.megabits(:up))
 
   // The same goes for the way down.
-  loses_little(down.blame.bytes, down.delivered, plan.megabits(:down))
+  loses_little(down.blame.bits, down.delivered, plan.megabits(:down))
 }
 
 // Rounding the shares down loses less than a microsecond for each.
@@ -138,7 +138,7 @@ proof fn loses_little(shares: [Size], packets: Size, megabits: Int) {
   require megabits > 0 and shares.size > 0
   claim 0
     <= hold_up(shares.sum(), packets, megabits)
-      - shares.sum(bytes => hold_up(bytes, packets, megabits))
+      - shares.sum(bits => hold_up(bits, packets, megabits))
     < shares.size
 
   if shares.size > 1 {
@@ -188,11 +188,11 @@ pub fn listing_of(causes: [Cause]) -> Listing {
   Listing { causes: listed, others_ms: to_ms(unlisted) }
 }
 
-// The microseconds that it takes to send these bytes, for each packet that was delivered.
-fn average(bytes: Int, tally: Tally, plan: Plan, direction: Direction) -> Int {
-  claim result == hold_up(bytes, tally.delivered, plan.megabits(direction))
+// The microseconds that it takes to send these bits, for each packet that was delivered.
+fn average(bits: Int, tally: Tally, plan: Plan, direction: Direction) -> Int {
+  claim result == hold_up(bits, tally.delivered, plan.megabits(direction))
 
-  if tally.delivered == 0 { 0 } else { bytes * 1000 / (tally.delivered * plan.capacity(direction)) }
+  if tally.delivered == 0 { 0 } else { bits * 1000 / (tally.delivered * plan.capacity(direction)) }
 }
 
 // To the nearest millisecond.

@@ -1,6 +1,6 @@
 import ./network/blame { Blame }
 
-// The family plan sends 625 bytes a millisecond up, and 6,250 down.
+// The family plan sends 5,000 bits a millisecond up, and 50,000 down.
 fn worked_example() -> Sample {
   var sample = Sample { ms: 2000, running_ms: [1000, 0, 0, 0, 0, 0] }
   edit up = sample.tally(:up, :call)
@@ -8,14 +8,14 @@ fn worked_example() -> Sample {
     delivered: 10,
     dropped: 2,
     bytes: 12_500,
-    blame: Blame { bytes: [62_500, 0, 625_000, 0, 0, 0] },
+    blame: Blame { bits: [500_000, 0, 5_000_000, 0, 0, 0] },
   }
 
   edit down = sample.tally(:down, :call)
   down = Tally {
     delivered: 20,
     bytes: 25_000,
-    blame: Blame { bytes: [0, 0, 125_000, 0, 0, 2_500_000] },
+    blame: Blame { bits: [0, 0, 1_000_000, 0, 0, 20_000_000] },
   }
 
   sample

@@ -23,13 +23,13 @@ pub fn Plan.megabits(self, direction: Direction) -> Int {
 
 pub fn Plan.capacity(self, direction: Direction) -> Capacity {
   // In a second, that's just as many bits as the plan promises.
-  claim result * 8 * 1000
+  claim result * 1000
     == 1_000_000 * match direction {
       :up => @up_megabits
       :down => @down_megabits
     }
 
-  @megabits(direction) * 125
+  @megabits(direction) * 1000
 }
 
 pub const largest_queue_step = 6
@@ -61,5 +61,5 @@ pub fn Settings.policy(self) -> Policy {
 
 // The cap in bytes per millisecond, if there is one.
 pub fn Settings.cap(self, capacity: Capacity) -> Int? {
-  if @cap_percent == uncapped { none } else { capacity * @cap_percent / 100 }
+  if @cap_percent == uncapped { none } else { capacity * @cap_percent / 100 / 8 }
 }

@@ -1,7 +1,7 @@
 fn three_samples() -> Samples {
   var waited = Sample { running_ms: [250, 0, 0, 0, 0, 0] }
   waited.tally(:up, :call).delivered = 2
-  waited.tally(:up, :call).blame.bytes = [0, 12_500, 500_000, 0, 0, 0]
+  waited.tally(:up, :call).blame.bits = [0, 100_000, 4_000_000, 0, 0, 0]
   Deque.of(
     [
       waited,

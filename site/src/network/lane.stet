@@ -15,12 +15,12 @@ pub type Lane {
   pub readonly waiting: Fifo<Queued> = Fifo(),
   pub readonly waiting_bytes: Int = 0,
   pub readonly sending: Trip? = none,
-  pub readonly unsent_bytes: Int = 0,
+  pub readonly unsent_bits: Int = 0,
   pub readonly crossing: Fifo<Trip> = Fifo(),
   pub readonly offered: Int = 0,
   pub readonly delivered: Int = 0,
   pub readonly dropped: Int = 0,
-  pub readonly sent_bytes: Int = 0,
+  pub readonly sent_bits: Int = 0,
   pub readonly delivered_bytes: Int = 0,
   pub readonly record: ProofOnly<Record> =
     proof_only(Record { offered: [], delivered: [], dropped: [] }),
@@ -41,17 +41,17 @@ pub type Lane {
   claim @delivered_bytes == @record.delivered.sum(trip => trip.packet.size)
   claim @offered
     == @delivered + @dropped + @crossing.size() + Int(@sending is not none) + @waiting.size()
-  // Nothing is delivered until all of its bytes have been sent.
+  // Nothing is delivered until all of its bits have been sent.
   claim match @sending {
-    some(trip) => 0 < @unsent_bytes <= trip.packet.size
-    none => @unsent_bytes == 0
+    some(trip) => 0 < @unsent_bits <= trip.packet.bits()
+    none => @unsent_bits == 0
   }
-  claim @sent_bytes + @unsent_bytes
-    == @delivered_bytes + @crossing.items().sum(trip => trip.packet.size) + match @sending {
-      some(trip) => trip.packet.size
+  claim @sent_bits + @unsent_bits
+    == 8 * (@delivered_bytes + @crossing.items().sum(trip => trip.packet.size)) + match @sending {
+      some(trip) => trip.packet.bits()
       none => 0
     }
-  claim @delivered_bytes <= @sent_bytes
+  claim 8 * @delivered_bytes <= @sent_bits
   claim @waiting_bytes == @waiting.items().sum(queued => queued.packet.size)
 
 pub fn Lane.new() -> Lane { Lane {} }
@@ -94,25 +94,25 @@ pub fn Lane.start_sending(edit self, wire: Wire) {
 
   Queued { packet, mark, .. } = @waiting.pop_front() else return
   @waiting_bytes -= packet.size
-  @unsent_bytes = packet.size
+  @unsent_bits = packet.bits()
   @sending = Trip { packet, wait: wire.wait_since(mark) }
 }
 
-pub fn Lane.send(edit self, bytes: Int) {
-  require 0 < bytes <= @unsent_bytes
+pub fn Lane.send(edit self, bits: Int) {
+  require 0 < bits <= @unsent_bits
 
-  @sent_bytes += bytes
-  @unsent_bytes -= bytes
-  if @unsent_bytes == 0 and @sending.take() is some(trip) { @crossing.push_back(trip) }
+  @sent_bits += bits
+  @unsent_bits -= bits
+  if @unsent_bits == 0 and @sending.take() is some(trip) { @crossing.push_back(trip) }
 }
 
-// The oldest packet that's crossing, if its last byte had left the wire by the time `left_by`.
+// The oldest packet that's crossing, if its last bit had left the wire by the time `left_by`.
 pub spec fn Lane.next_to_arrive(self, left_by: Int) -> Trip? {
   trip = try @crossing.items().first()
   if trip.end() <= left_by { trip } else { none }
 }
 
-// Delivers the next packet, if its last byte had left the wire by the time `left_by`.
+// Delivers the next packet, if its last bit had left the wire by the time `left_by`.
 pub fn Lane.deliver(edit self, left_by: Int) -> Trip? {
   // A packet counts as delivered only by being handed over.
   claim match result {
@@ -121,7 +121,7 @@ pub fn Lane.deliver(edit self, left_by: Int) -> Trip? {
   }
 
   next = try @crossing.first()
-  if next.wait.to + next.packet.size > left_by { return none }
+  if next.wait.to + next.packet.bits() > left_by { return none }
 
   trip = try @crossing.pop_front()
   @record = proof_only(Record { ..@record, delivered: @record.delivered + [trip] })

@@ -17,10 +17,10 @@ test "a packet is on its way until it's dropped, or has been sent whole and has 
   expect counts(lane) == (2, 0, 1, 1) and lane.waiting_bytes == 1000
 
   lane.start_sending(wire)
-  lane.send(999)
-  expect lane.deliver(5000) is none
+  lane.send(7999)
+  expect lane.deliver(40_000) is none
   lane.send(1)
-  expect lane.deliver(999) is none and counts(lane) == (2, 0, 1, 1)
-  expect lane.deliver(1000)?.packet.size == 1000
+  expect lane.deliver(7999) is none and counts(lane) == (2, 0, 1, 1)
+  expect lane.deliver(8000)?.packet.size == 1000
   expect counts(lane) == (2, 1, 1, 0)
 }

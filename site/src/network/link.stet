@@ -7,8 +7,8 @@ import ./queue { Policy, Queue, is_true_of }
 // How long a packet takes to cross the Internet, once it has left the wire.
 pub const crossing_ms = 12
 
-// Bytes per millisecond. A megabit a second is 125.
-pub type Capacity = Int where 1 <= it <= 1_000_000
+// Bits per millisecond. A megabit a second is 1,000.
+pub type Capacity = Int where 1 <= it <= 8_000_000
 
 pub type Link {
   pub readonly capacity: Capacity,
@@ -23,12 +23,12 @@ pub fn Link.new(capacity: Capacity) -> Link {
   Link { capacity }
 }
 
-pub spec fn Link.sent_bytes(self) -> Int { @queue.wire.sent.sum() }
+pub spec fn Link.sent_bits(self) -> Int { @queue.wire.sent.sum() }
 
 pub spec fn Link.record(self, activity: Activity) -> Record { @queue.lane(activity).record }
 
 pub fn Link.offer(edit self, packet: Packet, policy: Policy) {
-  claim @ms == old @ms and @capacity == old @capacity and @sent_bytes() == old @sent_bytes()
+  claim @ms == old @ms and @capacity == old @capacity and @sent_bits() == old @sent_bits()
 
   // However full the queue is, the packet is taken in, and its wait begins now.
   claim every activity: Activity {
@@ -51,10 +51,10 @@ pub fn Link.tick(edit self, policy: Policy) {
   claim @ms == old @ms + 1 and @capacity == old @capacity
 
   // No millisecond sends more than the capacity, so a quiet spell can't be spent later as a burst.
-  claim @sent_bytes() - old @sent_bytes() <= @capacity
+  claim @sent_bits() - old @sent_bits() <= @capacity
 
   // Nor does it send less while there's anything left to send.
-  claim @sent_bytes() - old @sent_bytes() == @capacity or @queue.is_idle()
+  claim @sent_bits() - old @sent_bits() == @capacity or @queue.is_idle()
 
   claim @queue.has_same_traffic(old @queue)
   claim if old @queue.load() <= policy.room { @queue.has_same_drops(old @queue) }
@@ -73,7 +73,7 @@ pub spec fn Link.has_due(self, activity: Activity) -> Bool {
 
 // Delivers an activity's next packet, if that has reached the far end.
 pub fn Link.deliver(edit self, activity: Activity) -> Trip? {
-  claim @ms == old @ms and @capacity == old @capacity and @sent_bytes() == old @sent_bytes()
+  claim @ms == old @ms and @capacity == old @capacity and @sent_bits() == old @sent_bits()
   claim if result is some(trip) { is_true_of(trip, activity, @queue.wire) }
 
   // A packet counts as delivered only by being handed over, and nothing else changes its state.
@@ -88,7 +88,7 @@ pub fn Link.deliver(edit self, activity: Activity) -> Trip? {
     other == activity or identical(@queue.lane(other), old @queue.lane(other))
   }
 
-  // It's handed over once its last byte has had time to cross, and not before.
+  // It's handed over once its last bit has had time to cross, and not before.
   claim (result is not none) == old @has_due(activity)
   claim result == old @queue.lane(activity).next_to_arrive((@ms - crossing_ms) * @capacity)
 
@@ -97,10 +97,10 @@ pub fn Link.deliver(edit self, activity: Activity) -> Trip? {
 
 // Whatever has been done to a link, no more has come out of it than its capacity allows.
 pub proof fn delivers_within_capacity(link: Link) {
-  claim link.queue.lanes.sum(lane => lane.delivered_bytes) <= link.ms * link.capacity
+  claim 8 * link.queue.lanes.sum(lane => lane.delivered_bytes) <= link.ms * link.capacity
 }
 
-// Each delivered packet blames an activity for just the bytes of its that were sent during the
+// Each delivered packet blames an activity for just the bits of its that were sent during the
 // wait.
 pub proof fn blames_only_what_was_sent(link: Link, victim: Activity, cause: Activity) {
   claim every trip in link.record(victim).delivered {

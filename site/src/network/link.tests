@@ -4,10 +4,11 @@ import ../family { Device, activity_count, device_count }
 type Small = Int where 1 <= it <= 40
 type Step = send(Activity, Small) | tick | resize(Small) | switch_turns
 
-const capacity = 7
+// This isn't a whole number of bytes, so a millisecond can end partway through one.
+const capacity = 55
 
-// A slow, plain model of the router. It keeps one list in order of arrival, moves one byte at a
-// time, and charges that byte to every packet that's waiting.
+// A slow, plain model of the router. It keeps one list in order of arrival, moves one bit at a
+// time, and charges that bit to every packet that's waiting.
 data Passenger {
   activity: Activity,
   size: Int,
@@ -56,13 +57,17 @@ fn Model.choose(edit self) -> Passenger {
   }
 }
 
-fn Model.send_byte(edit self) {
+fn Model.send_bit(edit self) {
   if @sending is none and not @waiting.is_empty() { @sending = @choose() }
   var passenger = @sending.take() else return
   for edit other in @waiting { other.blame[Int(passenger.activity)] += 1 }
   passenger.sent += 1
   passenger.due_ms = @ms + 12
-  if passenger.sent == passenger.size { @crossing.push(passenger) } else { @sending = passenger }
+  if passenger.sent == 8 * passenger.size {
+    @crossing.push(passenger)
+  } else {
+    @sending = passenger
+  }
 }
 
 fn take_step(edit link: Link, edit model: Model, step: Step) {
@@ -77,7 +82,7 @@ fn take_step(edit link: Link, edit model: Model, step: Step) {
       link.tick(policy)
       model.ms += 1
       model.shed()
-      for _ in 0..capacity { model.send_byte() }
+      for _ in 0..capacity { model.send_bit() }
     }
     :resize(room) => model.room = room * 5
     :switch_turns => model.is_fair = not model.is_fair
@@ -93,7 +98,7 @@ fn expect_as_modeled(steps: [Step], is_fair: Bool) {
       for expected in model.crossing {
         if expected.activity != activity or expected.due_ms > model.ms { continue }
         trip = link.deliver(activity) else panic("a packet wasn't delivered")
-        expect trip.packet.size == expected.size and trip.wait.blame.bytes == expected.blame
+        expect trip.packet.size == expected.size and trip.wait.blame.bits == expected.blame
       }
 
       expect link.deliver(activity) is none
@@ -112,7 +117,7 @@ fn expect_as_modeled(steps: [Step], is_fair: Bool) {
   expect link.queue.lanes.all(lane => lane.on_its_way() == 0)
 }
 
-test "the router delivers, drops and blames as a byte-by-byte model does" (steps: List<Step>) {
+test "the router delivers, drops and blames as a bit-by-bit model does" (steps: List<Step>) {
   expect_as_modeled(steps, each(false, true))
 }
 
@@ -156,12 +161,12 @@ test "whatever came before, fair turns keep a lone packet behind only a few of e
   blame = link.deliver(:game)?.wait.blame else panic("the game's packet was held up")
 
   // That's what's left of the packet on the wire, and then a turn for each of four devices.
-  expect blame.total() < 5 * 40
+  expect blame.total() < 5 * 40 * 8
 }
 
 test "a packet arrives after its own time on the wire and the crossing, and no sooner" {
   policy = Policy { room: 10_000, is_fair: false }
-  var link = Link(500)
+  var link = Link(4000)
   link.offer(Packet { activity: :call, size: 1500 }, policy)
   while link.deliver(:call) is none { link.tick(policy) }
   expect link.ms == 3 + 12
@@ -169,7 +174,7 @@ test "a packet arrives after its own time on the wire and the crossing, and no s
 
 test "the largest queue accounts for every packet, when it's full and beyond" {
   policy = Policy { room: 1_024_000, is_fair: each(false, true) }
-  var link = Link(12_500)
+  var link = Link(100_000)
   for _ in 0..700 { link.offer(Packet { activity: :backup, size: 1500 }, policy) }
   for _ in 0..100 { link.tick(policy) }
   while link.deliver(:backup) is not none {}

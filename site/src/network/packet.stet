@@ -4,9 +4,12 @@ import ./wire { Mark, Wait }
 
 pub const largest_packet = 1500
 
+// In bytes.
 pub type PacketSize = Int where 1 <= it <= largest_packet
 
 pub data Packet { activity: Activity, size: PacketSize, contents: Contents = :moment }
+
+pub fn Packet.bits(self) -> Size { 8 * @size }
 
 // A moment of a call or a game is never sent again. A piece of a file or a film is numbered, and
 // its receiver answers with receipts.
@@ -26,7 +29,7 @@ pub spec fn Queued.arrival(self) -> Arrival { Arrival { packet: @packet, at: @ma
 // A packet that has had its turn.
 pub data Trip { packet: Packet, wait: Wait }
 
-// When its last byte leaves the wire.
-pub spec fn Trip.end(self) -> Int { @wait.to + @packet.size }
+// When its last bit leaves the wire.
+pub spec fn Trip.end(self) -> Int { @wait.to + @packet.bits() }
 
 pub spec fn Trip.arrival(self) -> Arrival { Arrival { packet: @packet, at: @wait.from } }

@@ -15,10 +15,10 @@ pub type Queue {
   turns: Turns = Turns(),
   tickets: Int = 0,
 }
-  // The wire sends one packet at a time, and its tape credits each byte to the lane that sent it.
+  // The wire sends one packet at a time, and its tape credits each bit to the lane that sent it.
   claim every activity: Activity {
     (@lanes[Int(activity)].sending is not none) == (@sender == some(activity))
-      and @lanes[Int(activity)].sent_bytes == @wire.sent[Int(activity)]
+      and @lanes[Int(activity)].sent_bits == @wire.sent[Int(activity)]
   }
   claim every activity: Activity { is_accounted(@lanes[Int(activity)], activity, @wire) }
   claim every activity: Activity { is_in_order(@lanes[Int(activity)].crossing.items()) }
@@ -37,24 +37,24 @@ spec fn is_accounted(lane: Lane, activity: Activity, wire: Wire) -> Bool {
   (every queued in lane.waiting.items() {
     queued.packet.activity == activity and wire.is_busy_since(queued.mark)
   })
-    and (if lane.sending is some(trip) { is_true_so_far(trip, lane.unsent_bytes, activity, wire) })
+    and (if lane.sending is some(trip) { is_true_so_far(trip, lane.unsent_bits, activity, wire) })
     and (every trip in lane.crossing.items() { is_true_of(trip, activity, wire) })
     and every trip in lane.record.delivered { is_true_of(trip, activity, wire) }
 }
 
-// A wait ends just as the packet's own bytes begin on the wire.
+// A wait ends just as the packet's own bits begin on the wire.
 pub spec fn is_true_of(trip: Trip, activity: Activity, wire: Wire) -> Bool {
   trip.packet.activity == activity
     and wire.bears_out(trip.wait)
-    and wire.was_held_by(activity, trip.wait.to, trip.wait.to + trip.packet.size)
+    and wire.was_held_by(activity, trip.wait.to, trip.wait.to + trip.packet.bits())
 }
 
 // The same, for the packet that's still being sent.
-spec fn is_true_so_far(trip: Trip, unsent_bytes: Int, activity: Activity, wire: Wire) -> Bool {
+spec fn is_true_so_far(trip: Trip, unsent_bits: Int, activity: Activity, wire: Wire) -> Bool {
   trip.packet.activity == activity
     and wire.bears_out(trip.wait)
     and wire.was_held_by(activity, trip.wait.to, wire.clock)
-    and wire.clock + unsent_bytes == trip.wait.to + trip.packet.size
+    and wire.clock + unsent_bits == trip.wait.to + trip.packet.bits()
 }
 
 pub fn Queue.new() -> Queue { Queue {} }
@@ -126,16 +126,16 @@ fn Queue.drop_newest(edit self, activity: Activity) {
   @lanes[Int(activity)].drop_newest()
 }
 
-// Runs the wire for as long as it takes to send this many bytes.
-pub fn Queue.drain(edit self, bytes: Size, is_fair: Bool) {
-  claim @wire.clock == old @wire.clock + bytes
-  claim @wire.sent.sum() <= old @wire.sent.sum() + bytes
-  claim @wire.sent.sum() == old @wire.sent.sum() + bytes or @is_idle()
+// Runs the wire for as long as it takes to send this many bits.
+pub fn Queue.drain(edit self, bits: Size, is_fair: Bool) {
+  claim @wire.clock == old @wire.clock + bits
+  claim @wire.sent.sum() <= old @wire.sent.sum() + bits
+  claim @wire.sent.sum() == old @wire.sent.sum() + bits or @is_idle()
   claim @has_same_traffic(old self) and @has_same_drops(old self)
 
-  var left = bytes
+  var left = bits
   while left > 0 {
-    invariant @wire.sent.sum() + left == old @wire.sent.sum() + bytes or (left == 0 and @is_idle())
+    invariant @wire.sent.sum() + left == old @wire.sent.sum() + bits or (left == 0 and @is_idle())
 
     if @sender is none { @start_next(is_fair) }
     if @sender is some(activity) {
@@ -158,7 +158,7 @@ fn Queue.start_next(edit self, is_fair: Bool) {
   @lanes[Int(activity)].start_sending(@wire)
   @sender = activity
   if is_fair {
-    @turns.charge(activity.device, @lanes[Int(activity)].unsent_bytes)
+    @turns.charge(activity.device, @lanes[Int(activity)].unsent_bits)
   }
 }
 
@@ -168,18 +168,18 @@ fn Queue.send(edit self, activity: Activity, limit: Size) -> Size {
   claim result <= limit and @wire.clock == old @wire.clock + result
   claim @wire.sent.sum() == old @wire.sent.sum() + result
 
-  bytes = min(@lanes[Int(activity)].unsent_bytes, limit)
-  @lanes[Int(activity)].send(bytes)
-  @wire.carry(activity, bytes)
+  bits = min(@lanes[Int(activity)].unsent_bits, limit)
+  @lanes[Int(activity)].send(bits)
+  @wire.carry(activity, bits)
   if @lanes[Int(activity)].sending is none { @sender = none }
-  bytes
+  bits
 }
 
-fn Queue.rest(edit self, bytes: Size) {
+fn Queue.rest(edit self, bits: Size) {
   proved require @is_idle()
-  claim @wire.clock == old @wire.clock + bytes and @wire.sent == old @wire.sent
+  claim @wire.clock == old @wire.clock + bits and @wire.sent == old @wire.sent
 
-  @wire.rest(bytes)
+  @wire.rest(bits)
 }
 
 pub fn Queue.deliver(edit self, activity: Activity, left_by: Int) -> Trip? {

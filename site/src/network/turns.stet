@@ -4,7 +4,7 @@ import ./lane { Lane }
 
 pub type Lanes = [Lane; activity_count]
 
-// Fair turns are by bytes, so that a device with small packets gets as much as one with large ones.
+// Fair turns are by bits, so that a device with small packets gets as much as one with large ones.
 // `used` is how far each device has got, and `level` is where the last to be served began. A device
 // that was quiet rejoins at that level, so it can't save up turns.
 pub type Turns { used: [Int; device_count] = [0; device_count], level: Int = 0 }
@@ -13,9 +13,9 @@ pub fn Turns.new() -> Turns { Turns {} }
 
 fn Turns.standing(self, device: Device) -> Int { max(@used[Int(device)], @level) }
 
-pub fn Turns.charge(edit self, device: Device, bytes: Int) {
+pub fn Turns.charge(edit self, device: Device, bits: Int) {
   @level = @standing(device)
-  @used[Int(device)] = @level + bytes
+  @used[Int(device)] = @level + bits
 }
 
 // Chooses the lane to send from. Among equals, the packet that came first goes first.

@@ -1,9 +1,10 @@
-// The wire that leaves a queue. It carries one byte at a time, so its clock counts in bytes, and a
-// wait can be shared out among the activities exactly, with no rounding.
+// The wire that leaves a queue. It carries one bit at a time, so its clock counts in bits, and a
+// wait can be shared out among the activities exactly, with no rounding. Bytes wouldn't do, since a
+// line of 2.5 Mbit/s carries 312 and a half of them in a millisecond.
 import ../family { Activity, activity_count }
 import ./blame { Blame }
 
-// `tape` says whose byte was on the wire at each moment, and has none where the wire was idle. It
+// `tape` says whose bit was on the wire at each moment, and has none where the wire was idle. It
 // exists only for the proofs. The page keeps just the running totals in `sent`.
 pub type Wire {
   pub readonly clock: Int = 0,
@@ -11,7 +12,7 @@ pub type Wire {
   pub readonly tape: ProofOnly<List<Activity?>> = proof_only([]),
 }
   claim @tape.size == @clock and @sent.sum() <= @clock
-  claim every activity: Activity { @sent[Int(activity)] == bytes_of(activity, @tape) }
+  claim every activity: Activity { @sent[Int(activity)] == bits_of(activity, @tape) }
 
 // The wire's clock and totals at the moment when a packet began to wait.
 pub data Mark { at: Int, sent: [Int; activity_count] }
@@ -19,18 +20,18 @@ pub data Mark { at: Int, sent: [Int; activity_count] }
 // A wait that has ended. Its times are on the wire's clock.
 pub data Wait { from: Int, to: Int, blame: Blame }
 
-pub spec fn bytes_of(activity: Activity, tape: [Activity?]) -> Int {
+pub spec fn bits_of(activity: Activity, tape: [Activity?]) -> Int {
   tape.count(owner => owner == some(activity))
 }
 
-// A length of tape whose bytes all have one owner.
-pub spec fn stretch(owner: Activity?, bytes: Size) -> [Activity?] {
-  claim result.size == bytes and every each in result { each == owner }
+// A length of tape whose bits all have one owner.
+pub spec fn stretch(owner: Activity?, bits: Size) -> [Activity?] {
+  claim result.size == bits and every each in result { each == owner }
   claim every activity: Activity {
-    bytes_of(activity, result) == if owner == some(activity) { bytes } else { 0 }
+    bits_of(activity, result) == if owner == some(activity) { bits } else { 0 }
   }
 
-  if bytes == 0 { [] } else { stretch(owner, bytes - 1) + [owner] }
+  if bits == 0 { [] } else { stretch(owner, bits - 1) + [owner] }
 }
 
 // Whether the mark was taken from this wire, which has been busy ever since.
@@ -40,7 +41,7 @@ pub spec fn Wire.is_busy_since(self, mark: Mark) -> Bool {
   0 <= mark.at <= @clock
     and @sent.sum() - mark.sent.sum() == @clock - mark.at
     and every activity: Activity {
-      mark.sent[Int(activity)] == bytes_of(activity, @tape[..mark.at])
+      mark.sent[Int(activity)] == bits_of(activity, @tape[..mark.at])
     }
 }
 
@@ -49,12 +50,12 @@ pub spec fn Wire.bears_out(self, wait: Wait) -> Bool {
   opaque
 
   Wait { from, to, blame } = wait
-  0 <= from <= to <= @clock and blame.bytes.sum() == to - from and every activity: Activity {
-    blame.bytes[Int(activity)] == bytes_of(activity, @tape[from..to])
+  0 <= from <= to <= @clock and blame.bits.sum() == to - from and every activity: Activity {
+    blame.bits[Int(activity)] == bits_of(activity, @tape[from..to])
   }
 }
 
-// Whether the wire carried this activity's bytes, and nothing else, from one time to another.
+// Whether the wire carried this activity's bits, and nothing else, from one time to another.
 pub spec fn Wire.was_held_by(self, activity: Activity, from: Int, to: Int) -> Bool {
   opaque
 
@@ -84,13 +85,13 @@ pub fn Wire.wait_since(self, mark: Mark) -> Wait {
   claim @bears_out(result) and result.from == mark.at and result.to == @clock
 
   var blame = Blame {}
-  for i in 0..activity_count { blame.bytes[i] = @sent[i] - mark.sent[i] }
+  for i in 0..activity_count { blame.bits[i] = @sent[i] - mark.sent[i] }
   Wait { from: mark.at, to: @clock, blame }
 }
 
-pub fn Wire.carry(edit self, activity: Activity, bytes: Size) {
-  claim @tape == old @tape + stretch(activity, bytes)
-  claim @clock == old @clock + bytes and @sent.sum() == old @sent.sum() + bytes
+pub fn Wire.carry(edit self, activity: Activity, bits: Size) {
+  claim @tape == old @tape + stretch(activity, bits)
+  claim @clock == old @clock + bits and @sent.sum() == old @sent.sum() + bits
   claim @upholds(old self)
   claim every mark: Mark {
     if (old self).is_busy_since(mark) { @is_busy_since(mark) }
@@ -100,17 +101,17 @@ pub fn Wire.carry(edit self, activity: Activity, bytes: Size) {
     if (old self).was_held_by(activity, from, old @clock) { @was_held_by(activity, from, @clock) }
   }
 
-  @clock += bytes
-  @sent[Int(activity)] += bytes
-  @tape = proof_only(@tape + stretch(activity, bytes))
+  @clock += bits
+  @sent[Int(activity)] += bits
+  @tape = proof_only(@tape + stretch(activity, bits))
 }
 
-pub fn Wire.rest(edit self, bytes: Size) {
-  claim @clock == old @clock + bytes and @sent == old @sent
+pub fn Wire.rest(edit self, bits: Size) {
+  claim @clock == old @clock + bits and @sent == old @sent
   claim @upholds(old self)
 
-  @clock += bytes
-  @tape = proof_only(@tape + stretch(none, bytes))
+  @clock += bits
+  @tape = proof_only(@tape + stretch(none, bits))
 }
 
 test "a wait is blamed on what was carried after its mark, and on nothing before" {
@@ -121,5 +122,5 @@ test "a wait is blamed on what was carried after its mark, and on nothing before
   wire.carry(:backup, 1500)
   wire.carry(:game, 200)
   wire.carry(:backup, 300)
-  expect wire.wait_since(mark).blame == Blame { bytes: [0, 0, 1800, 200, 0, 0] }
+  expect wire.wait_since(mark).blame == Blame { bits: [0, 0, 1800, 200, 0, 0] }
 }

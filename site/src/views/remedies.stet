@@ -15,7 +15,7 @@ fn cap(percent: Int) {
 }
 
 fn drain_text(direction: Direction) -> Text {
-  ms_text(@settings.policy().room / @plan.capacity(direction))
+  ms_text(8 * @settings.policy().room / @plan.capacity(direction))
 }
 
 fn cap_text(direction: Direction) -> Text {

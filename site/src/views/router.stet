@@ -58,7 +58,7 @@ fn fill_text(direction: Direction) -> Text {
 // The share of the line's capacity that an activity has lately used.
 fn share(direction: Direction, activity: Activity) -> F64 {
   capacity = session.evening.household.plan.capacity(direction)
-  F64(@recent.tally(direction, activity).bytes) / F64(capacity * max(@recent.ms, 1))
+  F64(@recent.tally(direction, activity).bits()) / F64(capacity * max(@recent.ms, 1))
 }
 
 fn load_text(direction: Direction) -> Text {
