@@ -80,7 +80,7 @@ spec fn beats(one: Trial, other: Trial, protected: [Activity]) -> Bool {
 
 // The numerator of the two shares' sum. Its denominator is the same for every trial.
 spec fn shares(trial: Trial, plan: Plan) -> Int {
-  trial.score.uploaded_bytes * plan.down_megabits + trial.score.downloaded_bytes * plan.up_megabits
+  trial.score.uploaded_bytes * plan.down_tenths + trial.score.downloaded_bytes * plan.up_tenths
 }
 
 spec fn suffered(trial: Trial, protected: [Activity]) -> Int {
@@ -114,7 +114,7 @@ fn keep_fastest(left: [Trial], plan: Plan) -> List<Trial> {
 
 // This is in proportion to the sum of each direction's share of its capacity, with nothing rounded.
 fn line_used(score: Score, plan: Plan) -> Int {
-  score.uploaded_bytes * plan.megabits(:down) + score.downloaded_bytes * plan.megabits(:up)
+  score.uploaded_bytes * plan.tenths(:down) + score.downloaded_bytes * plan.tenths(:up)
 }
 
 // The least wins the last step.

@@ -2,6 +2,7 @@ import ./evening { Evening }
 import ./family { Running }
 import ./helpers { finish, opening }
 import ./search { Findings, Search }
+import ./settings { basic_plan, family_plan }
 
 const fair = Settings { is_fair: true }
 
@@ -24,20 +25,20 @@ fn tenths(score: Score) -> (Int, Int) {
 test "fair turns alone are best for the opening, unless nothing is protected" {
   set_time_limit(120s)
   found = finish(Search(opening(), Settings {}))
-  Choice { best, fates } = choose(found.trials, :family, judged)
+  Choice { best, fates } = choose(found.trials, family_plan, judged)
   expect best.settings == fair and best.score.trouble_ms.sum() == 0
   expect tenths(best.score) == (39, 0) and tenths(found.happened) == (40, 0)
   expect judged.map(activity => fates.count(fate => fate == :too_much_trouble(activity)))
     == [11, 0, 0]
   expect fates.count(fate => fate == :too_little_data) == 12
     and fates.count(fate => fate == :best) == 1
-  expect choose(found.trials, :family, []).best.settings == Settings {}
+  expect choose(found.trials, family_plan, []).best.settings == Settings {}
 }
 
 test "Maya's own sync calls for all three remedies, but only a slight cap" {
   set_time_limit(120s)
-  found = searched(:family, [:call, :sync, :download], 60_000)
-  best = choose(found.trials, :family, judged).best
+  found = searched(family_plan, [:call, :sync, :download], 60_000)
+  best = choose(found.trials, family_plan, judged).best
   expect best.settings == Settings { queue_step: 1, cap_percent: 90, is_fair: true }
   expect best.score.trouble_ms.sum() == 0 and tenths(best.score) == (291, 3370)
   expect found.score_of(Settings {}).trouble(:call) == 59_500
@@ -51,12 +52,12 @@ test "Maya's own sync calls for all three remedies, but only a slight cap" {
 
 test "on a crowded line, protecting the film takes a lower cap" {
   set_time_limit(120s)
-  found = searched(:basic, Activity.all, 60_000)
-  best = choose(found.trials, :basic, judged).best
+  found = searched(basic_plan, Activity.all, 60_000)
+  best = choose(found.trials, basic_plan, judged).best
   expect best.settings == Settings { ..fair, cap_percent: 30 }
   expect best.score.trouble_ms == [0, 0, 0, 0, 0, 6000] and tenths(best.score) == (67, 562)
 
-  faster = choose(found.trials, :basic, [:call, :game]).best
+  faster = choose(found.trials, basic_plan, [:call, :game]).best
   expect faster.settings == Settings { ..fair, cap_percent: 50 }
   expect faster.score.trouble_ms == [0, 0, 0, 0, 0, 26_000] and tenths(faster.score) == (112, 909)
 }
@@ -81,7 +82,9 @@ fn made_up(
 }
 
 // The order of the ticks doesn't matter.
-fn fates_of(trials: [Trial]) -> List<Fate> { choose(trials, :family, [:film, :game, :call]).fates }
+fn fates_of(trials: [Trial]) -> List<Fate> {
+  choose(trials, family_plan, [:film, :game, :call]).fates
+}
 
 test "just 2% more trouble is kept, and so is just 98% of the data" {
   calm = made_up(fair, up: 1000)

@@ -1,5 +1,5 @@
 import ./history { Sample }
-import ./settings { Direction }
+import ./settings { Direction, basic_plan }
 
 type Moments = Int where 0 <= it <= 200
 type Step = toggle(Activity) | pass(Moments) | catch_up(Moments) | compare
@@ -7,7 +7,7 @@ type Step = toggle(Activity) | pass(Moments) | catch_up(Moments) | compare
 const fair = Settings { is_fair: true, queue_step: 1 }
 
 fn play(steps: [Step], settings: Settings) -> Evening {
-  var evening = Evening(:basic, Running.of([:call, :backup]))
+  var evening = Evening(basic_plan, Running.of([:call, :backup]))
   for step in steps {
     match step {
       :toggle(activity) => evening.toggle(activity)

@@ -1,6 +1,6 @@
 import ./family { Running }
 import ./loss { Loss }
-import ./settings { Settings }
+import ./settings { Settings, basic_plan, family_plan }
 
 fn mood_at(activity: Activity, delay_ms: Int?, lost_of_1000: Int) -> Mood {
   steady_mood(activity, Reading {
@@ -25,7 +25,7 @@ test "loss spoils a call that has no delay, or that nothing gets through to" {
 }
 
 test "a film's poor opening isn't counted as trouble" {
-  var household = Household(:family), words = List<Text>()
+  var household = Household(family_plan), words = List<Text>()
   for ms in 0..12_000 {
     household.tick(Running.of([:film]), Settings {})
     if ms % 100 != 0 { continue }
@@ -37,7 +37,7 @@ test "a film's poor opening isn't counted as trouble" {
 }
 
 test "a film whose line is choked runs dry, says that it's buffering, and the stop is measured" {
-  var household = Household(:basic)
+  var household = Household(basic_plan)
   for _ in 0..20_000 { household.tick(Running.of([:film]), Settings {}) }
   while experience_of(:film, true, household).word != "Buffering" {
     expect household.history.last(60_000).stalled_ms == 0 and household.ms < 120_000
@@ -52,7 +52,7 @@ test "a film whose line is choked runs dry, says that it's buffering, and the st
 
 // The slowest plan, with so much of the backup in its largest queue that it takes over 2 seconds.
 fn clogged(activities: [Activity], is_fair: Bool) -> Household {
-  var household = Household(:basic)
+  var household = Household(basic_plan)
   for _ in 0..40_000 {
     household.tick(Running.of(activities), Settings { queue_step: 6, is_fair })
   }

@@ -7,12 +7,12 @@ import ./settings { Direction, Plan }
 pub data Filler { activity: Activity, megabits: F64 }
 
 // The fillers are in the family's order, and there are none unless the direction is nearly full.
-pub data Filling { direction: Direction, capacity_megabits: Int, fillers: List<Filler> = [] }
+pub data Filling { direction: Direction, capacity_tenths: Int, fillers: List<Filler> = [] }
 
 pub fn filling_of(victim: Activity, direction: Direction, sample: Sample, plan: Plan) -> Filling {
   claim is_true_filling(result, victim, direction, sample, plan)
 
-  var filling = Filling { direction, capacity_megabits: plan.megabits(direction) }
+  var filling = Filling { direction, capacity_tenths: plan.tenths(direction) }
   room = plan.capacity(direction) * sample.ms
   delivered = Activity.all.sum(activity => sample.tally(direction, activity).bits())
   if room <= 0 or delivered * 10 < room * 9 { return filling }
@@ -40,11 +40,11 @@ pub spec fn is_true_filling(
   sample: Sample,
   plan: Plan,
 ) -> Bool {
-  most_bits = plan.megabits(direction) * 1000 * sample.ms
+  most_bits = plan.tenths(direction) * 100 * sample.ms
   bits = Activity.all.sum(activity => sample.tally(direction, activity).bytes) * 8
   is_full = sample.ms > 0 and 100 * bits >= 90 * most_bits
   filling.direction == direction
-    and filling.capacity_megabits == plan.megabits(direction)
+    and filling.capacity_tenths == plan.tenths(direction)
     and (every filler in filling.fillers {
       identical(filler.megabits, delivered_megabits(filler.activity, direction, sample))
     })

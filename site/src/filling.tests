@@ -1,3 +1,5 @@
+import ./settings { premium_plan }
+
 // Two seconds in which these activities had so many Mbit/s coming down.
 fn having(speeds: [(Activity, Int)]) -> Sample {
   var sample = Sample { ms: 2000 }
@@ -6,7 +8,7 @@ fn having(speeds: [(Activity, Int)]) -> Sample {
 }
 
 fn beside_the_film(sample: Sample) -> List<Filler> {
-  filling_of(:film, :down, sample, :premium).fillers
+  filling_of(:film, :down, sample, premium_plan).fillers
 }
 
 test "on 100 Mbit/s, a download is named from 25, once 90 are delivered" {
@@ -19,7 +21,7 @@ test "on 100 Mbit/s, a download is named from 25, once 90 are delivered" {
 test "fillers are in the family's order, and small users count toward a full line" {
   sample = having([(:download, 50), (:sync, 30), (:call, 9), (:film, 1)])
   expect beside_the_film(sample).map(filler => filler.activity) == [:sync, :download]
-  expect filling_of(:film, :up, sample, :premium).fillers.is_empty()
+  expect filling_of(:film, :up, sample, premium_plan).fillers.is_empty()
 }
 
 test "nobody fills the line before anything has been measured" {

@@ -2,7 +2,9 @@ import test_tabs { BrowserTab, css, open_tab }
 import ./evening { Evening }
 import ./family { Running }
 import ./search { Findings, Search }
-import ./settings { Settings }
+import ./settings { Plan, Settings, basic_plan, family_plan, premium_plan }
+
+pub const three_plans: List<Plan> = [basic_plan, family_plan, premium_plan]
 
 // Opens the page at a low frame rate, which makes a long wait cheap.
 pub fn open_page() -> BrowserTab {
@@ -62,7 +64,7 @@ pub fn finish(take search: Search, step_ms: Size = 7001) -> Findings {
 
 // The evening that the page opens on.
 pub fn opening() -> Evening {
-  var evening = Evening(:family, Running.of([:call, :game, :film]))
+  var evening = Evening(family_plan, Running.of([:call, :game, :film]))
   evening.advance(12_000, Settings {})
   evening.toggle(:backup)
   evening.advance(8000, Settings {})

@@ -1,4 +1,5 @@
 import ./history { Sample }
+import ./settings { basic_plan, family_plan }
 
 type Quarters = Int where 1 <= it <= 3
 data Spell { activities: [Bool; activity_count], settings: Settings, quarter_seconds: Quarters }
@@ -9,7 +10,7 @@ fn live_through(edit home: Household, seconds: Int, activities: [Activity], sett
 
 // The last 20 of 30 seconds.
 fn settled(activities: [Activity], settings: Settings) -> Sample {
-  var home = Household(:family)
+  var home = Household(family_plan)
   live_through(edit home, 30, activities, settings)
   home.history.last(20_000)
 }
@@ -54,7 +55,7 @@ test "the transfers in each direction share its cap, and leave the queue empty" 
 }
 
 test "an upload holds up a film's receipts, so that the film loses quality" {
-  var home = Household(:family)
+  var home = Household(family_plan)
   live_through(edit home, 30, [:film], Settings {})
   expect home.history.last(20_000).showing_ms == [0, 0, 0, 0, 20_000]
   live_through(edit home, 40, [:film, :backup], Settings {})
@@ -62,7 +63,7 @@ test "an upload holds up a film's receipts, so that the film loses quality" {
 }
 
 test "a transfer that's stopped and started again gets back to full speed" {
-  var home = Household(:family)
+  var home = Household(family_plan)
   for seconds in [2, 5, 1] {
     live_through(edit home, seconds, [:backup], Settings { queue_step: 0 })
     live_through(edit home, 1, [], Settings {})
@@ -73,7 +74,7 @@ test "a transfer that's stopped and started again gets back to full speed" {
 }
 
 test "a backup that was off for a minute is back at full speed within two seconds" {
-  var home = Household(:family)
+  var home = Household(family_plan)
   live_through(edit home, 9, [:backup], Settings {})
   live_through(edit home, 60, [], Settings {})
   live_through(edit home, 2, [:backup], Settings {})
@@ -95,7 +96,7 @@ test "whatever the family does, every packet ends up in the history, and the que
 }
 
 test "packets that wait behind a whole megabyte end up in the history too" {
-  var home = Household(:family)
+  var home = Household(family_plan)
   live_through(edit home, 20, [:call, :sync, :backup], Settings { queue_step: 6 })
   expect home.history.samples.any(
     sample => sample.tally(:up, :call).blame.total()
@@ -118,7 +119,7 @@ fn expect_all_tallied(edit home: Household) {
     // A packet counts when it arrives, so a sample can have all but a bit of one from before it.
     for sample in home.history.samples {
       bytes = Activity.all.sum(activity => sample.tally(direction, activity).bytes)
-      expect bytes < home.plan.megabits(direction) * 1_000_000 / 8 / 4 + 1500
+      expect bytes < home.plan.tenths(direction) * 100_000 / 8 / 4 + 1500
     }
   }
 }
@@ -131,7 +132,7 @@ test "with everything on, no setting starves any activity for good" {
     is_fair: each(false, true),
   }
 
-  var home = Household(:basic)
+  var home = Household(basic_plan)
   live_through(edit home, 40, Activity.all, settings)
   sample = home.history.last(10_000)
   for activity in Activity.all {

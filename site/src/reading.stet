@@ -18,27 +18,27 @@ pub data Reading {
   loss: Loss,
 }
 
-// How long these bits held up each of so many packets, in whole microseconds. A line sends a bit a
-// microsecond for each megabit of its speed.
-spec fn hold_up(bits: Int, packets: Int, megabits: Int) -> Int {
+// How long these bits held up each of so many packets, in whole microseconds. A line sends a bit in
+// ten microseconds for each tenth of a megabit of its speed.
+spec fn hold_up(bits: Int, packets: Int, tenths: Int) -> Int {
   opaque
 
-  require megabits > 0
+  require tenths > 0
   claim if bits >= 0 and packets >= 0 { result >= 0 }
 
-  if packets == 0 { 0 } else { bits / (packets * megabits) }
+  if packets == 0 { 0 } else { bits * 10 / (packets * tenths) }
 }
 
 // The microseconds of an average round trip's wait during which `cause` was being sent.
 pub spec fn share_of(cause: Activity, up: Tally, down: Tally, plan: Plan) -> Int {
-  hold_up(up.blame.on(cause), up.delivered, plan.megabits(:up))
-    + hold_up(down.blame.on(cause), down.delivered, plan.megabits(:down))
+  hold_up(up.blame.on(cause), up.delivered, plan.tenths(:up))
+    + hold_up(down.blame.on(cause), down.delivered, plan.tenths(:down))
 }
 
 // The microseconds of its whole wait.
 spec fn whole_wait(up: Tally, down: Tally, plan: Plan) -> Int {
-  hold_up(up.blame.bits.sum(), up.delivered, plan.megabits(:up))
-    + hold_up(down.blame.bits.sum(), down.delivered, plan.megabits(:down))
+  hold_up(up.blame.bits.sum(), up.delivered, plan.tenths(:up))
+    + hold_up(down.blame.bits.sum(), down.delivered, plan.tenths(:down))
 }
 
 // Whether each activity that had a share of the wait is listed just once, with that share.
@@ -127,32 +127,29 @@ proof fn shares_make_the_whole(up: Tally, down: Tally, plan: Plan) {
   claim 0 <= whole_wait(up, down, plan) - all_shares(up, down, plan) <= 10
 
   // Each direction has six shares, and so loses at most five microseconds.
-  loses_little(up.blame.bits, up.delivered, plan.megabits(:up))
+  loses_little(up.blame.bits, up.delivered, plan.tenths(:up))
 
   // The same goes for the way down.
-  loses_little(down.blame.bits, down.delivered, plan.megabits(:down))
+  loses_little(down.blame.bits, down.delivered, plan.tenths(:down))
 }
 
 // Rounding the shares down loses less than a microsecond for each.
-proof fn loses_little(shares: [Size], packets: Size, megabits: Int) {
-  require megabits > 0 and shares.size > 0
+proof fn loses_little(shares: [Size], packets: Size, tenths: Int) {
+  require tenths > 0 and shares.size > 0
   claim 0
-    <= hold_up(shares.sum(), packets, megabits)
-      - shares.sum(bits => hold_up(bits, packets, megabits))
+    <= hold_up(shares.sum(), packets, tenths) - shares.sum(bits => hold_up(bits, packets, tenths))
     < shares.size
 
   if shares.size > 1 {
-    loses_little(shares[1..], packets, megabits)
-    adds_up(shares[0], shares[1..].sum(), packets, megabits)
+    loses_little(shares[1..], packets, tenths)
+    adds_up(shares[0], shares[1..].sum(), packets, tenths)
   }
 }
 
-proof fn adds_up(a: Int, b: Int, packets: Size, megabits: Int) {
-  require a >= 0 and b >= 0 and megabits > 0
+proof fn adds_up(a: Int, b: Int, packets: Size, tenths: Int) {
+  require a >= 0 and b >= 0 and tenths > 0
   claim 0
-    <= hold_up(a + b, packets, megabits)
-      - hold_up(a, packets, megabits)
-      - hold_up(b, packets, megabits)
+    <= hold_up(a + b, packets, tenths) - hold_up(a, packets, tenths) - hold_up(b, packets, tenths)
     <= 1
 }
 
@@ -190,7 +187,7 @@ pub fn listing_of(causes: [Cause]) -> Listing {
 
 // The microseconds that it takes to send these bits, for each packet that was delivered.
 fn average(bits: Int, tally: Tally, plan: Plan, direction: Direction) -> Int {
-  claim result == hold_up(bits, tally.delivered, plan.megabits(direction))
+  claim result == hold_up(bits, tally.delivered, plan.tenths(direction))
 
   if tally.delivered == 0 { 0 } else { bits * 1000 / (tally.delivered * plan.capacity(direction)) }
 }
@@ -213,7 +210,7 @@ pub fn delivered_megabits(activity: Activity, direction: Direction, sample: Samp
   // At this speed, the stretch would carry the bits that were delivered, to within one. The limit
   // is more than the fastest plan delivers in the minute that's kept.
   spec bytes = sample.tally(direction, activity).bytes
-  claim if 0 < sample.ms <= 60_000 and 0 <= bytes <= 1_000_000_000 {
+  claim if 0 < sample.ms <= 60_000 and 0 <= bytes <= 2_000_000_000 {
     (result * 1000.0 * F64(sample.ms) - 8.0 * F64(bytes)).abs() < 1.0
   }
 

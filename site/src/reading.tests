@@ -1,4 +1,5 @@
 import ./network/blame { Blame }
+import ./settings { family_plan }
 
 // The family plan sends 5,000 bits a millisecond up, and 50,000 down.
 fn worked_example() -> Sample {
@@ -22,7 +23,7 @@ fn worked_example() -> Sample {
 }
 
 test "each direction is averaged over its own packets, at its own speed" {
-  expect reading_of(:call, worked_example(), :family) == Reading {
+  expect reading_of(:call, worked_example(), family_plan) == Reading {
     causes: [
       Cause { activity: :backup, microseconds: 101_000 },
       Cause { activity: :film, microseconds: 20_000 },
@@ -41,7 +42,7 @@ test "a speed is over the whole stretch, so a backlog can't seem faster than the
 }
 
 test "with no packets there's no delay, and nobody is named" {
-  reading = reading_of(:game, worked_example(), :family)
+  reading = reading_of(:game, worked_example(), family_plan)
   expect reading.delay_ms is none and reading.causes.is_empty() and reading.loss.percent() == 0.0
 }
 
@@ -59,7 +60,7 @@ test "whatever was dropped and delivered each way, the loss is that of the worse
     if packets > 0 { percents[i] = F64(100 * dropped[i]) / F64(packets) }
   }
 
-  reading = reading_of(activity, sample, :family)
+  reading = reading_of(activity, sample, family_plan)
   expect reading.loss.percent() == max(percents[0], percents[1])
 }
 

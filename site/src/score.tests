@@ -1,8 +1,9 @@
 import ./evening { Evening }
+import ./settings { basic_plan, family_plan }
 
 test "the evening's score has her changes as she made them" {
   set_time_limit(120s)
-  var evening = Evening(:family, Running.of([:call]))
+  var evening = Evening(family_plan, Running.of([:call]))
   evening.advance(10_000, Settings {})
   evening.toggle(:backup)
   evening.advance(10_000, Settings {})
@@ -16,7 +17,7 @@ test "the evening's score has her changes as she made them" {
 }
 
 test "a quarter second that isn't over doesn't count" {
-  var evening = Evening(:basic, Running.of([:call, :sync, :download]))
+  var evening = Evening(basic_plan, Running.of([:call, :sync, :download]))
   evening.advance(1000, Settings {})
   score = evening.card.score
   evening.advance(249, Settings {})
@@ -29,7 +30,7 @@ test "a quarter second that isn't over doesn't count" {
 test "a call that's ended partway through a quarter second was on in it, but its room says Off" {
   (last_ms, more_on_ms, more_trouble_ms) =
     each((0, 0, 0), (1, 250, 0), (249, 250, 0), (250, 250, 250))
-  var evening = Evening(:basic, Running.of([:call, :backup]))
+  var evening = Evening(basic_plan, Running.of([:call, :backup]))
   evening.advance(4000, Settings {})
   score = evening.card.score
   evening.advance(last_ms, Settings {})
@@ -40,7 +41,7 @@ test "a call that's ended partway through a quarter second was on in it, but its
 }
 
 test "receipts aren't data, and nor are a call and a film" {
-  var evening = Evening(:family, Running.of([:call, :film, :download]))
+  var evening = Evening(family_plan, Running.of([:call, :film, :download]))
   evening.advance(1000, Settings {})
   expect evening.card.score.uploaded_bytes == 0 and evening.card.score.uploaded() is none
   expect evening.card.score.downloaded()

@@ -1,6 +1,7 @@
 import ./experience { experience_of }
 import ./family { Activity }
 import ./helpers { finish, opening }
+import ./settings { basic_plan }
 
 test "the settings in use are tried too, but not twice" {
   expect settings_to_try(Settings { cap_percent: 70, is_fair: true }).size == 30
@@ -16,7 +17,7 @@ test "in the opening, doing nothing scores just what happened" {
 }
 
 test "there are no findings until the last setting's last millisecond" {
-  var evening = Evening(:basic, Running.of([:call]))
+  var evening = Evening(basic_plan, Running.of([:call]))
   evening.advance(749, Settings {})
   var search = Search(evening, Settings {})
   for _ in 0..29 { search.advance(1000) }
@@ -80,11 +81,12 @@ test "each score is what the rooms would have said, whatever is switched after t
 
 test "in a crowded evening, every setting's score is what the rooms would have said" {
   set_time_limit(120s)
-  var evening = Evening(:basic, Running.of(Activity.all))
+  var evening = Evening(basic_plan, Running.of(Activity.all))
   evening.advance(12_100, Settings {})
   found = finish(Search(evening, Settings {}))
   expect found.happened.trouble(:film) > 0
   for trial in found.trials {
-    expect trial.score == watched(:basic, List.filled(12_100, evening.running()), trial.settings)
+    expect trial.score
+      == watched(basic_plan, List.filled(12_100, evening.running()), trial.settings)
   }
 }

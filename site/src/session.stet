@@ -4,7 +4,7 @@ import ./evening { Evening }
 import ./experience { experience_of }
 import ./family { Activity, Running }
 import ./searching
-import ./settings { Plan, Settings, gentle_cap, short_queue }
+import ./settings { Plan, Settings, basic_plan, family_plan, gentle_cap, premium_plan, short_queue }
 import ./verdict { Suggestion }
 
 // A hidden tab gets no frames, so a longer gap than this isn't made up for.
@@ -22,7 +22,15 @@ pub table Pace | label: Str    | factor: F64 {
   fast         | "Fast"        | 4.0
 }
 
+// The entries in the plan menu.
+pub table MenuItem | plan: Plan {
+  basic            | basic_plan
+  family           | family_plan
+  premium          | premium_plan
+}
+
 pub var evening = opening()
+pub var menu_item = MenuItem.family
 pub var settings = Settings {}
 pub var pace = Pace.real
 pub var is_paused = false
@@ -38,7 +46,7 @@ pub live experiences =
 
 // The page opens on an evening that was going well until Sam's backup began.
 fn opening() -> Evening {
-  var so_far = Evening(:family, Running.of([:call, :game, :film]))
+  var so_far = Evening(family_plan, Running.of([:call, :game, :film]))
   so_far.advance(12_000, Settings {})
   so_far.toggle(:backup)
   so_far.advance(8000, Settings {})
@@ -67,6 +75,11 @@ pub fn follow(suggestion: Suggestion) {
   }
 }
 
+pub fn choose_from_menu(item: MenuItem) {
+  @menu_item = item
+  change_plan(item.plan)
+}
+
 // Another plan is another line, so the evening begins again, with the same things going on.
 pub fn change_plan(plan: Plan) {
   if plan == @evening.household.plan { return }
@@ -85,7 +98,7 @@ pub fn stop_comparing(settings: Settings) { @evening.stop_comparing(settings) }
 
 pub fn start_over() {
   (@evening, @settings, @pace, @is_paused) = (opening(), Settings {}, :real, false)
-  @settled_at_ms = 0
+  (@menu_item, @settled_at_ms) = (:family, 0)
   searching.start_over()
 }
 

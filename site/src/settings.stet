@@ -11,25 +11,30 @@ pub fn Direction.opposite(self) -> Direction {
   if self == :up { :down } else { :up }
 }
 
-pub table Plan | down_megabits: u8 | up_megabits: u8 {
-  basic        | 25                | 3
-  family       | 50                | 5
-  premium      | 100               | 10
-}
+// A line's speeds are in tenths of a megabit a second.
+pub type DownTenths = Int where 20 <= it <= 2000
+pub type UpTenths = Int where 10 <= it <= 500
 
-pub fn Plan.megabits(self, direction: Direction) -> Int {
-  if direction == :up { @up_megabits } else { @down_megabits }
+// A plan is just its speeds, so one that's typed in is the same as one that's chosen from the menu.
+pub data Plan { down_tenths: DownTenths, up_tenths: UpTenths }
+
+pub const basic_plan = Plan { down_tenths: 250, up_tenths: 30 }
+pub const family_plan = Plan { down_tenths: 500, up_tenths: 50 }
+pub const premium_plan = Plan { down_tenths: 1000, up_tenths: 100 }
+
+pub fn Plan.tenths(self, direction: Direction) -> Int {
+  if direction == :up { @up_tenths } else { @down_tenths }
 }
 
 pub fn Plan.capacity(self, direction: Direction) -> Capacity {
   // In a second, that's just as many bits as the plan promises.
   claim result * 1000
-    == 1_000_000 * match direction {
-      :up => @up_megabits
-      :down => @down_megabits
+    == 100_000 * match direction {
+      :up => @up_tenths
+      :down => @down_tenths
     }
 
-  @megabits(direction) * 1000
+  @tenths(direction) * 100
 }
 
 pub const largest_queue_step = 6
@@ -39,7 +44,7 @@ pub const uncapped = 100
 pub type QueueStep = Int where 0 <= it <= largest_queue_step
 pub type CapPercent = Int where 10 <= it <= uncapped
 
-// These suit every plan, so they're the ones that the page suggests.
+// These suit all three plans in the menu, so they're the ones that the page suggests.
 pub const short_queue: QueueStep = 1
 pub const gentle_cap: CapPercent = 50
 

@@ -1,5 +1,6 @@
 import ./experience { experience_of }
 import ./family { Activity, Running }
+import ./helpers { three_plans }
 import ./household { Household }
 import ./ledger { accounts }
 
@@ -14,14 +15,14 @@ fn figures_on(plan: Plan, settings: Settings) -> Text {
 }
 
 test "the three plans keep their figures, to the packet and the microsecond" {
-  expect Plan.all.map(plan => figures_on(plan, Settings {})) == [
+  expect three_plans.map(plan => figures_on(plan, Settings {})) == [
     "6306 4676 860 770, 11531 11320 183 28, 1268522 1270688 1270534 1275188 1292369 1447802",
     "8457 7065 745 647, 24463 24409 0 54, 715363 716318 715388 716182 716824 731370",
     "13330 12221 655 454, 50902 50545 277 80, 326004 326224 325841 326876 326517 325690",
   ]
 
   remedies = Settings { queue_step: 1, cap_percent: 35, is_fair: true }
-  expect Plan.all.map(plan => figures_on(plan, remedies)) == [
+  expect three_plans.map(plan => figures_on(plan, remedies)) == [
     "7297 7288 0 9, 21802 21734 38 30, 3023 5847 863 1685 1607 9260",
     "7877 7868 0 9, 39977 39852 77 48, 1384 3224 331 868 1039 2871",
     "8438 8430 0 8, 57309 57215 54 40, 557 1382 44 185 394 820",

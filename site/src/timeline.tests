@@ -1,3 +1,5 @@
+import ./settings { family_plan }
+
 fn three_samples() -> Samples {
   var waited = Sample { running_ms: [250, 0, 0, 0, 0, 0] }
   waited.tally(:up, :call).delivered = 2
@@ -12,7 +14,7 @@ fn three_samples() -> Samples {
 }
 
 test "the newest sample is at the right edge, and the ceiling is the next round number" {
-  drawn = columns(three_samples(), :call, :family)
+  drawn = columns(three_samples(), :call, family_plan)
   expect drawn.map(column => column.at) == [237, 238, 239]
   expect drawn[0].waits == [0, 10_000, 400_000, 0, 0, 0]
   expect ceiling_ms(drawn) == 500 and ceiling_ms(drawn[1..]) == 50 and ceiling_ms([]) == 50

@@ -1,11 +1,12 @@
 import ./experience { Mood, experience_of }
+import ./helpers { three_plans }
 import ./household { Household }
 import ./loss { Loss }
 import ./reading { Reading }
-import ./settings { Plan }
+import ./settings { Plan, family_plan }
 
-const upward = Filling { direction: :up, capacity_megabits: 5 }
-const downward = Filling { direction: :down, capacity_megabits: 50 }
+const upward = Filling { direction: :up, capacity_tenths: 50 }
+const downward = Filling { direction: :down, capacity_tenths: 500 }
 
 fn felt(
   activity: Activity,
@@ -75,7 +76,7 @@ test "a suggestion is never something that's been done" (
 }
 
 test "a film that's only playing out its old, poor scenes blames nobody and asks for no remedy" {
-  var household = Household(:family)
+  var household = Household(family_plan)
   running = Running.of([:film, :download])
   while household.flow(:film).player.showing() is not some(:fair) or household.ms < 8000 {
     household.tick(Running.of([:film, :backup, :download]), Settings { queue_step: 6 })
@@ -108,11 +109,11 @@ fn false_recoveries(plan: Plan, rival: Activity, settings: Settings) -> Int {
 }
 
 test "a film that a download has pushed back below 4K isn't said to be fetching 4K again" {
-  expect false_recoveries(:family, :download, Settings {}) == 0
+  expect false_recoveries(family_plan, :download, Settings {}) == 0
 }
 
 test "whatever it's up against, a film is recovering only while the scene on its way is in 4K" {
   set_time_limit(120s)
   settings = Settings { queue_step: each(2, 5), is_fair: each(false, true) }
-  expect false_recoveries(each(Plan.all), each(Activity.backup, :download), settings) == 0
+  expect false_recoveries(each(three_plans), each(Activity.backup, :download), settings) == 0
 }

@@ -23,6 +23,11 @@ pub fn list_text(items: [Text]) -> Text {
 
 pub fn speed_text(megabits: F64) -> Text { "{megabits.to_fixed(1)} Mbit/s" }
 
+// A line's speed, without its unit.
+pub fn tenths_text(tenths: Int) -> Text {
+  if tenths % 10 == 0 { "{tenths / 10}" } else { "{tenths / 10}.{tenths % 10}" }
+}
+
 pub fn percent_text(percent: F64) -> Text {
   if 0.0 < percent < 0.05 {
     "<0.1%"
@@ -54,6 +59,7 @@ pub fn gigabyte_text(megabits: F64) -> Text {
 }
 
 expect ms_text(1204) == "1,204 ms" and clock_text(605_999) == "10:05"
+expect [10, 24, 200, 368, 2000].map(tenths_text) == ["1", "2.4", "20", "36.8", "200"]
 expect [0.0, 0.01, 3.26].map(percent_text) == ["0%", "<0.1%", "3.3%"]
 expect loss_text(Loss { delivered: 200 }) == "0% lost"
 expect loss_text(Loss { direction: :down, dropped: 14, delivered: 186 }) == "7.0% lost coming down"

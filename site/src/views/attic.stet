@@ -7,7 +7,7 @@ import ../reading { Cause, to_ms }
 import ../session
 import ../settings { gentle_cap }
 import ../verdict { Suggestion, Verdict, shares_a_device, suggest, verdict_on }
-import ../words { list_text, ms_text, percent_text, wait_text }
+import ../words { list_text, ms_text, percent_text, tenths_text, wait_text }
 
 live verdict = verdict_on(session.experiences)
 live suggestion = suggest(@verdict, session.running, session.settings)
@@ -101,7 +101,7 @@ fn filling_text(filling: Filling) -> Text {
     speeds.push("{filler.activity.title()}{verb} {filler.megabits.to_fixed(1)}")
   }
 
-  " {list_text(speeds)} of the {filling.capacity_megabits} Mbit/s {filling.direction.way}."
+  " {list_text(speeds)} of the {tenths_text(filling.capacity_tenths)} Mbit/s {filling.direction.way}."
 }
 
 fn reason(suggestion: Suggestion) -> Str {

@@ -3,7 +3,7 @@ import ../experience { experience_of }
 import ../family { Activity, Running }
 import ../helpers { flip, number_in, number_of, open_evening, open_page, text_of }
 import ../household { Household }
-import ../settings { Direction, Plan, Settings }
+import ../settings { Direction, Plan, Settings, basic_plan }
 
 with test_tabs
 
@@ -99,7 +99,7 @@ test "two uploads that fill the line are named when the call is losing packets" 
 fn rivals(home: Household, victim: Activity, direction: Direction) -> List<(Activity, F64)> {
   recent = home.history.last(2000)
   bits = Activity.all.map(activity => recent.tally(direction, activity).bytes * 8)
-  room = home.plan.megabits(direction) * 1000 * recent.ms
+  room = home.plan.tenths(direction) * 100 * recent.ms
   if bits.sum() < room * 9 / 10 { return [] }
   Activity.all
     .filter(activity => activity != victim and bits[Int(activity)] >= room / 4)
@@ -120,7 +120,8 @@ fn expect_rivals_named(home: Household, running: Running) {
   for (activity, speed) in named {
     figure = number_in(text.cut_text(activity.title()).1 else "")
     expect (figure - speed).abs() < 0.0501
-    expect text.contains(" of the {home.plan.megabits(direction)} Mbit/s")
+    capacity = (F64(home.plan.tenths(direction)) / 10.0).to_fixed(1).replace(".0", "")
+    expect text.contains(" of the {capacity} Mbit/s")
   }
 
   expect not text.contains("wait")
@@ -144,7 +145,7 @@ test "in any evening, the roof gives the speed of just those who fill the line" 
 }
 
 test "with nobody filling the line, the roof tells of the trouble alone" {
-  var victim = experience_of(:film, true, Household(:basic))
+  var victim = experience_of(:film, true, Household(basic_plan))
   victim.reading.loss = Loss { direction: :down, dropped: 4, delivered: 96 }
   expect evidence(:troubled(victim, :losing_packets(victim.fillings[1])))
     == "The router has no room for 4.0% of them coming down, and drops them."

@@ -5,7 +5,7 @@ import ../helpers {
 }
 import ../household { Household }
 import ../reading { reading_of }
-import ../settings { Settings }
+import ../settings { Settings, family_plan }
 
 with test_tabs
 
@@ -65,7 +65,7 @@ test "the bar of causes is divided as the figures under it are" {
 
 test "each room shows its own wait, and beside each name that activity's share" {
   set_time_limit(120s)
-  var home = Household(:family)
+  var home = Household(family_plan)
   for _ in 0..12_000 { home.tick(Running.of([:call, :game, :film]), Settings {}) }
   for _ in 0..8000 {
     home.tick(Running.of([:call, :game, :film, :backup]), Settings {})
@@ -74,7 +74,7 @@ test "each room shows its own wait, and beside each name that activity's share" 
   tab = open_page()
   for activity in [Activity.call, :backup, :game, :film] {
     room = ".room.of-{activity.name}"
-    reading = reading_of(activity, home.history.last(2000), :family)
+    reading = reading_of(activity, home.history.last(2000), family_plan)
     expect text_of(tab, "{room} h3") == "Waits {reading.wait_ms} ms behind"
     expect reading.causes.size == 4 and reading.causes[3].microseconds >= 1000
     others = "{(F64(reading.causes[3].microseconds) / 1000.0).round().to_fixed(0)} ms"

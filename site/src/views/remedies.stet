@@ -19,7 +19,7 @@ fn drain_text(direction: Direction) -> Text {
 }
 
 fn cap_text(direction: Direction) -> Text {
-  speed_text(F64(@plan.megabits(direction) * @settings.cap_percent) / 100.0)
+  speed_text(F64(@plan.tenths(direction) * @settings.cap_percent) / 1000.0)
 }
 
 pub view Remedies() {

@@ -6,6 +6,7 @@ import ../lineup { Place, lineup, to_follow }
 import ../session
 import ../settings { Direction }
 import ../traffic/flow { sends_receipts }
+import ../words { tenths_text }
 
 // A queue is drawn this many units long, with its exit at 0.
 const tube_length = 1000.0
@@ -62,9 +63,9 @@ fn share(direction: Direction, activity: Activity) -> F64 {
 }
 
 fn load_text(direction: Direction) -> Text {
-  megabits = session.evening.household.plan.megabits(direction)
-  used = Activity.all.sum(activity => share(direction, activity)) * F64(megabits)
-  "Using {used.to_fixed(1)} of {megabits} Mbit/s"
+  tenths = session.evening.household.plan.tenths(direction)
+  used = Activity.all.sum(activity => share(direction, activity)) * (F64(tenths) / 10.0)
+  "Using {used.to_fixed(1)} of {tenths_text(tenths)} Mbit/s"
 }
 
 view Tube(direction: Direction) {
@@ -117,7 +118,7 @@ view Line(direction: Direction) {
 
   <div
     class="line"
-    style.height="{100 * plan.megabits(direction) / plan.megabits(:down)}%"
+    style.height="{100 * plan.tenths(direction) / plan.tenths(:down)}%"
     style.--flow="{-(session.evening.household.ms / 12 % 18)}px"
   >
     for activity in Activity.all {

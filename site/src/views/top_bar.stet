@@ -1,19 +1,23 @@
 // The title, the family's plan and the evening's clock.
 import icons { Icon }
-import ../session { Pace }
+import ../session { MenuItem, Pace }
 import ../settings { Plan }
-import ../words { clock_text }
+import ../words { clock_text, tenths_text }
+
+fn plan_text(plan: Plan) -> Text {
+  "{tenths_text(plan.down_tenths)} Mbit/s down, {tenths_text(plan.up_tenths)} up"
+}
 
 pub view TopBar() {
   <header>
     <h1>"Who slowed the Internet?"</h1>
     <select
       aria-label="Internet plan"
-      value={session.evening.household.plan}
-      on.change={session.change_plan(value)}
+      value={session.menu_item}
+      on.change={session.choose_from_menu(value)}
     >
-      for plan in Plan.all {
-        <option value={plan.name}>"{plan.down_megabits} Mbit/s down, {plan.up_megabits} up"</option>
+      for item in MenuItem.all {
+        <option value={item.name}>{plan_text(item.plan)}</option>
       }
     </select>
     <div class="segmented" role="group" aria-label="Speed">
