@@ -2,18 +2,18 @@
 import ./network/link { Capacity }
 import ./network/queue { Policy }
 
-pub table Direction | noun: Str  | way: Str {
-  up                | "upload"   | "going up"
-  down              | "download" | "coming down"
+// A line's speeds are in tenths of a megabit a second.
+pub table Direction | noun: Str  | way: Str | least_tenths: Int | most_tenths: Int {
+  up                | "upload"   | "going up" | 10 | 500
+  down              | "download" | "coming down" | 20 | 2000
 }
 
 pub fn Direction.opposite(self) -> Direction {
   if self == :up { :down } else { :up }
 }
 
-// A line's speeds are in tenths of a megabit a second.
-pub type DownTenths = Int where 20 <= it <= 2000
-pub type UpTenths = Int where 10 <= it <= 500
+pub type DownTenths = Int where Direction.down.least_tenths <= it <= Direction.down.most_tenths
+pub type UpTenths = Int where Direction.up.least_tenths <= it <= Direction.up.most_tenths
 
 // A plan is just its speeds, so one that's typed in is the same as one that's chosen from the menu.
 pub data Plan { down_tenths: DownTenths, up_tenths: UpTenths }
