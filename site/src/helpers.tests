@@ -1,4 +1,4 @@
-import test_tabs { BrowserTab, css, open_tab }
+import test_tabs { BrowserTab, css, open_tab, wait }
 import ./evening { Evening }
 import ./family { Running }
 import ./search { Findings, Search }
@@ -11,6 +11,29 @@ pub fn open_page() -> BrowserTab {
   tab = open_tab("/")
   tab.set_frame_rate(4)
   tab
+}
+
+pub fn open_paused() -> BrowserTab {
+  tab = open_page()
+  tab.click("Pause")
+  tab
+}
+
+// Runs a paused evening, a quarter second at a time, and pauses it as the clock reaches this time.
+pub fn play_until(tab: BrowserTab, time: Str) {
+  tab.click("Resume")
+  while text_of(tab, ".clock") != time { wait(250ms) }
+  tab.click("Pause")
+}
+
+pub const down_box = "Download (Mbit/s)"
+pub const up_box = "Upload (Mbit/s)"
+
+pub fn use_speeds(tab: BrowserTab, down: Str, up: Str) {
+  tab.type("Internet plan", "own")
+  tab.type(down_box, down)
+  tab.type(up_box, up)
+  tab.click("Use these speeds")
 }
 
 pub fn text_of(tab: BrowserTab, selector: Str) -> Text {

@@ -22,11 +22,12 @@ pub table Pace | label: Str    | factor: F64 {
   fast         | "Fast"        | 4.0
 }
 
-// The entries in the plan menu.
-pub table MenuItem | plan: Plan {
-  basic            | basic_plan
-  family           | family_plan
-  premium          | premium_plan
+// The entries in the plan menu. The family's own line has whatever speeds they enter.
+pub table MenuItem | plan: Plan? {
+  basic | basic_plan
+  family | family_plan
+  premium | premium_plan
+  own | none
 }
 
 pub var evening = opening()
@@ -77,7 +78,7 @@ pub fn follow(suggestion: Suggestion) {
 
 pub fn choose_from_menu(item: MenuItem) {
   @menu_item = item
-  change_plan(item.plan)
+  if item.plan is some(plan) { change_plan(plan) }
 }
 
 // Another plan is another line, so the evening begins again, with the same things going on.

@@ -3,6 +3,7 @@ import icons { Icon }
 import ../session { MenuItem, Pace }
 import ../settings { Plan }
 import ../words { clock_text, tenths_text }
+import ./own_line { OwnLine }
 
 fn plan_text(plan: Plan) -> Text {
   "{tenths_text(plan.down_tenths)} Mbit/s down, {tenths_text(plan.up_tenths)} up"
@@ -17,7 +18,7 @@ pub view TopBar() {
       on.change={session.choose_from_menu(value)}
     >
       for item in MenuItem.all {
-        <option value={item.name}>{plan_text(item.plan)}</option>
+        <option value={item.name}>{item.plan.map(plan_text) else "Our own line"}</option>
       }
     </select>
     <div class="segmented" role="group" aria-label="Speed">
@@ -41,4 +42,5 @@ pub view TopBar() {
       <Icon name={icons.rotate_ccw}/>"Start over"
     </button>
   </header>
+  if session.menu_item == :own { <OwnLine/> }
 }
