@@ -3,9 +3,9 @@ import ./network/link { Capacity }
 import ./network/queue { Policy }
 
 // A line's speeds are in tenths of a megabit a second.
-pub table Direction | noun: Str  | way: Str | least_tenths: Int | most_tenths: Int {
-  up                | "upload"   | "going up" | 10 | 500
-  down              | "download" | "coming down" | 20 | 2000
+pub table Direction | noun: Str  | way: Str      | least_tenths: Int | most_tenths: Int {
+  up                | "upload"   | "going up"    | 10                | 500
+  down              | "download" | "coming down" | 20                | 2000
 }
 
 pub fn Direction.opposite(self) -> Direction {
@@ -24,6 +24,12 @@ pub const premium_plan = Plan { down_tenths: 1000, up_tenths: 100 }
 
 pub fn Plan.tenths(self, direction: Direction) -> Int {
   if direction == :up { @up_tenths } else { @down_tenths }
+}
+
+// This is none if the line is as fast in both directions.
+pub fn Plan.slower(self) -> Direction? {
+  if @up_tenths == @down_tenths { return none }
+  if @up_tenths < @down_tenths { :up } else { :down }
 }
 
 pub fn Plan.capacity(self, direction: Direction) -> Capacity {

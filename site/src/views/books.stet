@@ -3,6 +3,7 @@ import extra/data_table
 import ../ledger { Account, accounts }
 import ../network/link { crossing_ms }
 import ../session
+import ../settings { Plan }
 import ../words { percent_text }
 
 const columns = [
@@ -38,15 +39,32 @@ pub view Books() {
   </section>
 }
 
+fn draining_text(plan: Plan) -> Text {
+  slower = plan.slower()
+    else return "This line is as fast going up as coming down, so the same queue takes as long to drain either way, and a download can do as much harm."
+
+  longer = if plan.tenths(slower.opposite()) >= 2 * plan.tenths(slower) {
+    "far longer"
+  } else {
+    "longer"
+  }
+
+  match slower {
+    :up => "The way out of the house is the slower one, so the same queue takes {longer} to drain there. "
+      + "Even a film suffers, since it sends receipts that way."
+    :down => "On this line the way into the house is the slower one, so the same queue takes {longer} to drain there, "
+      + "and a download can do more harm than an upload."
+  }
+}
+
 view SmallPrint() {
   <details>
     <summary>"Why does one upload do so much harm?"</summary>
     <p>
       "A transfer can't see how fast the line is, so it speeds up until a packet is dropped. "
       "The router drops nothing until its queue is full, so the transfer keeps it nearly full, "
-      "and everyone else's packets wait behind all of it. The way out of the house is the slower one, "
-      "so the same queue takes far longer to drain there. Even a film suffers, since it sends receipts "
-      "that way. Engineers call this bufferbloat."
+      "and everyone else's packets wait behind all of it. {draining_text(session.evening.household.plan)} "
+      "Engineers call this bufferbloat."
     </p>
   </details>
   <details>

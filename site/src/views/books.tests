@@ -1,5 +1,5 @@
 import test_tabs { BrowserTab, css, wait }
-import ../helpers { flip, number_in, open_page }
+import ../helpers { flip, number_in, open_page, open_paused, text_of, use_speeds }
 
 with test_tabs
 
@@ -31,4 +31,23 @@ test "a call alone sends 100 packets a second each way, and they all arrive once
   flip(tab, "call")
   wait(1s)
   expect figures(tab, 0)[..4] == [up[0], up[0], 0.0, 0.0]
+}
+
+test "the small print says which way is the slower on her line, and by how much" {
+  tab = open_paused()
+  tab.click("Why does one upload do so much harm?")
+  expect text_of(tab, ".books details[open] p").ends_with(
+    "behind all of it. The way out of the house is the slower one, so the same queue takes far longer to drain there. "
+      + "Even a film suffers, since it sends receipts that way. Engineers call this bufferbloat."
+  )
+
+  for (down, up, said) in [
+    ("20", "19.9", "way out of the house is the slower one, so the same queue takes longer"),
+    ("20", "20", "as fast going up as coming down"),
+    ("20", "20.1", "way into the house is the slower one, so the same queue takes longer"),
+    ("10", "20", "way into the house is the slower one, so the same queue takes far longer"),
+  ] {
+    use_speeds(tab, down, up)
+    expect text_of(tab, ".books details[open] p").contains(said)
+  }
 }

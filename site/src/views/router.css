@@ -54,6 +54,7 @@ h3 strong::first-letter { text-transform: uppercase }
   flex: 0 0 18%;
   flex-direction: column;
   justify-content: center;
+  min-height: 1px;
   overflow: hidden;
   background: var(--well);
   box-shadow: 0 -2px #5b6794, 0 2px #5b6794;

@@ -17,10 +17,17 @@ pub view Router() {
   <section class="panel" aria-label="The queues">
     <h2>"Inside the router"</h2>
     <p class="lead">
-      "Each stripe is a packet waiting its turn, and the way out of the house is the narrow one. Slow motion lets you follow a packet through."
+      "Each stripe is a packet waiting its turn, and {widths_text(session.evening.household.plan.slower())}. "
+      "Slow motion lets you follow a packet through."
     </p>
     for direction in Direction.all { <Way direction={direction}/> }
   </section>
+}
+
+table widths_text(slower: Direction?) -> Str {
+  some(:up)   => "the way out of the house is the narrow one"
+  some(:down) => "the way into the house is the narrow one"
+  none        => "the ways in and out of the house are equally wide"
 }
 
 view Way(direction: Direction) {
@@ -115,10 +122,11 @@ fn stripes(places: [Place], activity: Activity, scale: F64) -> Text {
 // The line's thickness is in proportion to its capacity, and each activity fills its share.
 view Line(direction: Direction) {
   plan = session.evening.household.plan
+  widest = max(plan.tenths(:up), plan.tenths(:down))
 
   <div
     class="line"
-    style.height="{100 * plan.tenths(direction) / plan.tenths(:down)}%"
+    style.height="{(F64(100 * plan.tenths(direction)) / F64(widest)).round_to(2)}%"
     style.--flow="{-(session.evening.household.ms / 12 % 18)}px"
   >
     for activity in Activity.all {

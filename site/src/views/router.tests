@@ -1,5 +1,7 @@
 import test_tabs { BrowserTab, css, wait }
-import ../helpers { flip, number_of, open_page, style_number, text_of }
+import ../helpers {
+  flip, number_of, open_page, open_paused, play_until, style_number, text_of, use_speeds,
+}
 
 with test_tabs
 
@@ -90,6 +92,44 @@ test "each line is as thick as its capacity, and each activity fills its share o
   expect (style_number(tab, ".up .line .of-backup", "height") - backup_megabits * 20.0).abs() <= 1.1
   expect (style_number(tab, ".down .line .of-call", "height") - 2.0).abs() <= 0.1
   expect style_number(tab, ".up .line .of-download", "height") == 0.0
+}
+
+test "the wider way is drawn at full thickness, the other in proportion, and the lead says which" {
+  tab = open_paused()
+  for (down, up, thicknesses, said) in [
+    ("36.8", "2.4", [6.52, 100.0], "the way out of the house is the narrow one"),
+    ("200", "1", [0.5, 100.0], "the way out of the house is the narrow one"),
+    ("2", "50", [100.0, 4.0], "the way into the house is the narrow one"),
+    ("20", "20", [100.0, 100.0], "the ways in and out of the house are equally wide"),
+  ] {
+    use_speeds(tab, down, up)
+    expect ["up", "down"].map(way => style_number(tab, ".{way} .line", "height")) == thicknesses
+    expect text_of(tab, "[aria-label='The queues'] .lead")
+      == "Each stripe is a packet waiting its turn, and {said}. Slow motion lets you follow a packet through."
+  }
+}
+
+test "on 10/20 a download spoils the call, and the way out is drawn twice as thick, in its place" {
+  set_time_limit(120s)
+  tab = open_paused()
+  for activity in ["backup", "game", "film", "download"] { flip(tab, activity) }
+  use_speeds(tab, "10", "20")
+  play_until(tab, "0:20")
+  expect text_of(tab, ".attic h2") == "Ivy did. Maya's video call is breaking up."
+  expect text_of(tab, ".evidence").contains("mostly in the download queue")
+  expect text_of(tab, ".room.of-call .figures strong") == "425 ms"
+  expect text_of(tab, ".room.of-call li.of-download") == "Ivy's download 360 ms"
+  expect tab.texts(css(".load")) == ["Using 1.1 of 20 Mbit/s", "Using 10.0 of 10 Mbit/s"]
+  tab.click("Why does one upload do so much harm?")
+  expect tab.screen().contains("the way into the house is the slower one")
+    and not tab.screen().contains("way out")
+
+  expect tab.bounding_box(css(".up .line")).height
+    == 2.0 * tab.bounding_box(css(".down .line")).height
+  for way in ["up", "down"] {
+    (line, path) = (tab.bounding_box(css(".{way} .line")), tab.bounding_box(css(".{way} .path")))
+    expect line.y >= path.y and line.y + line.height <= path.y + path.height
+  }
 }
 
 test "a queue that's shrunk during a pause says that it has yet to be cut, and is on resuming" {
