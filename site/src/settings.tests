@@ -3,6 +3,7 @@ import ./family { Activity, Running }
 import ./helpers { three_plans }
 import ./household { Household }
 import ./ledger { accounts }
+import ./reading { reading_of }
 
 // After ten seconds with everything on: the packet counts, and each room's wait in microseconds.
 fn figures_on(plan: Plan, settings: Settings) -> Text {
@@ -27,4 +28,26 @@ test "the three plans keep their figures, to the packet and the microsecond" {
     "7877 7868 0 9, 39977 39852 77 48, 1384 3224 331 868 1039 2871",
     "8438 8430 0 8, 57309 57215 54 40, 557 1382 44 185 394 820",
   ]
+}
+
+test "a speed that isn't whole bytes a millisecond is sent in full, and never exceeded" {
+  plan = Plan { down_tenths: each(21, 367), up_tenths: each(11, 25) }
+
+  // Each transfer runs alone, since a download can't fill the line while its receipts are held up.
+  (direction, transfer) = each((Direction.up, Activity.backup), (Direction.down, Activity.download))
+  var home = Household(plan)
+  for _ in 0..2000 { home.tick(Running.of([transfer]), Settings {}) }
+  for _ in 0..1000 {
+    before = home.link(direction).queue.wire.sent.sum()
+    home.tick(Running.of([transfer]), Settings {})
+    bits = home.link(direction).queue.wire.sent.sum() - before
+    expect bits * 1000 == plan.tenths(direction) * 100_000
+  }
+}
+
+// A call's packet has 10,000 bits, which take 9.09 ms at 1.1 Mbit/s and 4.76 ms at 2.1.
+test "a lone call's round trip goes by such speeds too" {
+  var home = Household(Plan { down_tenths: 21, up_tenths: 11 })
+  for _ in 0..3000 { home.tick(Running.of([:call]), Settings {}) }
+  expect reading_of(:call, home.history.last(2000), home.plan).delay_ms == 24 + 14
 }
