@@ -103,7 +103,12 @@ pub fn Lane.send(edit self, bits: Int) {
 
   @sent_bits += bits
   @unsent_bits -= bits
-  if @unsent_bits == 0 and @sending.take() is some(trip) { @crossing.push_back(trip) }
+
+  // In this page's profile, `@sending.take()` here took a sixth of the simulation's time.
+  if @unsent_bits == 0 and @sending is some(trip) {
+    @crossing.push_back(trip)
+    @sending = none
+  }
 }
 
 // The oldest packet that's crossing, if its last bit had left the wire by the time `left_by`.
