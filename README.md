@@ -8,6 +8,7 @@ try next.
 
 - **Switch things on and off** in the six rooms. Each shows what its person gets, and whose traffic
   its packets wait behind.
+- **Enter your own line's speeds,** or choose one of three plans.
 - **Try a remedy:** resize the router's queue, cap big transfers, or give each device a fair turn.
 - **Look inside the router,** where every waiting packet is drawn. Slow motion lets you follow one.
 - **Compare** in "What if?", which replays your evening under five settings, and up to three of your own.
@@ -41,6 +42,16 @@ from the line in use. Nothing changes until "Use these speeds" is pressed, or En
 
 ## The rules, and what's proved
 
+All that's proved holds on every line from 2/1 to 200/50. A plan is nothing but its two speeds, so your
+own line is the same as a plan that has them.
+
+**Only speeds within the ranges are used.** It's proved that, given the number that's read from each box,
+an entry is accepted just when both are in range, that the line then has those two speeds, each in its own
+direction, and that otherwise just the boxes at fault are refused.
+
+Reading and rounding what's typed is only tested, as is that a refusal leaves the line, the evening and
+the search alone.
+
 **Every packet is delivered, dropped or still on its way.** It's proved that:
 
 - The router is offered every packet that an activity sends, and no others. Each is then in just
@@ -57,8 +68,8 @@ drops, and how many.
 
 **Neither direction exceeds its capacity.** It's proved that each direction has its plan's capacity,
 that no millisecond sends more than that, that no more has been delivered than the time so far
-allows, and that the tallies have just the bytes that were delivered. Turning bytes into the speeds
-and percentages on the page is only tested.
+allows, and that the tallies have just the bytes that were delivered. The wire counts bits, so that's
+exact for any tenth of a megabit. Turning bytes into the speeds and percentages on the page is only tested.
 
 **Delay is blamed only on traffic that was sent while the packet waited.** It's proved that:
 
@@ -155,16 +166,19 @@ quarter second before the press, under 30 settings: a queue of 32, 128 or 512 kB
 Nothing that's switched meanwhile alters it. A result stays until another search finishes, even if one
 is stopped. A new plan or Start over ends the search and clears the result.
 
-**It takes** a sixth to a quarter as long as the evening did, or about a third with everything on, on
-100/10, while the page runs at Fast. It uses one core, so a slower device takes longer. These times are
+**It takes** up to about a fifth as long as the evening did on the three plans, and about a third on
+200/50 with everything on. It uses one core, so a slower or busier device takes longer. These times are
 from headless Chromium on four cores, with the evening running:
 
 | Evening | Search |
 |-|-|
-| The opening, at 0:20 | 3.3 s |
-| 100/10 with all six on, at 0:30 | 6.2 s |
-| The same at 1:00 | 15 s |
-| The same at 5:07, running at Fast | 98 s |
+| The opening, at 0:20 | 2.2 s |
+| 100/10 with all six on, at 0:30 | 6.3 s |
+| The same at 1:00 | 11 s |
+| The same at 5:00, running at Fast | 59 s |
+| 200/50 with all six on, at 0:30 | 9.7 s |
+| The same at 1:00 | 18 s |
+| The same at 5:00, running at Fast | 92 s |
 
 **A score** judges the call, the game and the film at the end of each quarter second that they were on
 in. That quarter is trouble if the room would say Choppy, Breaking up, Laggy, Unplayable, Softer, Blurry
@@ -197,9 +211,9 @@ to the nearest 0.1 MB.
   lost. A tie is up. A drop counts at once, so a new call's loss can be high while its first packets
   are still in the queue.
 - A wait counts once its packet arrives. So when fair turns end, a call can look clear for about a
-  second while it's stuck, and a new one can have no culprit for up to 3 seconds. Until packets have
-  arrived in both directions, a room says that it waits "at least" so long, or that no wait has been
-  measured.
+  second while it's stuck, and a new one can have no culprit for as long as the queue takes to drain.
+  That's up to 3 seconds on the three plans, and over 8 at 1 Mbit/s. Until packets have arrived in both
+  directions, a room says that it waits "at least" so long, or that no wait has been measured.
 - A room lists its three largest causes of a millisecond or more. If there are more of that size, a
   last line, "Others", has the sum of every share that isn't listed, rounded once. Each line is rounded
   by itself, and without "Others" the shares under a millisecond are left out, so the lines can still
@@ -221,7 +235,9 @@ to the nearest 0.1 MB.
   off. A call is then breaking up, a game is unplayable and a transfer is stalled.
 - The cap is on the big transfers, at their source: the sync, the backup and the download. Those in
   each direction share a percentage of its capacity equally. It doesn't slow the line, or cap the call,
-  the game or the film.
+  the game or the film. Each one's share is rounded down to whole bytes a millisecond, which is 8 kbit/s.
+- A line can be too slow for what's on, whatever the remedy. The call needs 1 Mbit/s each way, the game
+  0.08, and the film over 15 coming down for 4K. The roof still suggests the remedies that haven't been tried.
 - Fair turns are by device. So they don't save Maya's call from her own laptop's sync, and the page
   points that out.
 - Both directions have a queue of the chosen size. Shrinking it drops what no longer fits, as soon as
@@ -240,6 +256,7 @@ to the nearest 0.1 MB.
 |-|-|
 | network/ | One direction of the connection: its wire, lanes and queue, with most of the claims |
 | traffic/ | What the activities send: transfers, their window, and the film player |
+| settings, entry | A line and its remedies, and reading the speeds that are typed |
 | household, diary, evening | A household, when its activities ran, and its replays |
 | history, loss, reading, filling, experience, verdict | From measurements to figures, moods and a culprit |
 | lineup, timeline, comparison, ledger | The data for each panel |
