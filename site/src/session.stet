@@ -24,10 +24,10 @@ pub table Pace | label: Str    | factor: F64 {
 
 // The entries in the plan menu. The family's own line has whatever speeds they enter.
 pub table MenuItem | plan: Plan? {
-  basic | basic_plan
-  family | family_plan
-  premium | premium_plan
-  own | none
+  basic            | basic_plan
+  family           | family_plan
+  premium          | premium_plan
+  own              | none
 }
 
 pub var evening = opening()
