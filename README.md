@@ -43,7 +43,8 @@ from the line in use. Nothing changes until "Use these speeds" is pressed, or En
 ## The rules, and what's proved
 
 All that's proved holds on every line from 2/1 to 200/50. A plan is nothing but its two speeds, so your
-own line is the same as a plan that has them.
+own line is the same as a plan that has them. The proofs are of the figures that are worked out. That the
+page then shows them is only tested.
 
 **Only speeds within the ranges are used.** It's proved that, given the number that's read from each box,
 an entry is accepted just when both are in range, that the line then has those two speeds, each in its own
@@ -82,21 +83,23 @@ exact for any tenth of a megabit. Turning bytes into the speeds and percentages 
   listed once, and no other is. The shares add up to the room's wait, to within 0.51 ms of rounding.
 - A room lists the three largest shares of a millisecond or more, and has "Others" just when there's a
   fourth. That's then all the rest of the shares, to the nearest millisecond.
-- For a wait, the verdict names only the victim's own causes, with their shares, and never lets off
-  one that cost more than one that it names, except the victim itself.
+- When the roof blames someone for a wait, it gives their true share of it, and nobody else who cost
+  more is left out. It never names the victim, whose own packets may be most of the wait.
 - Given the rooms' moods, the verdict is "All is well" just when something is on, and each call, game
   or film that's on is good. If any of those is troubled and has a round trip, the verdict tells of
   someone's trouble. None is said to be just short of speed until it has a round trip.
 
 The round trip, what it does to a mood, and whether trouble is put down to waiting, to loss or to
-speed, are only tested.
+speed, are only tested. Nothing proves that stopping whoever is named would end the trouble, and on a slow
+line it may not.
 
 **Loss is never less than that of the worse direction.** It's proved that:
 
 - An activity's loss has the counts of the direction that it names, and the other direction lost no
   larger a share.
-- In its room and in the comparison, a call or a game that's running is never good while either
-  direction loses 3%, and is always bad while either loses 10%.
+- A call or a game that's running is never judged good while either direction loses 3%, and is always
+  judged bad while either loses 10%. Its room shows that. "What if?" shows it only once packets have
+  arrived in both directions, and until then has a dash, however many are lost.
 
 Writing those counts as a percentage, that a tie is up, and that a smaller loss spoils no mood, are
 only tested.
@@ -142,7 +145,8 @@ give.** It's proved that:
 - It has findings just when all of them have been replayed. Each has then had the real evening's plan, and
   its activities and the replay's own settings in every millisecond, up to the last whole quarter second.
 - Given the scores, the best gets through steps 1 and 2 below, and no other that does beats it in step 3.
-- A protected call never has more trouble than under any other setting, beyond 2% of its time on.
+- No other setting that was tried would spare a protected call more trouble than 2% of its time on. One
+  that wasn't tried might.
 
 What's said to have ruled out each of the others, the answer's sentences, and the page's handing of the
 findings and the ticks to the choice are only tested.
