@@ -1,3 +1,4 @@
+import ./evening { Evening }
 import ./experience { experience_of }
 import ./family { Activity, Running }
 import ./helpers { three_plans }
@@ -5,10 +6,15 @@ import ./household { Household }
 import ./ledger { accounts }
 import ./reading { reading_of }
 
-// After ten seconds with everything on: the packet counts, and each room's wait in microseconds.
+// After ten seconds with everything on.
 fn figures_on(plan: Plan, settings: Settings) -> Text {
   var home = Household(plan)
   for _ in 0..10_000 { home.tick(Running.of(Activity.all), settings) }
+  figures_of(home)
+}
+
+// The packet counts, and each room's wait in microseconds.
+fn figures_of(home: Household) -> Text {
   counts = accounts(home).map(it => "{it.sent} {it.delivered} {it.dropped} {it.on_the_way}")
   readings = Activity.all.map(activity => experience_of(activity, true, home).reading)
   waits = readings.map(reading => "{reading.causes.sum(cause => cause.microseconds)}")
@@ -27,6 +33,30 @@ test "the three plans keep their figures, to the packet and the microsecond" {
     "7297 7288 0 9, 21802 21734 38 30, 3023 5847 863 1685 1607 9260",
     "7877 7868 0 9, 39977 39852 77 48, 1384 3224 331 868 1039 2871",
     "8438 8430 0 8, 57309 57215 54 40, 557 1382 44 185 394 820",
+  ]
+}
+
+// With no upload to hold up their receipts, the download and the film send their largest bursts.
+// This gives the packet counts, each room's wait, and then the score's trouble and data.
+fn bursts_on(plan: Plan, settings: Settings) -> Text {
+  var evening = Evening(plan, Running.of([:call, :game, :download, :film]))
+  evening.advance(10_000, settings)
+  score = evening.card.score
+  "{figures_of(evening.household)}, {score.trouble_ms.map(ms => "{ms}").join(" ")}, {score.downloaded_bytes}"
+}
+
+test "the three plans keep their figures and scores where bursts overflow the shortest queue" {
+  expect three_plans.map(plan => bursts_on(plan, Settings { queue_step: 0 })) == [
+    "6382 6375 0 7, 19978 19823 126 29, 2145 0 0 4041 2198 2631, 1250 0 0 0 0 4000, 17428500",
+    "6404 6397 0 7, 36206 36044 112 50, 1170 0 0 2251 985 1338, 250 0 0 0 0 4000, 37380000",
+    "6122 6115 0 7, 61371 61147 149 75, 656 0 0 1042 413 659, 6500 0 0 0 0 3000, 81127500",
+  ]
+
+  remedies = Settings { queue_step: 0, cap_percent: 90, is_fair: true }
+  expect three_plans.map(plan => bursts_on(plan, remedies)) == [
+    "6422 6415 0 7, 20009 19855 127 27, 920 0 0 735 2516 2361, 0 0 0 0 0 4000, 14230500",
+    "6424 6417 0 7, 38159 37975 159 25, 445 0 0 305 880 1104, 0 0 0 0 0 2000, 28447500",
+    "5982 5978 0 4, 56874 56755 70 49, 119 0 0 85 293 464, 0 0 0 0 0 0, 47071500",
   ]
 }
 
