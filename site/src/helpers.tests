@@ -62,14 +62,30 @@ pub fn style_number(tab: BrowserTab, selector: Str, property: Str) -> F64 {
   number_in((style.cut_text("{property}:").1 else "").replace(";", " "))
 }
 
-// Begins an evening on this plan, with just these activities and this queue from its first moment.
-pub fn open_evening(plan: Str, activities: [Str], queue_step: Int = 5) -> BrowserTab {
-  tab = open_page()
+fn leave_on(tab: BrowserTab, activities: [Str]) {
   for activity in ["call", "sync", "backup", "game", "download", "film"] {
     is_on = tab.is_checked(css(".room.of-{activity} input"))
     if is_on != activities.has(activity) { flip(tab, activity) }
   }
+}
 
+// An evening that's paused at 0:00, on any line but the opening's, with just these activities.
+pub fn open_line(down: Str, up: Str, activities: [Str]) -> BrowserTab {
+  tab = open_paused()
+  leave_on(tab, activities)
+  use_speeds(tab, down, up)
+  tab
+}
+
+// The word and the round trip in the call's room.
+pub fn call_text(tab: BrowserTab) -> Text {
+  "{moods(tab)[0]} at {text_of(tab, ".room.of-call .figures strong")}"
+}
+
+// Begins an evening on this plan, with just these activities and this queue from its first moment.
+pub fn open_evening(plan: Str, activities: [Str], queue_step: Int = 5) -> BrowserTab {
+  tab = open_page()
+  leave_on(tab, activities)
   tab.type("Resize the queue", "{queue_step}")
 
   // Only a change of plan begins the evening again, and the page opens on this one.

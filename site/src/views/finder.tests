@@ -1,5 +1,7 @@
 import test_tabs { BrowserTab, becomes_true, css, wait }
-import ../helpers { flip, number_of, open_evening, open_page, text_of }
+import ../helpers {
+  call_text, flip, number_of, open_evening, open_line, open_page, play_until, text_of,
+}
 
 with test_tabs
 
@@ -163,4 +165,33 @@ test "the fold-out has every setting, her own too, with what ruled it out" {
   fates = tab.texts(css(".all-tried .setting small"))
   expect fates.size == 31 and fates.count(fate => fate == "Moves too little data") == 12
   expect fates.count(fate => fate == "Too much trouble for the call") == 12
+}
+
+fn warnings(tab: BrowserTab) -> List<Text> { tab.texts(css(".finder .full-queue p")) }
+
+test "a best setting that can't empty a full queue comes with a warning, until that's emptied" {
+  set_time_limit(480s)
+  tab = open_line("100", "10", ["call", "sync"])
+  play_until(tab, "0:30")
+  tab.click(find)
+  let_it_finish(tab)
+  expect text_of(tab, ".finder h3") == "The best setting is a cap of 90% alone."
+  expect text_of(tab, ".finder .answer")
+    .ends_with("Nobody would have had any trouble with it from 0:00.")
+  expect warnings(tab) == []
+
+  tab.click(css(".apply"))
+  play_until(tab, "1:00")
+  expect call_text(tab) == "Breaking up at 423 ms"
+  expect warnings(tab) == [
+    "Maya's video call is delayed now, even with this setting. A queue that's already full may never "
+      + "empty. It helps to shrink the queue briefly, and then put it back.",
+  ]
+
+  tab.type("Resize the queue", "0")
+  play_until(tab, "1:01")
+  tab.type("Resize the queue", "5")
+  play_until(tab, "1:10")
+  expect call_text(tab) == "Clear at 35 ms"
+  expect text_of(tab, ".apply") == "In use" and warnings(tab) == []
 }
