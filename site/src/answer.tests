@@ -44,3 +44,28 @@ test "if the defaults win, their trouble is still told" {
     "Some trouble remains: 59.5 of 60 s for Maya's video call, 7.75 of 40 s for Leo's online game and 1 of 50 s for Gran's film.",
   ]
 }
+
+data Outline { trouble_quarters: [u8; 3], uploaded_bytes: u32, downloaded_bytes: u32 }
+
+fn score_of(outline: Outline) -> Score {
+  [call, game, film] =
+    outline.trouble_quarters.map(quarters => 250 * Int(quarters)) else panic("three are judged")
+  Score {
+    on_ms: [64_000; 6],
+    trouble_ms: [call, 0, 0, game, 0, film],
+    uploaded_bytes: outline.uploaded_bytes,
+    downloaded_bytes: outline.downloaded_bytes,
+  }
+}
+
+test "whatever the scores, the answer tells what would have happened from 0:00, and not what is" (
+  settings: Settings,
+  best: Outline,
+  undone: Outline,
+  protected: List<Activity>,
+) {
+  trial = Trial { settings: each(settings, Settings {}), score: score_of(best) }
+  told = answer(trial, score_of(undone), protected)[1..]
+  expect told.all(sentence => sentence.contains(" would have "))
+  expect told.last() is some(last) and last.contains(" from 0:00")
+}

@@ -1,6 +1,6 @@
 import test_tabs { BrowserTab, becomes_true, css, wait }
 import ../helpers {
-  call_text, flip, number_of, open_evening, open_line, open_page, play_until, text_of,
+  call_text, flip, number_in, number_of, open_evening, open_line, open_page, play_until, text_of,
 }
 
 with test_tabs
@@ -194,4 +194,39 @@ test "a best setting that can't empty a full queue comes with a warning, until t
   play_until(tab, "1:10")
   expect call_text(tab) == "Clear at 35 ms"
   expect text_of(tab, ".apply") == "In use" and warnings(tab) == []
+}
+
+// Whether the room has a round trip of this much, though the best setting's score has no trouble.
+fn belies_its_score(tab: BrowserTab, activity: Str, row: Int, limit_ms: F64) -> Bool {
+  score = tab.texts(css(".three-scores tbody td:last-child"))[row]
+  trips = tab.texts(css(".room.of-{activity} .figures strong")).filter(trip => trip != "…")
+  (score == "–" or number_in(score) == 0.0) and trips.any(trip => number_in(trip) >= limit_ms)
+}
+
+// The call or the game is switched once the best has been in use for a while.
+test "as evenings go on, the warning tells of just those who are delayed though they scored no trouble" {
+  set_time_limit(480s)
+  (up, activities, switched) = each(
+    ("2", "call backup", "call"),
+    ("2", "call game sync", "game"),
+    ("1", "call game backup", "call"),
+    ("3", "game backup", "call"),
+    ("8", "backup", "game"),
+  )
+  tab = open_line("10", up, activities.words().list())
+  play_until(tab, "0:10")
+  tab.click(find)
+  let_it_finish(tab)
+  tab.click("Resume")
+  for quarter in 0..32 {
+    if quarter == 2 { tab.click(css(".apply")) }
+    if quarter == 16 { flip(tab, switched) }
+    wait(250ms)
+    is_in_use = text_of(tab, ".apply") == "In use"
+    call = is_in_use and belies_its_score(tab, "call", 0, 150.0)
+    game = is_in_use and belies_its_score(tab, "game", 1, 100.0)
+    said = warnings(tab).join("")
+    expect (said.contains("video call"), said.contains("online game")) == (call, game)
+    expect said.contains("may never empty") == (call or game)
+  }
 }
