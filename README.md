@@ -148,8 +148,8 @@ give.** It's proved that:
 - No other setting that was tried would spare a protected call more trouble than 2% of its time on. One
   that wasn't tried might.
 
-What's said to have ruled out each of the others, the answer's sentences, and the page's handing of the
-findings and the ticks to the choice are only tested.
+What's said to have ruled out each of the others, the answer's sentences and its warning, and the page's
+handing of the findings and the ticks to the choice are only tested.
 
 **Searching never changes the running evening.** A search only reads the evening, which the compiler
 checks, and runs in a worker on its own copy. That the packet count is the same is tested.
@@ -203,8 +203,14 @@ add up to a quarter second to it.
 A new plan keeps the ticks, and Start over ticks all three again.
 
 **The answer** compares the best with doing nothing, and tells of any trouble that it adds or leaves,
-ticked or not. What it costs a transfer is the difference between the two figures as they're shown, each
+ticked or not. It says what would have happened with that setting from 0:00, and not what will happen
+once it's used. What it costs a transfer is the difference between the two figures as they're shown, each
 to the nearest 0.1 MB.
+
+**A warning** shows while the best is in use, and a call or a game that's on is delayed (from 150 or
+100 ms) though the best's score has no trouble for it. That includes one that wasn't on in the evening
+that was searched. It says that a queue that's already full may never empty, and that briefly shrinking
+it helps.
 
 ## Other rules that you'd notice
 

@@ -1,21 +1,23 @@
 // The search's answer, in plain sentences.
 import ./choice { Fate }
+import ./experience { Experience, is_delayed }
 import ./family { Activity }
 import ./score { Score, judged }
 import ./search { Trial }
 import ./settings { Settings, uncapped }
 import ./words { clock_text, list_text }
 
-// Says which setting is best, what it spares and costs against doing nothing, and what's left.
+// Says which setting is best, what it would have spared and cost against doing nothing, and what
+// would have been left. A score is for a setting that's used from 0:00, so it can't speak for now.
 pub fn answer(best: Trial, nothing: Score, protected: [Activity]) -> List<Text> {
-  remaining = remaining_text(best.score, protected)
+  remaining = remaining_text(best, protected)
   if best.settings == Settings {} { return ["No remedy is called for.", remaining] }
 
   var sentences: List<Text> = ["The best setting is {remedies_text(best.settings)}."]
   spared = savings_text(nothing, best.score) else "nobody any trouble"
-  sentences.push("Against doing nothing, it spares {spared}.")
+  sentences.push("Against doing nothing, it would have spared {spared}.")
   if savings_text(best.score, nothing) is some(added) {
-    sentences.push("It gives {added} that doing nothing wouldn't.")
+    sentences.push("It would have given {added} that doing nothing wouldn't.")
   }
 
   if (nothing.uploaded(), best.score.uploaded()) is (some(before), some(after)) {
@@ -55,24 +57,42 @@ fn savings_text(before: Score, after: Score) -> Text? {
 fn cost_text(transfer: Str, before: Int, after: Int) -> Text {
   lost = rounded(before) - rounded(after)
   if lost == 0 {
-    return "Either way, {transfer} would move {megabytes_text(after)}."
+    return "Either way, {transfer} would have moved {megabytes_text(after)}."
   }
 
-  verb = if lost > 0 { "costs" } else { "gains" }
-  "It {verb} {transfer} {megabytes_text(lost.abs())}: {megabytes_text(after)} instead of {megabytes_text(before)}."
+  verb = if lost > 0 { "cost" } else { "gained" }
+  "It would have {verb} {transfer} {megabytes_text(lost.abs())}: {megabytes_text(after)} instead of {megabytes_text(before)}."
 }
 
-fn remaining_text(score: Score, protected: [Activity]) -> Text {
+fn remaining_text(best: Trial, protected: [Activity]) -> Text {
+  Trial { settings, score } = best
+  setting = if settings == Settings {} { "the router's defaults" } else { "it" }
   parts = judged.filter(activity => score.trouble(activity) > 0).map(activity => {
     note = if protected.has(activity) { "" } else { " (not protected)" }
     "{trouble_text(score, activity)} for {activity.title()}{note}"
   })
 
   if parts.is_empty() {
-    "Nobody has any trouble."
+    "Nobody would have had any trouble with {setting} from 0:00."
   } else {
-    "Some trouble remains: {list_text(parts)}."
+    "With {setting} from 0:00, some trouble would have remained: {list_text(parts)}."
   }
+}
+
+// For the setting that's in use. One that keeps a queue from filling needn't drain one that's full,
+// so a call or a game can be delayed now though it scored no trouble.
+pub fn full_queue_warning(score: Score, experiences: [Experience]) -> Text? {
+  delayed = experiences.filter(
+    it => it.activity is :call | :game
+      and it.mood != :off
+      and score.trouble(it.activity) == 0
+      and is_delayed(it.activity, it.reading)
+  )
+  if delayed.is_empty() { return none }
+  verb = if delayed.size == 1 { "is" } else { "are" }
+  "{list_text(delayed.map(it => it.activity.title()))} {verb} delayed now, even with this setting. "
+    + "A queue that's already full may never empty. "
+    + "It helps to shrink the queue briefly, and then put it back."
 }
 
 pub table fate_text(fate: Fate) -> Text {

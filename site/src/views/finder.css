@@ -12,6 +12,7 @@ progress { flex: 1 1 8rem; width: auto; max-width: 18rem }
 .headline { display: flex; align-items: center; gap: 12px }
 h3 { font-size: 1.1rem }
 .answer { display: grid; gap: 4px; max-width: 78ch }
+.full-queue p { max-width: 78ch; padding: 6px 10px; border-inline-start: 3px solid var(--strained); background: var(--well) }
 
 .apply { flex: none; min-width: 4.2rem }
 .apply[aria-pressed="true"] { background: none; box-shadow: inset 0 0 0 1px var(--strained); color: var(--strained) }

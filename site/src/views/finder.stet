@@ -1,6 +1,6 @@
 // The panel that searches for the best setting, and gives its answer.
 import icons { Icon }
-import ../answer { answer, moment_text }
+import ../answer { answer, full_queue_warning, moment_text }
 import ../choice { choose }
 import ../score { judged }
 import ../search { Findings, shortest_search_ms }
@@ -84,6 +84,12 @@ view Result(found: Findings) {
     </div>
     <div class="answer">
       for sentence in @sentences[1..] { <p>{sentence}</p> }
+    </div>
+    <div class="full-queue" role="status">
+      if @is_in_use
+          and full_queue_warning(@choice.best.score, session.experiences) is some(warning) {
+        <p>{warning}</p>
+      }
     </div>
     <ThreeScores happened={found.happened} nothing={@nothing} best={@choice.best.score}/>
     <AllTried trials={found.trials} fates={@choice.fates}/>

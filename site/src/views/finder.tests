@@ -27,8 +27,9 @@ fn expect_the_openings_result(tab: BrowserTab) {
   expect text_of(tab, ".until") == "For the evening from 0:00 to 0:20"
   expect text_of(tab, ".finder h3") == "The best setting is fair turns alone."
   expect text_of(tab, ".finder .answer")
-    == "Against doing nothing, it spares Maya's video call 9.25 s and Leo's online game 7.75 s of trouble. "
-      + "It costs the uploads 0.1 MB: 3.9 MB instead of 4.0 MB. Nobody has any trouble."
+    == "Against doing nothing, it would have spared Maya's video call 9.25 s and Leo's online game 7.75 s of trouble. "
+      + "It would have cost the uploads 0.1 MB: 3.9 MB instead of 4.0 MB. "
+      + "Nobody would have had any trouble with it from 0:00."
   expect three_scores(tab) == [
     "9.25 of 20 s, 7.75 of 20 s, 0 of 20 s, 4.0 MB, –",
     "9.25 of 20 s, 7.75 of 20 s, 0 of 20 s, 4.0 MB, –",
@@ -48,7 +49,8 @@ test "the opening's best setting can be used, and the ticks choose again at once
   for activity in judged { tab.click("Protect the {activity.name}") }
   expect text_of(tab, ".finder h3") == "No remedy is called for."
   expect text_of(tab, ".finder .answer")
-    == "Some trouble remains: 9.25 of 20 s for Maya's video call (not protected) and "
+    == "With the router's defaults from 0:00, some trouble would have remained: "
+      + "9.25 of 20 s for Maya's video call (not protected) and "
       + "7.75 of 20 s for Leo's online game (not protected)."
 
   tab.click(find)
@@ -111,7 +113,8 @@ test "a quiet evening calls for no remedy" {
   wait(20s)
   pause_and_search(tab)
   expect text_of(tab, ".finder h3") == "No remedy is called for."
-  expect text_of(tab, ".finder .answer") == "Nobody has any trouble."
+  expect text_of(tab, ".finder .answer")
+    == "Nobody would have had any trouble with the router's defaults from 0:00."
   expect three_scores(tab).all(score => score == "0 of 20 s, 0 of 20 s, –, –, –")
 }
 
