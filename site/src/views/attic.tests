@@ -1,7 +1,9 @@
 import test_tabs { css, wait }
 import ../experience { experience_of }
 import ../family { Activity, Running }
-import ../helpers { flip, number_in, number_of, open_evening, open_page, text_of }
+import ../helpers {
+  flip, number_in, number_of, open_evening, open_line, open_page, play_until, text_of,
+}
 import ../household { Household }
 import ../settings { Direction, Plan, Settings, basic_plan }
 
@@ -159,4 +161,36 @@ test "the headline names nobody for loss on a line that isn't full" {
   wait(750ms)
   expect number_of(tab, ".down .load") < 22.5
   expect text_of(tab, ".attic h2") == "Maya's video call is losing packets."
+}
+
+test "a call that's stuck behind its own backlog is told of as waiting, with nobody named" {
+  set_time_limit(120s)
+  tab = open_line("16", "1", ["call", "backup"])
+  play_until(tab, "0:10")
+  flip(tab, "backup")
+  play_until(tab, "0:30")
+  expect text_of(tab, ".attic h2") == "Maya's video call is breaking up."
+  expect text_of(tab, ".evidence")
+    == "An average round trip waits 4,082 ms, mostly in the upload queue. It waits 4,082 ms behind its own packets."
+}
+
+test "a film on a line that's too slow for 4K isn't blamed on a sliver of its wait" {
+  set_time_limit(120s)
+  tab = open_line("10", "20", ["film", "backup"])
+  play_until(tab, "0:30")
+  expect text_of(tab, ".room.of-film h3") == "Waits 325 ms behind"
+  expect text_of(tab, ".attic h2") == "Gran's film is short of speed."
+  expect text_of(tab, ".evidence")
+    .ends_with(" At 10 Mbit/s coming down, the line is too slow for 4K.")
+}
+
+test "those who cost a call part of its wait are named, beside its own larger part" {
+  set_time_limit(120s)
+  tab = open_line("12", "1.1", ["call", "game", "film"])
+  play_until(tab, "1:00")
+  expect text_of(tab, ".attic h2") == "Leo and Gran did. Maya's video call is breaking up."
+  expect text_of(tab, ".evidence")
+    == "An average round trip waits 1,709 ms, mostly in the upload queue. "
+      + "For 189 ms of that, the line is sending Leo's online game and Gran's film. "
+      + "It waits 1,520 ms behind its own packets."
 }
