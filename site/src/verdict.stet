@@ -2,7 +2,7 @@
 import ./experience { Experience, is_delayed, noticeable_loss_percent }
 import ./family { Activity, Running }
 import ./filling { Filling }
-import ./reading { Cause }
+import ./reading { Cause, Reading }
 import ./settings { Direction, Settings, gentle_cap, short_queue }
 
 // Whose trouble is told first. Transfers aren't here, since nobody sits waiting on their packets.
@@ -42,6 +42,11 @@ pub fn verdict_on(experiences: [Experience]) -> Verdict {
 
   claim if result is :troubled(victim, :short_of_speed(_)) { victim.reading.delay_ms is not none }
 
+  // Trouble is put down to waiting just when the victim is kept waiting.
+  claim if result is :troubled(victim, trouble) and not victim.is_recovering {
+    (trouble is :held_up(_)) == is_kept_waiting(victim)
+  }
+
   for rank, activity in sensitive {
     invariant every it in experiences {
       not sensitive[..rank].has(it.activity) or has_nothing_to_tell(it)
@@ -60,6 +65,18 @@ pub fn verdict_on(experiences: [Experience]) -> Verdict {
 
 spec fn has_nothing_to_tell(experience: Experience) -> Bool {
   experience.mood is not :strained | :bad or experience.reading.delay_ms is none
+}
+
+// A call or a game suffers from any long wait, whoever's packets it's behind. A film fills a queue
+// by itself, so only a real share of others' traffic counts.
+spec fn is_kept_waiting(victim: Experience) -> Bool {
+  Reading { causes, delay_ms, .. } = victim.reading
+  others = causes.filter(cause => cause.activity != victim.activity).sum(cause => cause.microseconds)
+  match victim.activity {
+    :film => others >= 20_000 and 100 * others >= 25 * causes.sum(cause => cause.microseconds)
+    :game => delay_ms is some(ms) and ms >= 100
+    else => delay_ms is some(ms) and ms >= 150
+  }
 }
 
 // Whether all who are named are among the victim's causes, with the same shares, and none is named

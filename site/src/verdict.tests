@@ -2,7 +2,6 @@ import ./experience { Mood, experience_of }
 import ./helpers { three_plans }
 import ./household { Household }
 import ./loss { Loss }
-import ./reading { Reading }
 import ./settings { Plan, family_plan }
 
 const upward = Filling { direction: :up, capacity_tenths: 50 }

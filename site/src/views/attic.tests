@@ -194,3 +194,45 @@ test "those who cost a call part of its wait are named, beside its own larger pa
       + "For 189 ms of that, the line is sending Leo's online game and Gran's film. "
       + "It waits 1,520 ms behind its own packets."
 }
+
+// The roof's figure for the victim's own packets, and its word on 4K, against the tallies.
+fn expect_own_part_told(home: Household, running: Running) {
+  told = verdict_on(Activity.all.map(it => experience_of(it, running.has(it), home)))
+  :troubled(victim, trouble) = told else return
+  text = evidence(told)
+  own = victim.reading.causes.sum(it => if it.activity == victim.activity {
+    it.microseconds
+  } else {
+    0
+  })
+
+  others = victim.reading.causes.sum(it => it.microseconds) - own
+  is_mostly_own = trouble is :held_up(_) and own > others
+  expect text.contains("its own packets") == is_mostly_own
+  if is_mostly_own {
+    expect text.ends_with(" {((own + 500) / 1000).with_commas()} ms behind its own packets.")
+  }
+
+  if trouble is :short_of_speed(_) { expect victim.activity == :film }
+  expect text.contains("too slow for 4K")
+    == (trouble is :short_of_speed(_) and home.plan.down_tenths <= 150)
+}
+
+type SlowDown = Int where 20 <= it <= 200
+type SlowUp = Int where 10 <= it <= 30
+
+test "in any evening on a slow line, the roof tells what's down to the victim or the line itself" (
+  down_tenths: SlowDown,
+  up_tenths: SlowUp,
+  settings: Settings,
+  first: Running,
+  switched: Activity,
+) {
+  set_time_limit(120s)
+  var home = Household(Plan { down_tenths, up_tenths }), running = first
+  for quarter in 1..=80 {
+    if quarter == 32 { running = running.toggled(switched) }
+    for _ in 0..250 { home.tick(running, settings) }
+    expect_own_part_told(home, running)
+  }
+}
