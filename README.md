@@ -84,14 +84,17 @@ exact for any tenth of a megabit. Turning bytes into the speeds and percentages 
 - A room lists the three largest shares of a millisecond or more, and has "Others" just when there's a
   fourth. That's then all the rest of the shares, to the nearest millisecond.
 - When the roof blames someone for a wait, it gives their true share of it, and nobody else who cost
-  more is left out. It never names the victim, whose own packets may be most of the wait.
+  more is left out. It never names the victim, whose own packets may be most of the wait. It names
+  nobody just when the wait is all behind those.
+- Unless the victim is recovering, a call's or a game's trouble is put down to waiting just when its round
+  trip reaches 150 or 100 ms. A film's is just when others' shares reach both 20 ms and a quarter of its wait.
 - Given the rooms' moods, the verdict is "All is well" just when something is on, and each call, game
   or film that's on is good. If any of those is troubled and has a round trip, the verdict tells of
   someone's trouble. None is said to be just short of speed until it has a round trip.
 
-The round trip, what it does to a mood, and whether trouble is put down to waiting, to loss or to
-speed, are only tested. Nothing proves that stopping whoever is named would end the trouble, and on a slow
-line it may not.
+The round trip, what it does to a mood, who is recovering, and whether other trouble is put down
+to loss or to speed, are only tested. So are the roof's figure for the victim's own packets and its word
+on 4K. Stopping whoever is named can fail to end the trouble, on any line.
 
 **Loss is never less than that of the worse direction.** It's proved that:
 
@@ -233,6 +236,10 @@ it helps.
 - The verdict tells of the call first, then the game, then the film. It names whoever else cost the
   most, and any who cost at least half as much. If it has no trouble to tell of, but one of the three
   is starting or cut off, it's too soon to tell.
+- A delayed call or game is told of as waiting, even with nobody to name. When the roof tells of a wait,
+  and the victim's own packets are over half of it, it gives that figure too.
+- When the film is short of speed on a download of 15 Mbit/s or less, the roof says that the line is too
+  slow for 4K.
 - For lost packets or a want of speed, the verdict names those who fill the line, as above, each person
   once and in the family's order. That's use of the line, and never blame for a wait. Someone who has
   just switched off can still be named, for what was delivered in those 2 seconds.

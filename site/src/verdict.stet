@@ -2,15 +2,18 @@
 import ./experience { Experience, is_delayed, noticeable_loss_percent }
 import ./family { Activity, Running }
 import ./filling { Filling }
-import ./reading { Cause, Reading }
+import ./reading { Cause, Reading, to_ms }
 import ./settings { Direction, Settings, gentle_cap, short_queue }
+import ./traffic/film { Quality }
 
 // Whose trouble is told first. Transfers aren't here, since nobody sits waiting on their packets.
 const sensitive: List<Activity> = [:call, :game, :film]
 
-// A film that waits less than this for others is slow for some other reason.
+// A film that waits less than this for others, or less than a quarter of its wait, is slow for some
+// other reason.
 const film_patience_microseconds = 20_000
 
+// Nobody is named for a wait that's all behind the victim's own packets.
 pub type Trouble =
   | held_up(List<Cause>)
   | losing_packets(Filling)
@@ -71,7 +74,8 @@ spec fn has_nothing_to_tell(experience: Experience) -> Bool {
 // by itself, so only a real share of others' traffic counts.
 spec fn is_kept_waiting(victim: Experience) -> Bool {
   Reading { causes, delay_ms, .. } = victim.reading
-  others = causes.filter(cause => cause.activity != victim.activity).sum(cause => cause.microseconds)
+  others =
+    causes.filter(cause => cause.activity != victim.activity).sum(cause => cause.microseconds)
   match victim.activity {
     :film => others >= 20_000 and 100 * others >= 25 * causes.sum(cause => cause.microseconds)
     :game => delay_ms is some(ms) and ms >= 100
@@ -80,7 +84,8 @@ spec fn is_kept_waiting(victim: Experience) -> Bool {
 }
 
 // Whether all who are named are among the victim's causes, with the same shares, and none is named
-// while another who cost more is let off. What they cost is then part of the wait, and no more.
+// while another who cost more is let off. Someone is named if anyone else cost anything. What they
+// cost is then part of the wait, and no more.
 spec fn is_fair_to_name(named: [Cause], victim: Experience) -> Bool {
   causes = victim.reading.causes
   (every cause in named { causes.has(cause) and cause.activity != victim.activity })
@@ -90,7 +95,7 @@ spec fn is_fair_to_name(named: [Cause], victim: Experience) -> Bool {
         or named.has(other)
     })
     and if every cause in causes { cause.microseconds >= 0 } {
-      not named.is_empty()
+      named.is_empty() == causes.all(cause => cause.activity == victim.activity)
         and named.sum(cause => cause.microseconds) <= causes.sum(cause => cause.microseconds)
     }
 }
@@ -114,12 +119,16 @@ fn trouble_of(experience: Experience) -> Trouble? {
   Experience { activity, reading, fillings, .. } = experience
   others = reading.causes.filter(cause => cause.activity != activity)
   is_held_up = if activity == :film {
-    others.sum(cause => cause.microseconds) >= film_patience_microseconds
+    cost = others.sum(cause => cause.microseconds)
+    cost >= film_patience_microseconds
+      and cost * 4 >= reading.causes.sum(cause => cause.microseconds)
   } else {
     is_delayed(activity, reading)
   }
 
-  if is_held_up and others.first() is some(worst) {
+  if is_held_up {
+    worst = others.first() else return :held_up([])
+
     // These are in the family's order, so that two who are about equal don't keep changing places.
     var named = others.filter(cause => cause.microseconds * 2 >= worst.microseconds)
     named.sort_by(cause => Int(cause.activity))
@@ -131,6 +140,19 @@ fn trouble_of(experience: Experience) -> Trouble? {
   }
 
   if reading.delay_ms is none { none } else { :short_of_speed(fillings[Int(Direction.down)]) }
+}
+
+// How long the victim waits behind its own packets, if that's over half of its wait.
+pub fn own_wait_ms(victim: Experience) -> Int? {
+  causes = victim.reading.causes
+  own = try causes.first_where(cause => cause.activity == victim.activity)
+  is_most = own.microseconds * 2 > causes.sum(cause => cause.microseconds)
+  if is_most { to_ms(own.microseconds) } else { none }
+}
+
+// A film has to arrive faster than it's played, or its buffer never fills.
+pub fn is_too_slow_for_4k(down_tenths: Int) -> Bool {
+  down_tenths * 100 <= Quality.highest.kilobits
 }
 
 pub type Suggestion = start(Activity) | take_turns | cap_transfers | shorten_queue

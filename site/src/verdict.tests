@@ -27,16 +27,31 @@ fn named(experience: Experience) -> List<Activity> {
 test "the worst of the others is named, with any that cost half as much, and never the victim" {
   expect named(felt(:call, :bad, [(:call, 300), (:backup, 200), (:sync, 100), (:game, 99)]))
     == [:sync, :backup]
-  expect trouble_of(felt(:call, :bad, [(:call, 500)])) == :short_of_speed(downward)
+  expect trouble_of(felt(:call, :bad, [(:call, 500)])) == :held_up([])
 }
 
 test "nobody is blamed for a short wait" {
   loss = Loss { dropped: 4, delivered: 96 }
   expect trouble_of(felt(:call, :strained, [(:backup, 15)], loss)) == :losing_packets(upward)
-  expect trouble_of(felt(:film, :strained, [(:film, 70), (:download, 19)]))
+  expect trouble_of(felt(:film, :strained, [(:film, 30), (:download, 19)]))
     == :short_of_speed(downward)
-  expect named(felt(:film, :strained, [(:film, 70), (:download, 20)])) == [:download]
+  expect named(felt(:film, :strained, [(:film, 60), (:download, 20)])) == [:download]
 }
+
+test "nobody is blamed for less than a quarter of a film's wait, but their shares count together" {
+  expect trouble_of(felt(:film, :strained, [(:film, 61), (:download, 20)]))
+    == :short_of_speed(downward)
+  expect named(felt(:film, :strained, [(:film, 300), (:backup, 50), (:download, 50)]))
+    == [:backup, :download]
+}
+
+test "the victim's own packets are told of once they're over half of its wait" {
+  expect own_wait_ms(felt(:game, :bad, [(:game, 301), (:backup, 200), (:film, 100)])) == 301
+  expect own_wait_ms(felt(:game, :bad, [(:game, 300), (:backup, 200), (:film, 100)])) is none
+  expect own_wait_ms(felt(:game, :bad, [(:backup, 300)])) is none
+}
+
+expect is_too_slow_for_4k(150) and not is_too_slow_for_4k(151)
 
 test "loss coming down is put down to those who fill the way down" {
   loss = Loss { direction: :down, dropped: 4, delivered: 96 }

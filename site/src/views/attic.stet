@@ -6,7 +6,9 @@ import ../loss { Loss }
 import ../reading { Cause, to_ms }
 import ../session
 import ../settings { gentle_cap }
-import ../verdict { Suggestion, Verdict, shares_a_device, suggest, verdict_on }
+import ../verdict {
+  Suggestion, Verdict, is_too_slow_for_4k, own_wait_ms, shares_a_device, suggest, verdict_on,
+}
 import ../words { list_text, ms_text, percent_text, tenths_text, wait_text }
 
 live verdict = verdict_on(session.experiences)
@@ -74,18 +76,41 @@ fn evidence(verdict: Verdict) -> Text {
     :troubled(victim, :held_up(named)) => held_up_text(victim, named)
     :troubled(victim, :losing_packets(filling)) =>
       dropping_text(victim.reading.loss) + filling_text(filling)
-    :troubled(_, :short_of_speed(filling)) if not filling.fillers.is_empty() =>
-      "It isn't getting all the data that it needs." + filling_text(filling)
-    :troubled(_, :short_of_speed(_)) => "Little of anyone else's traffic is ahead of it, but it isn't getting all the data that it needs."
+    :troubled(_, :short_of_speed(filling)) => shortfall_text(filling)
     :troubled(_, :recovering) =>
       "It's fetching 4K again, but first it has to play what it fetched while the line was slow."
   }
 }
 
 fn held_up_text(victim: Experience, named: [Cause]) -> Text {
-  cost = ms_text(to_ms(named.sum(cause => cause.microseconds)))
-  "An average round trip waits {wait_text(victim.reading)}, mostly in the {victim.reading.longer_queue.noun} queue. "
-    + "For {cost} of that, the line is sending {list_text(named.map(cause => cause.activity.title()))}."
+  var text = "An average round trip waits {wait_text(victim.reading)}, mostly in the {victim.reading.longer_queue.noun} queue."
+  if not named.is_empty() {
+    cost = ms_text(to_ms(named.sum(cause => cause.microseconds)))
+    text.add(
+      " For {cost} of that, the line is sending {list_text(named.map(cause => cause.activity.title()))}."
+    )
+  }
+
+  if own_wait_ms(victim) is some(ms) { text.add(" It waits {ms_text(ms)} behind its own packets.") }
+  text
+}
+
+// Only a film is ever short of speed, since a call or a game that's in trouble is delayed or
+// losing.
+fn shortfall_text(filling: Filling) -> Text {
+  var text = if filling.fillers.is_empty() {
+    "Little of anyone else's traffic is ahead of it, but it isn't getting all the data that it needs."
+  } else {
+    "It isn't getting all the data that it needs." + filling_text(filling)
+  }
+
+  if is_too_slow_for_4k(filling.capacity_tenths) {
+    text.add(
+      " At {tenths_text(filling.capacity_tenths)} Mbit/s coming down, the line is too slow for 4K."
+    )
+  }
+
+  text
 }
 
 fn dropping_text(loss: Loss) -> Text {
