@@ -1,8 +1,8 @@
-import test_tabs { css, wait }
+import test_tabs { BrowserTab, css, wait }
 import ../experience { experience_of }
 import ../family { Activity, Running }
 import ../helpers {
-  flip, number_in, number_of, open_evening, open_line, open_page, play_until, text_of,
+  call_text, flip, number_in, number_of, open_evening, open_line, open_page, play_until, text_of,
 }
 import ../household { Household }
 import ../settings { Direction, Plan, Settings, basic_plan }
@@ -163,8 +163,10 @@ test "the headline names nobody for loss on a line that isn't full" {
   expect text_of(tab, ".attic h2") == "Maya's video call is losing packets."
 }
 
-test "a call that's stuck behind its own backlog is told of as waiting, with nobody named" {
-  set_time_limit(120s)
+fn offers(tab: BrowserTab) -> List<Text> { tab.texts(css(".next button")) }
+
+test "a call that's stuck behind its own backlog is told of as waiting, and shorter queues free it" {
+  set_time_limit(240s)
   tab = open_line("16", "1", ["call", "backup"])
   play_until(tab, "0:10")
   flip(tab, "backup")
@@ -172,6 +174,12 @@ test "a call that's stuck behind its own backlog is told of as waiting, with nob
   expect text_of(tab, ".attic h2") == "Maya's video call is breaking up."
   expect text_of(tab, ".evidence")
     == "An average round trip waits 4,082 ms, mostly in the upload queue. It waits 4,082 ms behind its own packets."
+  tab.click("Try a 32 kB queue")
+  play_until(tab, "0:40")
+  expect call_text(tab) == "Choppy at 277 ms"
+  tab.click("Try a 16 kB queue")
+  play_until(tab, "0:50")
+  expect call_text(tab) == "Clear at 147 ms"
 }
 
 test "a film on a line that's too slow for 4K isn't blamed on a sliver of its wait" {
@@ -182,10 +190,11 @@ test "a film on a line that's too slow for 4K isn't blamed on a sliver of its wa
   expect text_of(tab, ".attic h2") == "Gran's film is short of speed."
   expect text_of(tab, ".evidence")
     .ends_with(" At 10 Mbit/s coming down, the line is too slow for 4K.")
+  expect offers(tab) == []
 }
 
 test "those who cost a call part of its wait are named, beside its own larger part" {
-  set_time_limit(120s)
+  set_time_limit(240s)
   tab = open_line("12", "1.1", ["call", "game", "film"])
   play_until(tab, "1:00")
   expect text_of(tab, ".attic h2") == "Leo and Gran did. Maya's video call is breaking up."
@@ -193,6 +202,7 @@ test "those who cost a call part of its wait are named, beside its own larger pa
     == "An average round trip waits 1,709 ms, mostly in the upload queue. "
       + "For 189 ms of that, the line is sending Leo's online game and Gran's film. "
       + "It waits 1,520 ms behind its own packets."
+  expect offers(tab) == ["Try a 32 kB queue"]
 }
 
 // The roof's figure for the victim's own packets, and its word on 4K, against the tallies.
@@ -235,4 +245,46 @@ test "in any evening on a slow line, the roof tells what's down to the victim or
     for _ in 0..250 { home.tick(running, settings) }
     expect_own_part_told(home, running)
   }
+}
+
+test "on a narrow upload, the roof offers a cap that leaves room for the call, then a short queue" {
+  set_time_limit(240s)
+  tab = open_line("16", "1.8", ["call", "backup", "game", "film"])
+  play_until(tab, "0:30")
+  tab.click("Try a cap of 30%")
+  play_until(tab, "0:45")
+  expect call_text(tab) == "Breaking up at 1,073 ms"
+  tab.click("Try a 32 kB queue")
+  play_until(tab, "1:00")
+  expect text_of(tab, ".attic h2") == "Nobody. All is well." and call_text(tab) == "Clear at 39 ms"
+}
+
+test "Maya's sync is no reason against fair turns when her call waits coming down" {
+  set_time_limit(240s)
+  tab = open_line("10", "50", ["call", "sync", "download"])
+  play_until(tab, "0:30")
+  expect text_of(tab, ".attic h2").starts_with("Ivy did.")
+  expect text_of(tab, ".next p") == "What if nobody could hog the queue?"
+  tab.click("Try fair turns")
+  play_until(tab, "0:45")
+  expect call_text(tab) == "Clear at 92 ms"
+}
+
+test "when her call waits going up beside her sync, the roof tells of one laptop and offers a cap" {
+  set_time_limit(120s)
+  tab = open_line("25", "3", ["call", "sync", "backup"])
+  tab.click("Give each device a fair turn")
+  play_until(tab, "0:30")
+  expect text_of(tab, ".attic h2").starts_with("Sam did.")
+  expect text_of(tab, ".next p") == "Fair turns can't part two things on one laptop."
+  expect offers(tab) == ["Try a cap of 50%"]
+}
+
+test "a cap is offered with no word of one laptop when her call waits coming down" {
+  set_time_limit(120s)
+  tab = open_line("2", "50", ["call", "sync", "download"])
+  play_until(tab, "0:10")
+  expect text_of(tab, ".evidence").contains("mostly in the download queue")
+  expect text_of(tab, ".next p") == "A queue only builds when the line is asked for too much."
+  expect offers(tab) == ["Try a cap of 40%"]
 }
