@@ -165,8 +165,33 @@ pub fn shares_a_device(activity: Activity, running: Running) -> Bool {
   )
 }
 
+// Whom the roof names for a trouble.
+pub fn Trouble.named(self) -> List<Activity> {
+  match self {
+    :held_up(causes) => causes.map(cause => cause.activity)
+    :losing_packets(filling) | :short_of_speed(filling) =>
+      filling.fillers.map(filler => filler.activity)
+    :recovering => []
+  }
+}
+
+// Whether a remedy has something to work on, and would tighten the settings.
+spec fn could_help(remedy: Suggestion, trouble: Trouble, settings: Settings) -> Bool {
+  match remedy {
+    :start(_) => false
+    :take_turns => not settings.is_fair and not trouble.named().is_empty()
+    :cap_transfers => settings.cap_percent > gentle_cap
+      and any activity in trouble.named() { activity is :sync | :backup | :download }
+    :shorten_queue => settings.queue_step > short_queue and trouble is :held_up(_)
+  }
+}
+
 // While all is well this looks for trouble, and otherwise for a remedy that hasn't been tried.
 pub fn suggest(verdict: Verdict, running: Running, settings: Settings) -> Suggestion? {
+  claim if verdict is :troubled(_, trouble) and result is some(remedy) {
+    could_help(remedy, trouble, settings)
+  }
+
   if verdict == :too_soon { return none }
   :troubled(victim, trouble) =
     verdict else return :start(try provocations.first_where(activity => not running.has(activity)))
