@@ -118,6 +118,13 @@ only tested.
 
 Rounding those speeds, the order of the names and the roof's wording are only tested.
 
+**A suggested remedy has something to work on.** It's proved that the roof only offers fair turns if
+they're off and someone is named, a cap if it's lower and a transfer is named, and a queue if it's shorter
+and the trouble is a wait.
+
+That it offers anything, and which remedy and what size, is only tested, against a plain model of the
+rules below. Nothing proves that the remedy works.
+
 **Compared settings replay the same activities.** It's proved that:
 
 - A replay is handed out for comparison just when it has caught up. By then it has had the same
@@ -164,6 +171,25 @@ while packets wait. Page tests read back the figures and the drawings.
 
 The proofs are about calls that return. They don't rule out a panic, such as a counter overflowing,
 which is checked as the page runs.
+
+## What the roof suggests
+
+These are rules of thumb, and they can fail. The roof doesn't try a remedy before it offers it, as
+"What if?" and the search do.
+
+A trouble's direction is the longer queue for a wait, the worse direction for loss, and down for speed.
+The roof offers the first of these that applies, or nothing:
+
+1. **Fair turns,** if they're off and someone is named. For the call, they're skipped if the direction is
+   up and the sync is on, or if splitting it equally among her device and those named gives under
+   1.2 Mbit/s.
+2. **A lower cap,** if the sync, the backup or the download is named. That's 50%. For the call, it's the
+   slider's highest step up to 50% that leaves 1.2 Mbit/s of that direction, or else 10%.
+3. **A shorter queue,** for a wait. That's 32 kB, if it's longer now. At 32 kB, a call or a game that's
+   losing under 3% is offered 16 kB.
+
+They go by who is named, and that can be someone who has switched off, while their last packets are still
+in the queue.
 
 ## How the best setting is found
 
@@ -254,9 +280,9 @@ it helps.
   each direction share a percentage of its capacity equally. It doesn't slow the line, or cap the call,
   the game or the film. Each one's share is rounded down to whole bytes a millisecond, which is 8 kbit/s.
 - A line can be too slow for what's on, whatever the remedy. The call needs 1 Mbit/s each way, the game
-  0.08, and the film over 15 coming down for 4K. The roof still suggests the remedies that haven't been tried.
-- Fair turns are by device. So they don't save Maya's call from her own laptop's sync, and the page
-  points that out.
+  0.08, and the film over 15 coming down for 4K.
+- Fair turns are by device. So they don't save Maya's call from her own laptop's sync. The roof says so
+  when it offers a cap for her call, if the sync is on and the trouble's direction is up.
 - Both directions have a queue of the chosen size. Shrinking it drops what no longer fits, as soon as
   the evening is running.
 - Changing the plan begins the evening again without asking, and keeps the activities, remedies and

@@ -4,7 +4,7 @@ import ./evening { Evening }
 import ./experience { experience_of }
 import ./family { Activity, Running }
 import ./searching
-import ./settings { Plan, Settings, basic_plan, family_plan, gentle_cap, premium_plan, short_queue }
+import ./settings { Plan, Settings, basic_plan, family_plan, premium_plan }
 import ./verdict { Suggestion }
 
 // A hidden tab gets no frames, so a longer gap than this isn't made up for.
@@ -71,8 +71,8 @@ pub fn follow(suggestion: Suggestion) {
   match suggestion {
     :start(activity) => toggle(activity)
     :take_turns => adjust(Settings { ..@settings, is_fair: true })
-    :cap_transfers => adjust(Settings { ..@settings, cap_percent: gentle_cap })
-    :shorten_queue => adjust(Settings { ..@settings, queue_step: short_queue })
+    :cap_transfers(cap_percent) => adjust(Settings { ..@settings, cap_percent })
+    :shorten_queue(queue_step) => adjust(Settings { ..@settings, queue_step })
   }
 }
 

@@ -44,15 +44,21 @@ pub fn Plan.capacity(self, direction: Direction) -> Capacity {
 }
 
 pub const largest_queue_step = 6
+pub const lowest_cap = 10
 pub const uncapped = 100
+
+// The cap's slider moves by this much.
+pub const cap_step = 5
 
 // The queue has 16 kB at step 0, and doubles at each step.
 pub type QueueStep = Int where 0 <= it <= largest_queue_step
-pub type CapPercent = Int where 10 <= it <= uncapped
+pub type CapPercent = Int where lowest_cap <= it <= uncapped
 
-// These suit all three plans in the menu, so they're the ones that the page suggests.
+// These suit all three plans in the menu, so they're the ones that the page suggests first.
 pub const short_queue: QueueStep = 1
 pub const gentle_cap: CapPercent = 50
+
+pub const shortest_queue: QueueStep = 0
 
 // The defaults are those of a router as it comes. The cap is the share of each direction that
 // backups and downloads may use between them.

@@ -2,7 +2,7 @@ import ./experience { Mood, experience_of }
 import ./helpers { three_plans }
 import ./household { Household }
 import ./loss { Loss }
-import ./settings { Plan, family_plan }
+import ./settings { family_plan }
 
 const upward = Filling { direction: :up, capacity_tenths: 50 }
 const downward = Filling { direction: :down, capacity_tenths: 500 }
@@ -69,7 +69,7 @@ test "a call with no round trip gets no verdict or suggestion, but doesn't hide 
   var call = felt(:call, each(Mood.starting, :bad), [])
   call.reading.delay_ms = none
   expect verdict_on([call, felt(:game, :good, [])]) == :too_soon
-  expect suggest(:too_soon, Running.of([:call, :game]), Settings {}) is none
+  expect suggest(:too_soon, Running.of([:call, :game]), Settings {}, family_plan) is none
   game = felt(:game, :bad, [(:backup, 300)])
   expect verdict_on([call, game]) is :troubled(victim, _) and victim.activity == :game
 }
@@ -80,11 +80,11 @@ test "a suggestion is never something that's been done" (
   culprit: Activity,
   mood: Mood,
 ) {
-  match suggest(verdict_on([felt(:call, mood, [(culprit, 500)])]), running, settings) {
+  match suggest(verdict_on([felt(:call, mood, [(culprit, 500)])]), running, settings, family_plan) {
     some(:start(activity)) => expect not running.has(activity)
     some(:take_turns) => expect not settings.is_fair and not running.has(:sync)
-    some(:cap_transfers) => expect settings.cap_percent > 50
-    some(:shorten_queue) => expect settings.queue_step > 1
+    some(:cap_transfers(percent)) => expect percent == 50 and settings.cap_percent > 50
+    some(:shorten_queue(step)) => expect step == min(settings.queue_step - 1, 1)
     none => {}
   }
 }
@@ -102,7 +102,8 @@ test "a film that's only playing out its old, poor scenes blames nobody and asks
   }
 
   verdict = verdict_on([experience_of(:film, true, household)])
-  expect verdict is :troubled(_, :recovering) and suggest(verdict, running, Settings {}) is none
+  expect verdict is :troubled(_, :recovering)
+    and suggest(verdict, running, Settings {}, family_plan) is none
 }
 
 // Counts the scenes below 4K that were on their way while the film was said to be recovering. Each
@@ -130,4 +131,23 @@ test "whatever it's up against, a film is recovering only while the scene on its
   set_time_limit(120s)
   settings = Settings { queue_step: each(2, 5), is_fair: each(false, true) }
   expect false_recoveries(each(three_plans), each(Activity.backup, :download), settings) == 0
+}
+
+test cap_for_the_call {
+  10   => 10
+  14   => 10
+  15   => 20
+  16   => 25
+  18   => 30
+  23   => 45
+  24   => 50
+  2000 => 50
+}
+
+test "fair turns are offered for the call just when each device would have 1.2 Mbit/s" {
+  told = verdict_on([felt(:call, :bad, [(:backup, 300), (:film, 300)])])
+  (running, settings) = (Running.of([:call, :backup, :film]), Settings {})
+  expect suggest(told, running, settings, Plan { down_tenths: 20, up_tenths: 36 }) == :take_turns
+  expect suggest(told, running, settings, Plan { down_tenths: 2000, up_tenths: 35 })
+    == :cap_transfers(50)
 }

@@ -5,14 +5,16 @@ import ../filling { Filling }
 import ../loss { Loss }
 import ../reading { Cause, to_ms }
 import ../session
-import ../settings { gentle_cap }
+import ../settings { Settings }
 import ../verdict {
-  Suggestion, Verdict, is_too_slow_for_4k, own_wait_ms, shares_a_device, suggest, verdict_on,
+  Suggestion, Verdict, is_beside_her_sync, is_too_slow_for_4k, own_wait_ms, suggest, verdict_on,
 }
 import ../words { list_text, ms_text, percent_text, tenths_text, wait_text }
 
 live verdict = verdict_on(session.experiences)
-live suggestion = suggest(@verdict, session.running, session.settings)
+
+live suggestion =
+  suggest(@verdict, session.running, session.settings, session.evening.household.plan)
 
 pub view Attic() {
   <section class="attic" aria-label="The verdict">
@@ -38,19 +40,16 @@ view Headline(verdict: Verdict) {
     :quiet => "Nobody. The house is quiet."
     :smooth => <span class="relief">"Nobody."</span> " All is well."
     :too_soon => "It's too soon to tell."
-    :troubled(victim, :held_up(named)) => {
-      <Culprits named={named.map(cause => cause.activity)}/>
-      "{victim.activity.title()} is {victim.word.lower_ascii()}."
+    :troubled(victim, trouble) => {
+      <Culprits named={trouble.named()}/>
+      "{victim.activity.title()} is "
+      match trouble {
+        :held_up(_) => "{victim.word.lower_ascii()}."
+        :losing_packets(_) => "losing packets."
+        :short_of_speed(_) => "short of speed."
+        :recovering => "recovering."
+      }
     }
-    :troubled(victim, :losing_packets(filling)) => {
-      <Culprits named={filling.fillers.map(filler => filler.activity)}/>
-      "{victim.activity.title()} is losing packets."
-    }
-    :troubled(victim, :short_of_speed(filling)) => {
-      <Culprits named={filling.fillers.map(filler => filler.activity)}/>
-      "{victim.activity.title()} is short of speed."
-    }
-    :troubled(victim, :recovering) => "{victim.activity.title()} is recovering."
   }
 }
 
@@ -136,21 +135,21 @@ fn reason(suggestion: Suggestion) -> Str {
     :start(:sync) => "What if the upload is on her own laptop?"
     :start(_) => "Is a download as bad as an upload?"
     :take_turns => "What if nobody could hog the queue?"
-    :cap_transfers if shares_her_lane() => "Fair turns can't part two things on one laptop."
-    :cap_transfers => "A queue only builds when the line is asked for too much."
-    :shorten_queue => "A shorter queue can't hold as long a wait."
+    :cap_transfers(_) if shares_her_lane() => "Fair turns can't part two things on one laptop."
+    :cap_transfers(_) => "A queue only builds when the line is asked for too much."
+    :shorten_queue(_) => "A shorter queue can't hold as long a wait."
   }
 }
 
 fn shares_her_lane() -> Bool {
-  @verdict is :troubled(victim, _) and shares_a_device(victim.activity, session.running)
+  @verdict is :troubled(victim, trouble) and is_beside_her_sync(victim, trouble, session.running)
 }
 
 fn label(suggestion: Suggestion) -> Text {
   match suggestion {
     :start(activity) => "Now start {activity.title()}"
     :take_turns => "Try fair turns"
-    :cap_transfers => "Try a cap of {gentle_cap}%"
-    :shorten_queue => "Try a short queue"
+    :cap_transfers(percent) => "Try a cap of {percent}%"
+    :shorten_queue(queue_step) => "Try a {(Settings { queue_step }).queue_kilobytes()} kB queue"
   }
 }

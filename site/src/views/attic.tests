@@ -6,7 +6,7 @@ import ../helpers {
   call_text, flip, number_in, number_of, open_evening, open_line, open_page, play_until, text_of,
 }
 import ../household { Household }
-import ../settings { Direction, Plan, Settings, basic_plan }
+import ../settings { Direction, Plan, basic_plan }
 
 with test_tabs
 
@@ -377,6 +377,7 @@ test "in any predicament, the roof offers the first rule of thumb that applies, 
   predicaments: List<Predicament>,
 ) {
   for it in predicaments {
-    expect suggest(it.verdict(), it.running, it.settings).map(label) == it.buttons().first()
+    expect suggest(it.verdict(), it.running, it.settings, it.plan()).map(label)
+      == it.buttons().first()
   }
 }

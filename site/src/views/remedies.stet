@@ -1,6 +1,8 @@
 // The router's three remedies, which take effect at once.
 import ../session
-import ../settings { CapPercent, Direction, QueueStep, Settings, largest_queue_step, uncapped }
+import ../settings {
+  CapPercent, Direction, QueueStep, Settings, cap_step, largest_queue_step, lowest_cap, uncapped,
+}
 import ../words { ms_text, speed_text }
 
 live settings = session.settings
@@ -49,9 +51,9 @@ pub view Remedies() {
         type="range"
         aria-label="Cap big transfers"
         aria-valuetext={@share}
-        min="10"
+        min={lowest_cap}
         max={uncapped}
-        step="5"
+        step={cap_step}
         value={Int(@settings.cap_percent)}
         on.input={cap(value)}
       />
