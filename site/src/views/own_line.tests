@@ -1,6 +1,6 @@
 import test_tabs { BrowserTab, becomes_true, css, wait }
 import ../helpers {
-  down_box, flip, moods, open_page, open_paused, play_until, text_of, up_box, use_speeds,
+  down_box, flip, moods, open_line, open_page, open_paused, play_until, text_of, up_box, use_speeds,
 }
 
 with test_tabs
@@ -175,6 +175,26 @@ test "on the fastest line the backup still spoils the game, and Start over goes 
   tab.click("Pause")
   expect once_replayed(tab) == opening
   expect tab.value("Internet plan") == "family" and tab.count(css(".own-line")) == 0
+}
+
+test "on a fast line with the shortest queue, a lone download gets its whole cap and loses nothing" {
+  set_time_limit(240s)
+  (down, cap, speed) = each(("200", "70", "140.0 Mbit/s"), ("150", "90", "135.0 Mbit/s"))
+  tab = open_line(down, "50", ["download"])
+  tab.type("Resize the queue", "0")
+  tab.type("Cap big transfers", cap)
+  play_until(tab, "0:30")
+  expect text_of(tab, ".room.of-download .figures strong") == speed
+  expect tab.texts(css(".books tbody td:nth-child(4)")) == ["0", "0"]
+}
+
+test "nor does a call lose its packets there, with the line half idle" {
+  set_time_limit(240s)
+  tab = open_line("200", "50", ["call", "game", "film", "download"])
+  tab.type("Resize the queue", "0")
+  tab.type("Cap big transfers", "50")
+  play_until(tab, "0:30")
+  expect moods(tab)[0] == "Clear"
 }
 
 test "on a phone, the boxes, their labels, the button and two refusals all fit" {
