@@ -1,5 +1,5 @@
 import ./history { Sample }
-import ./settings { basic_plan, family_plan }
+import ./settings { CapPercent, QueueStep, basic_plan, family_plan }
 
 type Quarters = Int where 1 <= it <= 3
 data Spell { activities: [Bool; activity_count], settings: Settings, quarter_seconds: Quarters }
@@ -143,4 +143,40 @@ test "with everything on, no setting starves any activity for good" {
 test "a transfer that's alone in its direction has the whole cap" {
   sample = settled([:backup], Settings { cap_percent: 60 })
   expect 2990 <= kilobits(sample, :up, :backup) <= 3000
+}
+
+type Capped = CapPercent where it < 100
+
+// Runs a transfer by itself for 2 seconds, by when it has been at its cap for over a second.
+fn expect_whole_cap(plan: Plan, transfer: Activity, settings: Settings) {
+  var home = Household(plan)
+  live_through(edit home, 2, [transfer], settings)
+  for direction in Direction.all {
+    expect home.link(direction).queue.lane(transfer).dropped == 0
+  }
+
+  // The cap is rounded down by up to 8 kbit/s, and a packet more or less in the second is 12.
+  way: Direction = if transfer == :download { :down } else { :up }
+  cap_kilobits = plan.tenths(way) * settings.cap_percent
+  expect cap_kilobits - 20 <= kilobits(home.history.last(1000), way, transfer) <= cap_kilobits + 12
+}
+
+test "on any line and with any queue, a lone transfer gets its cap and loses no packet" (
+  plan: Plan,
+  queue_step: QueueStep,
+  cap_percent: Capped,
+  is_fair: Bool,
+) {
+  set_time_limit(120s)
+  settings = Settings { queue_step, cap_percent, is_fair }
+  for transfer in [Activity.sync, :backup, :download] { expect_whole_cap(plan, transfer, settings) }
+}
+
+// Drawn values seldom bring a fast line, the shortest queue and a high cap together.
+test "so does a download on each fast line, with the shortest queue" {
+  set_time_limit(120s)
+  settings = Settings { queue_step: 0, cap_percent: each(70, 95) }
+  for down_tenths in 1000..=2000 by 25 {
+    expect_whole_cap(Plan { down_tenths, up_tenths: 10 }, :download, settings)
+  }
 }

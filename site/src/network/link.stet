@@ -44,6 +44,12 @@ pub fn Link.offer(edit self, packet: Packet, policy: Policy) {
   claim @queue.load() <= policy.room
   claim if old @queue.load() + packet.size <= policy.room { @queue.has_same_drops(old @queue) }
 
+  // Nor is anything dropped that the line has the speed to send before this millisecond is over.
+  spec bits_left = (old @ms + 1) * old @capacity - old @queue.wire.clock
+  claim if packet.size <= policy.room and old @queue.backlog() + packet.bits() <= bits_left {
+    @queue.has_same_drops(old @queue)
+  }
+
   @queue.offer(packet, policy)
 }
 

@@ -63,6 +63,11 @@ pub fn Queue.lane(self, activity: Activity) -> read Lane { @lanes[Int(activity)]
 
 pub spec fn Queue.load(self) -> Int { @lanes.sum(lane => lane.waiting_bytes) }
 
+// The bits that have yet to be sent, with the rest of the packet that's on the wire.
+pub spec fn Queue.backlog(self) -> Int {
+  @lanes.sum(lane => 8 * lane.waiting_bytes + lane.unsent_bits)
+}
+
 pub spec fn Queue.is_idle(self) -> Bool {
   @sender is none and every lane in @lanes { lane.waiting.is_empty() }
 }
