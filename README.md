@@ -59,13 +59,16 @@ the search alone.
   one of the three states.
 - Nothing is dropped while everything fits in the queue, the line never rests while a packet waits,
   and a packet that has been sent is delivered in the millisecond when it's due.
+- Nor is anything dropped when a packet is offered, if the line has the speed to send it and all that's
+  waiting before that millisecond is over.
 - The packet count has the true number sent, delivered and dropped for each direction, and the rest
   are on the way.
 - After every millisecond, the tallies behind the rooms, the chart and the comparison have counted
   each delivery and each drop just once, in the quarter second when it happened.
 
 That every waiting packet gets its turn in the end is only tested, as is which ones a full queue
-drops, and how many.
+drops, and how many. So is that a lone transfer, capped below its line's speed, gets its cap and loses no
+packet with any queue.
 
 **Neither direction exceeds its capacity.** It's proved that each direction has its plan's capacity,
 that no millisecond sends more than that, that no more has been delivered than the time so far
@@ -167,7 +170,7 @@ checks, and runs in a worker on its own copy. That the packet count is the same 
 **The rest is only tested:** how transfers speed up and back off, the film player, the page's clock
 and controls, and all that the page draws. The router is compared after every step with a slow model
 that moves one bit at a time, with one queue, with fair turns, and as they're switched and resized
-while packets wait. Page tests read back the figures and the drawings.
+while packets wait, on a slow line and on one that outruns its queue. Page tests read back the figures and the drawings.
 
 The proofs are about calls that return. They don't rule out a panic, such as a counter overflowing,
 which is checked as the page runs.
@@ -285,6 +288,9 @@ it helps.
   when it offers a cap for her call, if the sync is on and the trouble's direction is up.
 - Both directions have a queue of the chosen size. Shrinking it drops what no longer fits, as soon as
   the evening is running.
+- A millisecond's packets reach the router together, at its start. But a line over 102.4 Mbit/s sends more
+  in that time than four fifths of a 16 kB queue. There, the first packet that doesn't fit, and those after
+  it, come later in the millisecond, once the wire has sent that excess. Their waits begin then.
 - Changing the plan begins the evening again without asking, and keeps the activities, remedies and
   comparisons. Nothing is saved: Start over or a reload goes back to the opening, and forgets the
   settings that you added.

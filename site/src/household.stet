@@ -87,6 +87,9 @@ pub fn Household.tick(edit self, running: Running, settings: Settings) {
   claim every activity: Activity { @flow(activity).kept_its_habit(old @flow(activity), old @ms) }
   claim every direction: Direction, activity: Activity { @is_up_to_date(direction, activity) }
 
+  // Each wire has run for just the time so far, even if it began this millisecond early.
+  claim every direction: Direction { @link(direction).is_between_ticks() }
+
   // What happens in this millisecond goes in the sample that's open, and in no earlier one.
   claim @history.is_a_ms_after(old @history)
 

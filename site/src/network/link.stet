@@ -15,7 +15,8 @@ pub type Link {
   pub readonly ms: Int = 0,
   pub readonly queue: Queue = Queue(),
 }
-  claim @queue.wire.clock == @ms * @capacity
+  // The wire is somewhere in the millisecond that's under way.
+  claim @ms * @capacity <= @queue.wire.clock <= (@ms + 1) * @capacity
 
 pub fn Link.new(capacity: Capacity) -> Link {
   claim result.capacity == capacity and result.ms == 0
@@ -27,8 +28,17 @@ pub spec fn Link.sent_bits(self) -> Int { @queue.wire.sent.sum() }
 
 pub spec fn Link.record(self, activity: Activity) -> Record { @queue.lane(activity).record }
 
+// How much of this millisecond the wire has yet to run, in bits.
+fn Link.bits_left(self) -> Size { (@ms + 1) * @capacity - @queue.wire.clock }
+
+// Whether the wire has run for just its whole milliseconds.
+pub spec fn Link.is_between_ticks(self) -> Bool { @queue.wire.clock == @ms * @capacity }
+
 pub fn Link.offer(edit self, packet: Packet, policy: Policy) {
-  claim @ms == old @ms and @capacity == old @capacity and @sent_bits() == old @sent_bits()
+  claim @ms == old @ms and @capacity == old @capacity
+
+  // Any time that the wire runs for now is taken from this millisecond's.
+  claim @sent_bits() - old @sent_bits() <= old @bits_left() - @bits_left()
 
   // However full the queue is, the packet is taken in, and its wait begins now.
   claim every activity: Activity {
@@ -45,28 +55,48 @@ pub fn Link.offer(edit self, packet: Packet, policy: Policy) {
   claim if old @queue.load() + packet.size <= policy.room { @queue.has_same_drops(old @queue) }
 
   // Nor is anything dropped that the line has the speed to send before this millisecond is over.
-  spec bits_left = (old @ms + 1) * old @capacity - old @queue.wire.clock
-  claim if packet.size <= policy.room and old @queue.backlog() + packet.bits() <= bits_left {
+  claim if packet.size <= policy.room and old @queue.backlog() + packet.bits() <= old @bits_left() {
     @queue.has_same_drops(old @queue)
   }
 
+  @make_way(packet, policy)
   @queue.offer(packet, policy)
 }
 
+// A millisecond's packets are all offered at its start, though they'd really be spread through it,
+// and a fast line can send more in that time than a short queue holds. So before a packet is turned
+// away, the wire runs on until the rest of the millisecond would fill only four fifths of the
+// queue. That leaves room for two packets over. Up to 102.4 Mbit/s, or with 32 kB or more, a whole
+// millisecond is no more than that, and this does nothing.
+fn Link.make_way(edit self, packet: Packet, policy: Policy) {
+  claim @ms == old @ms and @capacity == old @capacity
+  claim @sent_bits() - old @sent_bits() <= old @bits_left() - @bits_left()
+  claim @queue.has_same_traffic(old @queue) and @queue.has_same_drops(old @queue)
+  claim if old @queue.load() + packet.size <= policy.room { identical(self, old self) }
+  claim if packet.size <= policy.room and old @queue.backlog() + packet.bits() <= old @bits_left() {
+    @queue.load() + packet.size <= policy.room
+  }
+
+  early_bits = @bits_left() - 8 * policy.room * 4 / 5
+  if early_bits > 0 and @queue.waiting_bytes() + packet.size > policy.room {
+    @queue.drain(early_bits, policy.is_fair)
+  }
+}
+
 pub fn Link.tick(edit self, policy: Policy) {
-  claim @ms == old @ms + 1 and @capacity == old @capacity
+  claim @ms == old @ms + 1 and @capacity == old @capacity and @is_between_ticks()
 
   // No millisecond sends more than the capacity, so a quiet spell can't be spent later as a burst.
-  claim @sent_bits() - old @sent_bits() <= @capacity
+  claim @sent_bits() - old @sent_bits() <= old @bits_left() <= @capacity
 
   // Nor does it send less while there's anything left to send.
-  claim @sent_bits() - old @sent_bits() == @capacity or @queue.is_idle()
+  claim @sent_bits() - old @sent_bits() == old @bits_left() or @queue.is_idle()
 
   claim @queue.has_same_traffic(old @queue)
   claim if old @queue.load() <= policy.room { @queue.has_same_drops(old @queue) }
 
   @queue.shed(policy)
-  @queue.drain(@capacity, policy.is_fair)
+  @queue.drain(@bits_left(), policy.is_fair)
   @ms += 1
 }
 
@@ -103,7 +133,9 @@ pub fn Link.deliver(edit self, activity: Activity) -> Trip? {
 
 // Whatever has been done to a link, no more has come out of it than its capacity allows.
 pub proof fn delivers_within_capacity(link: Link) {
-  claim 8 * link.queue.lanes.sum(lane => lane.delivered_bytes) <= link.ms * link.capacity
+  spec delivered_bits = 8 * link.queue.lanes.sum(lane => lane.delivered_bytes)
+  claim delivered_bits <= link.queue.wire.clock
+  claim if link.is_between_ticks() { delivered_bits <= link.ms * link.capacity }
 }
 
 // Each delivered packet blames an activity for just the bits of its that were sent during the

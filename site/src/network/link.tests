@@ -4,8 +4,10 @@ import ../family { Device, activity_count, device_count }
 type Small = Int where 1 <= it <= 40
 type Step = send(Activity, Small) | tick | resize(Small) | switch_turns
 
-// This isn't a whole number of bytes, so a millisecond can end partway through one.
-const capacity = 55
+// These aren't whole numbers of bytes, so a millisecond can end partway through one. The faster
+// sends more in a millisecond than the shorter queues hold.
+const slow_capacity = 55
+const fast_capacity = 355
 
 // A slow, plain model of the router. It keeps one list in order of arrival, moves one bit at a
 // time, and charges that bit to every packet that's waiting.
@@ -18,9 +20,12 @@ data Passenger {
 }
 
 data Model {
+  capacity: Capacity,
   room: Size,
   is_fair: Bool,
   ms: Int = 0,
+  // How many of this millisecond's bits have gone by.
+  elapsed: Int = 0,
   waiting: List<Passenger> = [],
   sending: Passenger? = none,
   crossing: List<Passenger> = [],
@@ -33,8 +38,10 @@ fn Model.bytes_of(self, device: Device) -> Int {
   @waiting.filter(passenger => passenger.activity.device == device).sum(passenger => passenger.size)
 }
 
+fn Model.load(self) -> Int { @waiting.sum(passenger => passenger.size) }
+
 fn Model.shed(edit self) {
-  while @waiting.sum(passenger => passenger.size) > @room {
+  while @load() > @room {
     most = Device.all.map(device => @bytes_of(device)).max() else 0
     at = @waiting.find_last_where(
       passenger => not @is_fair or @bytes_of(passenger.activity.device) == most
@@ -58,11 +65,12 @@ fn Model.choose(edit self) -> Passenger {
 }
 
 fn Model.send_bit(edit self) {
+  @elapsed += 1
   if @sending is none and not @waiting.is_empty() { @sending = @choose() }
   var passenger = @sending.take() else return
   for edit other in @waiting { other.blame[Int(passenger.activity)] += 1 }
   passenger.sent += 1
-  passenger.due_ms = @ms + 12
+  passenger.due_ms = @ms + 1 + 12
   if passenger.sent == 8 * passenger.size {
     @crossing.push(passenger)
   } else {
@@ -75,14 +83,21 @@ fn take_step(edit link: Link, edit model: Model, step: Step) {
   match step {
     :send(activity, size) => {
       link.offer(Packet { activity, size }, policy)
+
+      // A packet that doesn't fit comes later, when the rest of the millisecond is 80% of the
+      // queue.
+      if model.load() + size > model.room {
+        while 100 * (model.capacity - model.elapsed) > 80 * 8 * model.room { model.send_bit() }
+      }
+
       model.waiting.push(Passenger { activity, size })
       model.shed()
     }
     :tick => {
       link.tick(policy)
-      model.ms += 1
       model.shed()
-      for _ in 0..capacity { model.send_bit() }
+      while model.elapsed < model.capacity { model.send_bit() }
+      (model.ms, model.elapsed) = (model.ms + 1, 0)
     }
     :resize(room) => model.room = room * 5
     :switch_turns => model.is_fair = not model.is_fair
@@ -91,7 +106,8 @@ fn take_step(edit link: Link, edit model: Model, step: Step) {
 
 // After every step, the same packets have to have arrived, been dropped and be waiting.
 fn expect_as_modeled(steps: [Step], is_fair: Bool) {
-  var link = Link(capacity), model = Model { room: 100, is_fair }
+  capacity: Capacity = each(slow_capacity, fast_capacity)
+  var link = Link(capacity), model = Model { capacity, room: 100, is_fair }
   for step in steps + List.filled(60, Step.tick) {
     take_step(edit link, edit model, step)
     for activity in Activity.all {
@@ -144,7 +160,8 @@ test "whatever came before, fair turns keep a lone packet behind only a few of e
   earlier: List<Step>,
   backlog: List<(Activity, Small)>,
 ) {
-  var link = Link(capacity), model = Model { room: 100, is_fair: true }
+  var link = Link(slow_capacity)
+  var model = Model { capacity: slow_capacity, room: 100, is_fair: true }
   for step in earlier {
     if step is not :send(:game, _) { take_step(edit link, edit model, step) }
   }

@@ -136,6 +136,7 @@ pub fn Queue.drain(edit self, bits: Size, is_fair: Bool) {
   claim @wire.clock == old @wire.clock + bits
   claim @wire.sent.sum() <= old @wire.sent.sum() + bits
   claim @wire.sent.sum() == old @wire.sent.sum() + bits or @is_idle()
+  claim @backlog() + @wire.sent.sum() == old @backlog() + old @wire.sent.sum()
   claim @has_same_traffic(old self) and @has_same_drops(old self)
 
   var left = bits
@@ -154,7 +155,7 @@ pub fn Queue.drain(edit self, bits: Size, is_fair: Bool) {
 
 fn Queue.start_next(edit self, is_fair: Bool) {
   proved require @sender is none
-  claim identical(@wire, old @wire)
+  claim identical(@wire, old @wire) and @backlog() == old @backlog()
   claim if @sender is none {
     every lane in @lanes { lane.waiting.is_empty() }
   }
@@ -171,7 +172,7 @@ fn Queue.start_next(edit self, is_fair: Bool) {
 fn Queue.send(edit self, activity: Activity, limit: Size) -> Size {
   proved require @sender == some(activity) and limit > 0
   claim result <= limit and @wire.clock == old @wire.clock + result
-  claim @wire.sent.sum() == old @wire.sent.sum() + result
+  claim @wire.sent.sum() == old @wire.sent.sum() + result and @backlog() == old @backlog() - result
 
   bits = min(@lanes[Int(activity)].unsent_bits, limit)
   @lanes[Int(activity)].send(bits)
