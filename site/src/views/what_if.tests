@@ -1,5 +1,7 @@
 import test_tabs { BrowserTab, css, wait }
-import ../helpers { flip, moods, number_in, open_evening, open_page, text_of }
+import ../helpers {
+  flip, moods, number_in, open_evening, open_line, open_page, play_until, text_of,
+}
 
 with test_tabs
 
@@ -111,4 +113,21 @@ test "a film on an empty line is starting in every row, and then in 4K" {
   wait(4s)
   for number in 0..6 { expect row(tab, number)[3] == "4K no stops" }
   expect tab.count(css(".what-if .mood.is-good")) == 6
+}
+
+test "a call that's losing everything shows its loss as bad, and only what's off has a dash" {
+  set_time_limit(120s)
+  tab = open_line("16", "1", ["backup"])
+  play_until(tab, "0:30")
+  flip(tab, "call")
+  play_until(tab, "0:32")
+  expect [0, 1, 2].map(number => row(tab, number)[1])
+    == ["… 100.0% lost", "… 100.0% lost", "281 ms 41.8% lost"]
+  expect tab.texts(css(".what-if .mood.is-bad"))[..3] == ["…", "…", "281 ms"]
+  for number in 0..6 { expect row(tab, number)[2] == "–" }
+
+  // Nor does it look best once the quickest calls are put first.
+  tab.click(css(".what-if th button", text: "Maya's call"))
+  expect [0, 4, 5].map(number => row(tab, number)[1])
+    == ["281 ms 41.8% lost", "… 100.0% lost", "… 100.0% lost"]
 }
