@@ -98,9 +98,29 @@ fn measured(row: Outcome, household: Household) -> Outcome {
   with_figures(row, household.history.last(compared_ms), household.plan)
 }
 
+// Whether a call's or a game's cell is off just when there's nothing to tell, and otherwise owns up
+// to its loss. With no round trip, it's bad just when it's losing 10% or was on for 2 seconds.
+spec fn is_true_cell(mood: Mood, ms: Int?, activity: Activity, sample: Sample) -> Bool {
+  on_ms = sample.running_ms[Int(activity)]
+  is_losing = any direction: Direction {
+    tally = sample.tally(direction, activity)
+    tally.dropped > 0 and 100 * tally.dropped >= 10 * (tally.dropped + tally.delivered)
+  }
+
+  (mood == :off) == (on_ms == 0 and ms is none)
+    and if mood != :off {
+      owns_up_to_loss(mood, activity, sample)
+        and if ms is none {
+          mood == if is_losing or on_ms >= 2000 { :bad } else { :starting }
+        }
+    }
+}
+
 fn with_figures(row: Outcome, sample: Sample, plan: Plan) -> Outcome {
   claim owns_up_to_loss(result.call_mood, :call, sample)
   claim owns_up_to_loss(result.game_mood, :game, sample)
+  claim is_true_cell(result.call_mood, result.call_ms, :call, sample)
+  claim is_true_cell(result.game_mood, result.game_ms, :game, sample)
 
   (call, game) = (reading_of(:call, sample, plan), reading_of(:game, sample, plan))
   film = usual_quality(sample)
