@@ -104,11 +104,12 @@ on 4K. Stopping whoever is named can fail to end the trouble, on any line.
 - An activity's loss has the counts of the direction that it names, and the other direction lost no
   larger a share.
 - A call or a game that's running is never judged good while either direction loses 3%, and is always
-  judged bad while either loses 10%. Its room shows that. "What if?" shows it only once packets have
-  arrived in both directions, and until then has a dash, however many are lost.
+  judged bad while either loses 10%. That goes for its room and for "What if?".
+- A row that has caught up has a call or a game as off just when it wasn't on in the row's 10 seconds, and
+  has no round trip. If it was on and has none, it's bad just when it's losing 10% or was on for 2 seconds.
 
-Writing those counts as a percentage, that a tie is up, and that a smaller loss spoils no mood, are
-only tested.
+Writing those counts as a percentage, that a tie is up, that a smaller loss spoils no mood, and measuring
+how long something was on, are only tested.
 
 **Someone who's named for filling the line had the speed that's given.** It's proved that:
 
@@ -274,6 +275,8 @@ it helps.
   just switched off can still be named, for what was delivered in those 2 seconds.
 - Each time that a film is switched on, its opening doesn't count as trouble. That lasts for 6 seconds
   of play, or until it stops. Having no picture 6 seconds after it's switched on counts as a stop.
+- In the comparison, a call or a game that was on in a row's 10 seconds never has a dash, once the row has
+  caught up. Without a round trip, it has "…" and its loss.
 - A row of the comparison leaves the opening out of the film's quality and color, and says "Starting"
   if its 10 seconds hold no more of the film than that. Stops always count.
 - A transfer that's switched back on begins as a new one would, however long it was off.

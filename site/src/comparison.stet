@@ -1,11 +1,11 @@
 // How the same evening goes under each of several settings.
 import fields
 import ./evening { Evening }
-import ./experience { Mood, owns_up_to_loss, picture_mood, steady_mood }
+import ./experience { Mood, is_cut_off, owns_up_to_loss, picture_mood, steady_mood }
 import ./family { Activity }
 import ./history { Sample }
 import ./household { Household }
-import ./reading { megabits, reading_of }
+import ./reading { Reading, megabits, reading_of }
 import ./settings { Direction, Plan, Settings, gentle_cap, short_queue }
 import ./traffic/film { Quality }
 
@@ -29,7 +29,8 @@ pub const presets: List<Preset> = [
 
 pub type Origin = actual | preset | own
 
-// A figure is none if its activity wasn't running, or if the replay is still catching up.
+// A figure is none, and a mood is off, if its activity wasn't running or the replay is still
+// catching up. A call or a game that's running can have no round trip too.
 pub data Outcome {
   name: Text,
   origin: Origin,
@@ -117,8 +118,6 @@ spec fn is_true_cell(mood: Mood, ms: Int?, activity: Activity, sample: Sample) -
 }
 
 fn with_figures(row: Outcome, sample: Sample, plan: Plan) -> Outcome {
-  claim owns_up_to_loss(result.call_mood, :call, sample)
-  claim owns_up_to_loss(result.game_mood, :game, sample)
   claim is_true_cell(result.call_mood, result.call_ms, :call, sample)
   claim is_true_cell(result.game_mood, result.game_ms, :game, sample)
 
@@ -128,16 +127,21 @@ fn with_figures(row: Outcome, sample: Sample, plan: Plan) -> Outcome {
     ..row,
     call_ms: call.delay_ms,
     call_lost_percent: call.loss.percent(),
-    call_mood: steady_mood(:call, call),
+    call_mood: cell_mood(:call, call, sample),
     game_ms: game.delay_ms,
     game_lost_percent: game.loss.percent(),
-    game_mood: steady_mood(:game, game),
+    game_mood: cell_mood(:game, game, sample),
     film,
     film_stalled_ms: sample.stalled_ms,
     film_mood: usual_film_mood(film, sample),
     upload_megabits: speed_of([:sync, :backup], :up, sample),
     download_megabits: speed_of([:download], :down, sample),
   }
+}
+
+fn cell_mood(activity: Activity, reading: Reading, sample: Sample) -> Mood {
+  if reading.delay_ms is none and sample.running_ms[Int(activity)] == 0 { return :off }
+  if is_cut_off(activity, reading, sample) { :bad } else { steady_mood(activity, reading) }
 }
 
 fn usual_film_mood(quality: Quality?, sample: Sample) -> Mood {

@@ -38,6 +38,11 @@ pub fn is_delayed(activity: Activity, reading: Reading) -> Bool {
   reading.delay_ms is some(ms) and ms >= delay_limits_ms(activity).0
 }
 
+// Whether it was on for long enough to have had a round trip, and had none.
+pub fn is_cut_off(activity: Activity, reading: Reading, sample: Sample) -> Bool {
+  reading.delay_ms is none and sample.running_ms[Int(activity)] >= recent_ms
+}
+
 // Whether a call's or a game's mood owns up to its loss. It isn't good if 3% of its packets were
 // dropped in either direction, and it's bad if 10% were.
 pub spec fn owns_up_to_loss(mood: Mood, activity: Activity, sample: Sample) -> Bool {
@@ -123,13 +128,12 @@ pub fn experience_of(activity: Activity, is_running: Bool, household: Household)
   recent = household.history.last(recent_ms)
   reading = reading_of(activity, recent, household.plan)
   proof steady_mood_owns_up(activity, recent, household.plan)
-  is_cut_off = reading.delay_ms is none and recent.running_ms[Int(activity)] >= recent_ms
   flow = household.flow(activity)
   mood: Mood = match activity {
     _ if not is_running => :off
     _ if not flow.is_running => :starting
     :film => film_mood(flow.player)
-    _ if is_cut_off => :bad
+    _ if is_cut_off(activity, reading, recent) => :bad
     :call | :game => steady_mood(activity, reading)
     :sync | :backup | :download => if reading.delay_ms is none { :starting } else { :good }
   }

@@ -66,13 +66,13 @@ view Name(row: Outcome) {
 }
 
 view Delay(ms: Int?, lost_percent: F64, mood: Mood) {
-  if ms is some(delay) {
+  if mood == :off {
+    "–"
+  } else {
     <div class="two-lines">
-      <span class="mood is-{mood.name}">{ms_text(delay)}</span>
+      <span class="mood is-{mood.name}">{ms.map(ms_text) else "…"}</span>
       <small>"{percent_text(lost_percent)} lost"</small>
     </div>
-  } else {
-    "–"
   }
 }
 

@@ -131,3 +131,17 @@ test "a call that's losing everything shows its loss as bad, and only what's off
   expect [0, 4, 5].map(number => row(tab, number)[1])
     == ["281 ms 41.8% lost", "… 100.0% lost", "… 100.0% lost"]
 }
+
+test "a game that's stuck without loss has no dash, and turns bad once it has been on for 2 seconds" {
+  set_time_limit(120s)
+  tab = open_line("16", "1", ["backup"])
+  tab.type("Resize the queue", "6")
+  play_until(tab, "0:06")
+  flip(tab, "game")
+  play_until(tab, "0:07")
+  expect row(tab, 0)[2] == "… 0% lost"
+  expect tab.texts(css(".what-if tbody tr:first-child .mood.is-starting")) == ["…"]
+  play_until(tab, "0:08")
+  expect row(tab, 0)[2] == "… 0% lost"
+  expect tab.texts(css(".what-if tbody tr:first-child .mood.is-bad")) == ["…"]
+}
