@@ -17,11 +17,11 @@ h2 { font-size: clamp(1.3rem, 2.6vw, 2rem); line-height: 1.2 }
 .next p { color: #c3cbe6 }
 
 /* The lines keep their height as the words change, so that the switches stay under the pointer. */
-.evidence { max-width: 68ch; min-height: 2lh; line-height: 1.35; text-wrap: balance }
+.evidence { max-width: 84ch; min-height: 2lh; line-height: 1.35; text-wrap: balance }
 
 @media (max-width: 760px) {
   .attic { padding-inline: 34px; clip-path: polygon(40px 0, calc(100% - 40px) 0, 100% 100%, 0 100%) }
   h2 { align-content: center; min-height: 2lh }
   .next { min-height: 76px; font-size: 0.85rem }
-  .evidence { min-height: 4lh; font-size: 0.92rem }
+  .evidence { min-height: 5lh; font-size: 0.92rem }
 }

@@ -90,7 +90,10 @@ fn held_up_text(victim: Experience, named: [Cause]) -> Text {
     )
   }
 
-  if own_wait_ms(victim) is some(ms) { text.add(" It waits {ms_text(ms)} behind its own packets.") }
+  if own_wait_ms(victim) is some(ms) {
+    text.add(" The {victim.activity.name} waits {ms_text(ms)} behind its own packets.")
+  }
+
   text
 }
 

@@ -174,7 +174,7 @@ test "a call that's stuck behind its own backlog is told of as waiting, and shor
   play_until(tab, "0:30")
   expect text_of(tab, ".attic h2") == "Maya's video call is breaking up."
   expect text_of(tab, ".evidence")
-    == "An average round trip waits 4,082 ms, mostly in the upload queue. It waits 4,082 ms behind its own packets."
+    == "An average round trip waits 4,082 ms, mostly in the upload queue. The call waits 4,082 ms behind its own packets."
   tab.click("Try a 32 kB queue")
   play_until(tab, "0:40")
   expect call_text(tab) == "Choppy at 277 ms"
@@ -202,7 +202,7 @@ test "those who cost a call part of its wait are named, beside its own larger pa
   expect text_of(tab, ".evidence")
     == "An average round trip waits 1,709 ms, mostly in the upload queue. "
       + "For 189 ms of that, the line is sending Leo's online game and Gran's film. "
-      + "It waits 1,520 ms behind its own packets."
+      + "The call waits 1,520 ms behind its own packets."
   expect offers(tab) == ["Try a 32 kB queue"]
 }
 
@@ -380,4 +380,14 @@ test "in any predicament, the roof offers the first rule of thumb that applies, 
     expect suggest(it.verdict(), it.running, it.settings, it.plan()).map(label)
       == it.buttons().first()
   }
+}
+
+test "the roof keeps its height when it adds the victim's own wait" {
+  set_time_limit(240s)
+  tab = open_line("12", "1.1", ["call", "game", "film"])
+  tab.resize(each(1280, 390), 800)
+  height = tab.bounding_box(css(".evidence")).height
+  play_until(tab, "0:08")
+  expect text_of(tab, ".evidence").contains("Gran's film. The call waits ")
+  expect (tab.bounding_box(css(".evidence")).height - height).abs() < 1.0
 }
