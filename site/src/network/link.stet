@@ -77,7 +77,9 @@ fn Link.make_way(edit self, packet: Packet, policy: Policy) {
     @queue.load() + packet.size <= policy.room
   }
 
-  early_bits = @bits_left() - 8 * policy.room * 4 / 5
+  burst_bits = 8 * policy.room * 4 / 5
+  if @capacity <= burst_bits { return }
+  early_bits = @bits_left() - burst_bits
   if early_bits > 0 and @queue.waiting_bytes() + packet.size > policy.room {
     @queue.drain(early_bits, policy.is_fair)
   }
