@@ -90,7 +90,8 @@ exact for any tenth of a megabit. Turning bytes into the speeds and percentages 
   more is left out. It never names the victim, whose own packets may be most of the wait. It names
   nobody just when the wait is all behind those.
 - Unless the victim is recovering, a call's or a game's trouble is put down to waiting just when its round
-  trip reaches 150 or 100 ms. A film's is just when others' shares reach both 20 ms and a quarter of its wait.
+  trip reaches 150 or 100 ms. A film's is just when others' shares reach both 20 ms and a quarter of its
+  wait.
 - Given the rooms' moods, the verdict is "All is well" just when something is on, and each call, game
   or film that's on is good. If any of those is troubled and has a round trip, the verdict tells of
   someone's trouble. None is said to be just short of speed until it has a round trip.
@@ -127,7 +128,7 @@ they're off and someone is named, a cap if it's lower and a transfer is named, a
 and the trouble is a wait.
 
 That it offers anything, and which remedy and what size, is only tested, against a plain model of the
-rules below. Nothing proves that the remedy works.
+rules below. So is listing who is named, from the verdict. Nothing proves that the remedy works.
 
 **Compared settings replay the same activities.** It's proved that:
 
@@ -171,7 +172,8 @@ checks, and runs in a worker on its own copy. That the packet count is the same 
 **The rest is only tested:** how transfers speed up and back off, the film player, the page's clock
 and controls, and all that the page draws. The router is compared after every step with a slow model
 that moves one bit at a time, with one queue, with fair turns, and as they're switched and resized
-while packets wait, on a slow line and on one that outruns its queue. Page tests read back the figures and the drawings.
+while packets wait, on a slow line and on one that outruns its queue. Page tests read back the figures and
+the drawings.
 
 The proofs are about calls that return. They don't rule out a panic, such as a counter overflowing,
 which is checked as the page runs.
