@@ -290,6 +290,71 @@ test "a cap is offered with no word of one laptop when her call waits coming dow
   expect offers(tab) == ["Try a cap of 40%"]
 }
 
+test "three who hold up a game are named in their own colors, and fair turns are offered" {
+  set_time_limit(120s)
+  tab = open_line("10", "2", ["game", "sync", "backup", "download"])
+  play_until(tab, "0:30")
+  expect text_of(tab, ".attic h2") == "Maya, Sam and Ivy did. Leo's online game is unplayable."
+  expect ["sync", "backup", "download"].map(it => text_of(tab, ".attic .culprit.of-{it}"))
+    == ["Maya", "Sam", "Ivy"]
+  expect text_of(tab, ".evidence")
+    == "An average round trip waits 2,125 ms, mostly in the upload queue. For 2,052 ms of that, "
+      + "the line is sending Maya's file sync, Sam's photo backup and Ivy's download."
+  expect offers(tab) == ["Try fair turns"]
+}
+
+test "a film on a line that's too slow is offered fair turns, then a cap, and then nothing" {
+  set_time_limit(240s)
+  tab = open_line("12", "2", ["film", "download"])
+  tab.type("Resize the queue", "1")
+  play_until(tab, "0:20")
+  expect text_of(tab, ".attic h2") == "Ivy did. Gran's film is short of speed."
+  expect text_of(tab, ".evidence")
+    == "It isn't getting all the data that it needs. Ivy's download is using 9.5 of the 12 Mbit/s "
+      + "coming down. At 12 Mbit/s coming down, the line is too slow for 4K."
+  tab.click("Try fair turns")
+  play_until(tab, "0:35")
+  tab.click("Try a cap of 50%")
+  play_until(tab, "0:50")
+  expect text_of(tab, ".attic h2") == "Ivy did. Gran's film is short of speed."
+  expect text_of(tab, ".evidence").contains("Ivy's download is using 6.0 of the 12 Mbit/s")
+  expect text_of(tab, ".next") == "Further down, you can see how other settings would have done."
+}
+
+test "once the backup stops, a blurry film is recovering, with nothing to try, until all is well" {
+  set_time_limit(240s)
+  tab = open_line("25", "3", ["film", "backup"])
+  tab.type("Resize the queue", "6")
+  tab.type("Internet plan", "family")
+  play_until(tab, "0:30")
+  expect text_of(tab, ".attic h2") == "Sam did. Gran's film is blurry."
+  flip(tab, "backup")
+  play_until(tab, "0:36")
+  expect text_of(tab, ".attic h2") == "Gran's film is recovering."
+  expect text_of(tab, ".evidence")
+    == "It's fetching 4K again, but first it has to play what it fetched while the line was slow."
+  expect text_of(tab, ".next") == "Further down, you can see how other settings would have done."
+  play_until(tab, "0:50")
+  expect text_of(tab, ".attic h2") == "Nobody. All is well."
+  expect text_of(tab, ".attic .relief") == "Nobody."
+}
+
+test "on an upload with no room beside the call, the lowest cap is offered, then a short queue" {
+  set_time_limit(240s)
+  tab = open_line("16", "1", ["call", "backup"])
+  play_until(tab, "0:20")
+  expect text_of(tab, ".attic h2") == "Sam did. Maya's video call is breaking up."
+  expect text_of(tab, ".evidence")
+    == "An average round trip waits 4,085 ms, mostly in the upload queue. "
+      + "For 666 ms of that, the line is sending Sam's photo backup. "
+      + "The call waits 3,419 ms behind its own packets."
+  tab.click("Try a cap of 10%")
+  play_until(tab, "0:40")
+  expect text_of(tab, ".next p") == "A shorter queue can't hold as long a wait."
+  expect offers(tab) == ["Try a 32 kB queue"]
+  expect text_of(tab, ".room.of-backup .figures small") == "1 GB takes all night"
+}
+
 type Kind = waiting | loss | speed
 type Victim = Activity where it is :call | :game | :film
 type NarrowDown = Int where 20 <= it <= 75

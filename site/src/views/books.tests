@@ -1,5 +1,7 @@
 import test_tabs { BrowserTab, css, wait }
-import ../helpers { flip, number_in, open_page, open_paused, text_of, use_speeds }
+import ../helpers {
+  flip, number_in, open_line, open_page, open_paused, play_until, text_of, use_speeds,
+}
 
 with test_tabs
 
@@ -31,6 +33,19 @@ test "a call alone sends 100 packets a second each way, and they all arrive once
   flip(tab, "call")
   wait(1s)
   expect figures(tab, 0)[..4] == [up[0], up[0], 0.0, 0.0]
+}
+
+test "the fastest line with the shortest queue keeps its counts, with and without fair turns" {
+  set_time_limit(240s)
+  tab = open_line("200", "50", ["call", "sync", "backup", "game", "download", "film"])
+  tab.type("Resize the queue", "0")
+  play_until(tab, "0:10")
+  expect figures(tab, 0)[..4] == [43_001.0, 42_807.0, 149.0, 45.0]
+  expect figures(tab, 1)[..4] == [113_489.0, 113_217.0, 124.0, 148.0]
+  tab.click("Give each device a fair turn")
+  play_until(tab, "0:20")
+  expect figures(tab, 0)[..4] == [86_070.0, 85_844.0, 176.0, 50.0]
+  expect figures(tab, 1)[..4] == [209_231.0, 208_987.0, 142.0, 102.0]
 }
 
 test "the small print says which way is the slower on her line, and by how much" {

@@ -42,6 +42,9 @@ test "the opening's best setting can be used, and the ticks choose again at once
   tab = open_page()
   pause_and_search(tab)
   expect_the_openings_result(tab)
+
+  // The time on is set apart in each of the three scores, for the call, the game and the film.
+  expect tab.texts(css(".three-scores .time-on")) == List.filled(9, Text("of 20 s"))
   expect text_of(tab, ".apply") == "Use" and not tab.is_checked("Give each device a fair turn")
   tab.click(css(".apply"))
   expect text_of(tab, ".apply") == "In use" and tab.is_checked("Give each device a fair turn")

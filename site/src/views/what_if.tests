@@ -145,3 +145,22 @@ test "a game that's stuck without loss has no dash, and turns bad once it has be
   expect row(tab, 0)[2] == "… 0% lost"
   expect tab.texts(css(".what-if tbody tr:first-child .mood.is-bad")) == ["…"]
 }
+
+test "a film that stopped is bad and says for how long, beside one that's as blurry and didn't" {
+  set_time_limit(120s)
+  tab = open_line("25", "3", ["call", "sync", "backup", "game", "download", "film"])
+  tab.type("Resize the queue", "6")
+  play_until(tab, "0:30")
+  expect row(tab, 0)[3] == "360p stopped 5 s" and row(tab, 1)[3] == "360p no stops"
+  expect tab.texts(css(".what-if tbody tr:first-child .mood.is-bad")).has("360p")
+}
+
+test "the game's column sorts by its own round trip, and not by the call's" {
+  set_time_limit(120s)
+  tab = open_line("25", "3", ["call", "sync", "game"])
+  play_until(tab, "0:10")
+  tab.click(css(".what-if th button", text: "Leo's game"))
+  calls = List.filled_by(6, number => number_in(row(tab, number)[1]))
+  games = List.filled_by(6, number => number_in(row(tab, number)[2]))
+  expect every i in 1..6 { games[i - 1] <= games[i] } and any i in 1..6 { calls[i - 1] > calls[i] }
+}
