@@ -1,6 +1,10 @@
 import test_tabs { BrowserTab, css, open_tab, wait }
 import ./evening { Evening }
-import ./family { Running }
+import ./experience { Experience, Mood }
+import ./family { Activity, Running }
+import ./filling { Filling }
+import ./loss { Loss }
+import ./reading { Cause, Reading }
 import ./search { Findings, Search }
 import ./settings { Plan, Settings, basic_plan, family_plan, premium_plan }
 
@@ -108,4 +112,20 @@ pub fn opening() -> Evening {
   evening.toggle(:backup)
   evening.advance(8000, Settings {})
   evening
+}
+
+pub const upward = Filling { direction: :up, capacity_tenths: 50 }
+pub const downward = Filling { direction: :down, capacity_tenths: 500 }
+
+// A made-up room on 50/5, which waits so long behind each of these activities.
+pub fn felt(
+  activity: Activity,
+  mood: Mood,
+  waits_ms: [(Activity, Int)],
+  loss: Loss = Loss {},
+) -> Experience {
+  wait_ms = waits_ms.sum(wait => wait.1)
+  causes = waits_ms.map(((cause, ms)) => Cause { activity: cause, microseconds: ms * 1000 })
+  reading = Reading { causes, wait_ms, delay_ms: wait_ms + 26, longer_queue: :up, loss }
+  Experience { activity, mood, word: "", reading, fillings: [upward, downward] }
 }

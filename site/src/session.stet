@@ -5,7 +5,7 @@ import ./experience { experience_of }
 import ./family { Activity, Running }
 import ./searching
 import ./settings { Plan, Settings, basic_plan, family_plan, premium_plan }
-import ./verdict { Suggestion }
+import ./suggestion { Suggestion }
 
 // A hidden tab gets no frames, so a longer gap than this isn't made up for.
 const longest_frame_ms = 250.0
@@ -71,7 +71,7 @@ pub fn follow(suggestion: Suggestion) {
   match suggestion {
     :start(activity) => toggle(activity)
     :take_turns => adjust(Settings { ..@settings, is_fair: true })
-    :cap_transfers(cap_percent) => adjust(Settings { ..@settings, cap_percent })
+    :cap_transfers(cap_percent, _) => adjust(Settings { ..@settings, cap_percent })
     :shorten_queue(queue_step) => adjust(Settings { ..@settings, queue_step })
   }
 }

@@ -1,14 +1,10 @@
-// Answers the page's question, and suggests what to try next.
+// Answers the page's question: who is in trouble, what kind, and whose doing it is.
 import ./experience { Experience, is_delayed, noticeable_loss_percent }
-import ./family { Activity, Device, Running }
+import ./family { Activity }
 import ./filling { Filling }
 import ./reading { Cause, Reading, to_ms }
-import ./settings {
-  CapPercent, Direction, Plan, QueueStep, Settings, cap_step, gentle_cap, lowest_cap, short_queue,
-  shortest_queue,
-}
+import ./settings { Direction }
 import ./traffic/film { Quality }
-import ./traffic/flow { habit }
 
 // Whose trouble is told first. Transfers aren't here, since nobody sits waiting on their packets.
 const sensitive: List<Activity> = [:call, :game, :film]
@@ -169,85 +165,11 @@ pub fn Trouble.named(self) -> List<Activity> {
   }
 }
 
-fn Trouble.direction(self, victim: Experience) -> Direction {
+// The way in which the trouble lies.
+pub fn Trouble.direction(self, victim: Experience) -> Direction {
   match self {
     :held_up(_) => victim.reading.longer_queue
     :losing_packets(_) => victim.reading.loss.direction
     :short_of_speed(_) | :recovering => :down
   }
-}
-
-pub type Suggestion =
-  | start(Activity)
-  | take_turns
-  | cap_transfers(CapPercent)
-  | shorten_queue(QueueStep)
-
-const provocations: List<Activity> = [:call, :backup, :sync, :download]
-
-// The call sends 1 Mbit/s each way, and needs a little to spare.
-const call_room_tenths = 12
-
-// Whether a remedy has something to work on, and would tighten the settings.
-spec fn could_help(remedy: Suggestion, trouble: Trouble, settings: Settings) -> Bool {
-  match remedy {
-    :start(_) => false
-    :take_turns => not settings.is_fair and not trouble.named().is_empty()
-    :cap_transfers(percent) => percent < settings.cap_percent
-      and any activity in trouble.named() { activity is :sync | :backup | :download }
-    :shorten_queue(step) => step < settings.queue_step and trouble is :held_up(_)
-  }
-}
-
-// While all is well this looks for trouble. Otherwise it goes by rules of thumb, which can fail.
-pub fn suggest(verdict: Verdict, running: Running, settings: Settings, plan: Plan) -> Suggestion? {
-  claim if verdict is :troubled(_, trouble) and result is some(remedy) {
-    could_help(remedy, trouble, settings)
-  }
-
-  if verdict == :too_soon { return none }
-  :troubled(victim, trouble) =
-    verdict else return :start(try provocations.first_where(activity => not running.has(activity)))
-
-  (named, tenths) = (trouble.named(), plan.tenths(trouble.direction(victim)))
-  is_call = victim.activity == :call
-  would_turns_fail = is_beside_her_sync(victim, trouble, running)
-    or (is_call and tenths < call_room_tenths * devices_with_hers(named))
-  if not settings.is_fair and not named.is_empty() and not would_turns_fail { return :take_turns }
-
-  cap = if is_call { cap_for_the_call(tenths) } else { gentle_cap }
-  if cap < settings.cap_percent and named.any(activity => habit(activity) is :bulk(_)) {
-    return :cap_transfers(cap)
-  }
-
-  if trouble is not :held_up(_) { return none }
-  if settings.queue_step > short_queue { return :shorten_queue(short_queue) }
-  can_bear_less =
-    victim.activity != :film and not victim.reading.loss.reaches(noticeable_loss_percent)
-  if settings.queue_step > shortest_queue and can_bear_less {
-    return :shorten_queue(shortest_queue)
-  }
-
-  none
-}
-
-// Whether the call's trouble is on the way up, where it shares its device's turn with the sync.
-pub fn is_beside_her_sync(victim: Experience, trouble: Trouble, running: Running) -> Bool {
-  victim.activity == :call and running.has(:sync) and trouble.direction(victim) == :up
-}
-
-fn devices_with_hers(named: [Activity]) -> Int {
-  Device.all.count(
-    device => device == Activity.call.device or named.any(activity => activity.device == device)
-  )
-}
-
-// The highest step of the slider, up to the gentle cap, that leaves room for the call at this
-// speed.
-fn cap_for_the_call(tenths: Int) -> CapPercent {
-  for percent in reverse lowest_cap..=gentle_cap by cap_step {
-    if tenths * (100 - percent) >= call_room_tenths * 100 { return percent }
-  }
-
-  lowest_cap
 }

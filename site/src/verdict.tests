@@ -1,23 +1,10 @@
 import ./experience { Mood, experience_of }
-import ./helpers { three_plans }
+import ./family { Running }
+import ./helpers { downward, felt, three_plans, upward }
 import ./household { Household }
 import ./loss { Loss }
-import ./settings { family_plan }
-
-const upward = Filling { direction: :up, capacity_tenths: 50 }
-const downward = Filling { direction: :down, capacity_tenths: 500 }
-
-fn felt(
-  activity: Activity,
-  mood: Mood,
-  waits_ms: [(Activity, Int)],
-  loss: Loss = Loss {},
-) -> Experience {
-  wait_ms = waits_ms.sum(wait => wait.1)
-  causes = waits_ms.map(((cause, ms)) => Cause { activity: cause, microseconds: ms * 1000 })
-  reading = Reading { causes, wait_ms, delay_ms: wait_ms + 26, longer_queue: :up, loss }
-  Experience { activity, mood, word: "", reading, fillings: [upward, downward] }
-}
+import ./settings { Plan, Settings, family_plan }
+import ./suggestion { suggest }
 
 fn named(experience: Experience) -> List<Activity> {
   some(:held_up(causes)) = trouble_of(experience) else return []
@@ -74,21 +61,6 @@ test "a call with no round trip gets no verdict or suggestion, but doesn't hide 
   expect verdict_on([call, game]) is :troubled(victim, _) and victim.activity == :game
 }
 
-test "a suggestion is never something that's been done" (
-  running: Running,
-  settings: Settings,
-  culprit: Activity,
-  mood: Mood,
-) {
-  match suggest(verdict_on([felt(:call, mood, [(culprit, 500)])]), running, settings, family_plan) {
-    some(:start(activity)) => expect not running.has(activity)
-    some(:take_turns) => expect not settings.is_fair and not running.has(:sync)
-    some(:cap_transfers(percent)) => expect percent == 50 and settings.cap_percent > 50
-    some(:shorten_queue(step)) => expect step == min(settings.queue_step - 1, 1)
-    none => {}
-  }
-}
-
 test "a film that's only playing out its old, poor scenes blames nobody and asks for no remedy" {
   var household = Household(family_plan)
   running = Running.of([:film, :download])
@@ -131,23 +103,4 @@ test "whatever it's up against, a film is recovering only while the scene on its
   set_time_limit(120s)
   settings = Settings { queue_step: each(2, 5), is_fair: each(false, true) }
   expect false_recoveries(each(three_plans), each(Activity.backup, :download), settings) == 0
-}
-
-test cap_for_the_call {
-  10   => 10
-  14   => 10
-  15   => 20
-  16   => 25
-  18   => 30
-  23   => 45
-  24   => 50
-  2000 => 50
-}
-
-test "fair turns are offered for the call just when each device would have 1.2 Mbit/s" {
-  told = verdict_on([felt(:call, :bad, [(:backup, 300), (:film, 300)])])
-  (running, settings) = (Running.of([:call, :backup, :film]), Settings {})
-  expect suggest(told, running, settings, Plan { down_tenths: 20, up_tenths: 36 }) == :take_turns
-  expect suggest(told, running, settings, Plan { down_tenths: 2000, up_tenths: 35 })
-    == :cap_transfers(50)
 }

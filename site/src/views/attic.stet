@@ -6,9 +6,8 @@ import ../loss { Loss }
 import ../reading { Cause, to_ms }
 import ../session
 import ../settings { Settings }
-import ../verdict {
-  Suggestion, Verdict, is_beside_her_sync, is_too_slow_for_4k, own_wait_ms, suggest, verdict_on,
-}
+import ../suggestion { Suggestion, suggest }
+import ../verdict { Verdict, is_too_slow_for_4k, own_wait_ms, verdict_on }
 import ../words { list_text, ms_text, percent_text, tenths_text, wait_text }
 
 live verdict = verdict_on(session.experiences)
@@ -138,21 +137,18 @@ fn reason(suggestion: Suggestion) -> Str {
     :start(:sync) => "What if the upload is on her own laptop?"
     :start(_) => "Is a download as bad as an upload?"
     :take_turns => "What if nobody could hog the queue?"
-    :cap_transfers(_) if shares_her_lane() => "Fair turns can't part two things on one laptop."
-    :cap_transfers(_) => "A queue only builds when the line is asked for too much."
+    :cap_transfers(_, :beside_her_sync) => "Fair turns can't part two things on one laptop."
+    :cap_transfers(_, :overloaded_line) =>
+      "A queue only builds when the line is asked for too much."
     :shorten_queue(_) => "A shorter queue can't hold as long a wait."
   }
-}
-
-fn shares_her_lane() -> Bool {
-  @verdict is :troubled(victim, trouble) and is_beside_her_sync(victim, trouble, session.running)
 }
 
 fn label(suggestion: Suggestion) -> Text {
   match suggestion {
     :start(activity) => "Now start {activity.title()}"
     :take_turns => "Try fair turns"
-    :cap_transfers(percent) => "Try a cap of {percent}%"
+    :cap_transfers(percent, _) => "Try a cap of {percent}%"
     :shorten_queue(queue_step) => "Try a {(Settings { queue_step }).queue_kilobytes()} kB queue"
   }
 }
