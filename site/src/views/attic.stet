@@ -1,14 +1,8 @@
 // The roof of the house, which says who slowed the Internet and what to try next.
-import ../experience { Experience }
-import ../family { Activity, Device }
-import ../filling { Filling }
-import ../loss { Loss }
-import ../reading { Cause, to_ms }
+import ../roof { button_text, evidence_text, headline, reason_text }
 import ../session
-import ../settings { Settings }
-import ../suggestion { Suggestion, suggest }
-import ../verdict { Verdict, is_too_slow_for_4k, own_wait_ms, verdict_on }
-import ../words { list_text, ms_text, percent_text, tenths_text, wait_text }
+import ../suggestion { suggest }
+import ../verdict { verdict_on }
 
 live verdict = verdict_on(session.experiences)
 
@@ -17,16 +11,18 @@ live suggestion =
 
 pub view Attic() {
   <section class="attic" aria-label="The verdict">
-    <h2 aria-live="polite"><Headline verdict={@verdict}/></h2>
-    <p class="evidence">{evidence(@verdict)}</p>
+    <h2 aria-live="polite"><Headline/></h2>
+    <p class="evidence">{evidence_text(@verdict)}</p>
     <div class="next" tabindex="-1">
       if session.is_settling or @verdict == :too_soon {
         <p class="muted">
           if session.is_paused { "Resume to see what happens." } else { "Watch what happens…" }
         </p>
       } else if @suggestion is some(suggestion) {
-        <p>{reason(suggestion)}</p>
-        <button class="primary" on.click={session.follow(suggestion)}>{label(suggestion)}</button>
+        <p>{reason_text(suggestion)}</p>
+        <button class="primary" on.click={session.follow(suggestion)}>
+          {button_text(suggestion)}
+        </button>
       } else {
         <p class="muted">"Further down, you can see how other settings would have done."</p>
       }
@@ -34,121 +30,12 @@ pub view Attic() {
   </section>
 }
 
-view Headline(verdict: Verdict) {
-  match verdict {
-    :quiet => "Nobody. The house is quiet."
-    :smooth => <span class="relief">"Nobody."</span> " All is well."
-    :too_soon => "It's too soon to tell."
-    :troubled(victim, trouble) => {
-      <Culprits named={trouble.named()}/>
-      "{victim.activity.title()} is "
-      match trouble {
-        :held_up(_) => "{victim.word.lower_ascii()}."
-        :losing_packets(_) => "losing packets."
-        :short_of_speed(_) => "short of speed."
-        :recovering => "recovering."
-      }
+view Headline() {
+  for i, phrase in headline(@verdict) key i {
+    match phrase {
+      :plain(text) => "{text}"
+      :relief(text) => <span class="relief">{text}</span>
+      :culprit(name, activity) => <span class="culprit of-{activity.name}">{name}</span>
     }
-  }
-}
-
-// Each person is named once, in the color of their first activity.
-view Culprits(named: [Activity]) {
-  people = Device.all.filter_map(device => named.first_where(activity => activity.device == device))
-
-  for i, activity in people key i {
-    if i > 0 {
-      if i == people.size - 1 { " and " } else { ", " }
-    }
-    <span class="culprit of-{activity.name}">{activity.device.owner}</span>
-  }
-  if not people.is_empty() { " did. " }
-}
-
-fn evidence(verdict: Verdict) -> Text {
-  match verdict {
-    :quiet => "Switch something on, and its packets will go straight through."
-    :smooth => "No call, game or film is in trouble just now."
-    :too_soon =>
-      "A call, a game or a film is just starting, or its packets have yet to get through."
-    :troubled(victim, :held_up(named)) => held_up_text(victim, named)
-    :troubled(victim, :losing_packets(filling)) =>
-      dropping_text(victim.reading.loss) + filling_text(filling)
-    :troubled(_, :short_of_speed(filling)) => shortfall_text(filling)
-    :troubled(_, :recovering) =>
-      "It's fetching 4K again, but first it has to play what it fetched while the line was slow."
-  }
-}
-
-fn held_up_text(victim: Experience, named: [Cause]) -> Text {
-  var text = "An average round trip waits {wait_text(victim.reading)}, mostly in the {victim.reading.longer_queue.noun} queue."
-  if not named.is_empty() {
-    cost = ms_text(to_ms(named.sum(cause => cause.microseconds)))
-    text.add(
-      " For {cost} of that, the line is sending {list_text(named.map(cause => cause.activity.title()))}."
-    )
-  }
-
-  if own_wait_ms(victim) is some(ms) {
-    text.add(" The {victim.activity.name} waits {ms_text(ms)} behind its own packets.")
-  }
-
-  text
-}
-
-// Only a film is ever short of speed, since a call or a game that's in trouble is delayed or
-// losing.
-fn shortfall_text(filling: Filling) -> Text {
-  var text = if filling.fillers.is_empty() {
-    "Little of anyone else's traffic is ahead of it, but it isn't getting all the data that it needs."
-  } else {
-    "It isn't getting all the data that it needs." + filling_text(filling)
-  }
-
-  if is_too_slow_for_4k(filling.capacity_tenths) {
-    text.add(
-      " At {tenths_text(filling.capacity_tenths)} Mbit/s coming down, the line is too slow for 4K."
-    )
-  }
-
-  text
-}
-
-fn dropping_text(loss: Loss) -> Text {
-  "The router has no room for {percent_text(loss.percent())} of them {loss.direction.way}, and drops them."
-}
-
-// A further sentence, if anyone is filling the line.
-fn filling_text(filling: Filling) -> Text {
-  if filling.fillers.is_empty() { return "" }
-  var speeds = List<Text>()
-  for i, filler in filling.fillers {
-    verb = if i == 0 { " is using" } else { "" }
-    speeds.push("{filler.activity.title()}{verb} {filler.megabits.to_fixed(1)}")
-  }
-
-  " {list_text(speeds)} of the {tenths_text(filling.capacity_tenths)} Mbit/s {filling.direction.way}."
-}
-
-fn reason(suggestion: Suggestion) -> Str {
-  match suggestion {
-    :start(:call) => "A call is the first to notice a queue."
-    :start(:backup) => "It only takes one upload."
-    :start(:sync) => "What if the upload is on her own laptop?"
-    :start(_) => "Is a download as bad as an upload?"
-    :take_turns => "What if nobody could hog the queue?"
-    :cap_transfers(_, :beside_her_sync) => "Fair turns can't part two things on one laptop."
-    :cap_transfers(_, :overloaded_line) =>
-      "A queue only builds when the line is asked for too much."
-    :shorten_queue(_) => "A shorter queue can't hold as long a wait."
-  }
-}
-
-fn label(suggestion: Suggestion) -> Text {
-  match suggestion {
-    :start(activity) => "Now start {activity.title()}"
-    :take_turns => "Try fair turns"
-    :cap_transfers(percent, _) => "Try a cap of {percent}%"
-    :shorten_queue(queue_step) => "Try a {(Settings { queue_step }).queue_kilobytes()} kB queue"
   }
 }

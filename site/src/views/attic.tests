@@ -1,12 +1,7 @@
 import test_tabs { BrowserTab, css, wait }
-import ../experience { experience_of }
-import ../family { Activity, Running }
-import ../filling { Filler }
 import ../helpers {
-  call_text, flip, number_in, number_of, open_evening, open_line, open_page, play_until, text_of,
+  call_text, flip, number_of, open_evening, open_line, open_page, play_until, text_of,
 }
-import ../household { Household }
-import ../settings { Direction, Plan, basic_plan }
 
 with test_tabs
 
@@ -98,64 +93,6 @@ test "two uploads that fill the line are named when the call is losing packets" 
     == "The router has no room for 5.5% of them going up, and drops them. Maya's file sync is using 1.0 and Sam's photo backup 1.1 of the 3 Mbit/s going up."
 }
 
-// Each activity that should be named for filling a direction, with its speed in Mbit/s.
-fn rivals(home: Household, victim: Activity, direction: Direction) -> List<(Activity, F64)> {
-  recent = home.history.last(2000)
-  bits = Activity.all.map(activity => recent.tally(direction, activity).bytes * 8)
-  room = home.plan.tenths(direction) * 100 * recent.ms
-  if bits.sum() < room * 9 / 10 { return [] }
-  Activity.all
-    .filter(activity => activity != victim and bits[Int(activity)] >= room / 4)
-    .map(activity => (activity, F64(bits[Int(activity)]) / F64(1000 * recent.ms)))
-}
-
-fn expect_rivals_named(home: Household, running: Running) {
-  told = verdict_on(Activity.all.map(it => experience_of(it, running.has(it), home)))
-  :troubled(victim, trouble) = told else return
-  direction: Direction = match trouble {
-    :losing_packets(_) => victim.reading.loss.direction
-    :short_of_speed(_) => :down
-    else => return
-  }
-
-  (text, named) = (evidence(told), rivals(home, victim.activity, direction))
-  expect Activity.all.filter(it => text.contains(it.title())) == named.map(rival => rival.0)
-  for (activity, speed) in named {
-    figure = number_in(text.cut_text(activity.title()).1 else "")
-    expect (figure - speed).abs() < 0.0501
-    capacity = (F64(home.plan.tenths(direction)) / 10.0).to_fixed(1).replace(".0", "")
-    expect text.contains(" of the {capacity} Mbit/s")
-  }
-
-  expect not text.contains("wait")
-}
-
-type ShortQueue = Int where 0 <= it <= 2
-
-test "in any evening, the roof gives the speed of just those who fill the line" (
-  plan: Plan,
-  queue_step: ShortQueue,
-  is_fair: Bool,
-  switched_off: [Activity; 2],
-) {
-  set_time_limit(120s)
-  var home = Household(plan), running = Running.of(Activity.all)
-  for quarter in 1..=40 {
-    if quarter % 16 == 0 { running = running.toggled(switched_off[quarter / 16 - 1]) }
-    for _ in 0..250 { home.tick(running, Settings { queue_step, is_fair }) }
-    expect_rivals_named(home, running)
-  }
-}
-
-test "with nobody filling the line, the roof tells of the trouble alone" {
-  var victim = experience_of(:film, true, Household(basic_plan))
-  victim.reading.loss = Loss { direction: :down, dropped: 4, delivered: 96 }
-  expect evidence(:troubled(victim, :losing_packets(victim.fillings[1])))
-    == "The router has no room for 4.0% of them coming down, and drops them."
-  expect evidence(:troubled(victim, :short_of_speed(victim.fillings[1])))
-    == "Little of anyone else's traffic is ahead of it, but it isn't getting all the data that it needs."
-}
-
 // The film's first burst overflows the short queue, though the line is far from full on the whole.
 test "the headline names nobody for loss on a line that isn't full" {
   tab = open_evening("basic", ["call", "film"], queue_step: 1)
@@ -204,48 +141,6 @@ test "those who cost a call part of its wait are named, beside its own larger pa
       + "For 189 ms of that, the line is sending Leo's online game and Gran's film. "
       + "The call waits 1,520 ms behind its own packets."
   expect offers(tab) == ["Try a 32 kB queue"]
-}
-
-// The roof's figure for the victim's own packets, and its word on 4K, against the tallies.
-fn expect_own_part_told(home: Household, running: Running) {
-  told = verdict_on(Activity.all.map(it => experience_of(it, running.has(it), home)))
-  :troubled(victim, trouble) = told else return
-  text = evidence(told)
-  own = victim.reading.causes.sum(it => if it.activity == victim.activity {
-    it.microseconds
-  } else {
-    0
-  })
-
-  others = victim.reading.causes.sum(it => it.microseconds) - own
-  is_mostly_own = trouble is :held_up(_) and own > others
-  expect text.contains("its own packets") == is_mostly_own
-  if is_mostly_own {
-    expect text.ends_with(" {((own + 500) / 1000).with_commas()} ms behind its own packets.")
-  }
-
-  if trouble is :short_of_speed(_) { expect victim.activity == :film }
-  expect text.contains("too slow for 4K")
-    == (trouble is :short_of_speed(_) and home.plan.down_tenths <= 150)
-}
-
-type SlowDown = Int where 20 <= it <= 200
-type SlowUp = Int where 10 <= it <= 30
-
-test "in any evening on a slow line, the roof tells what's down to the victim or the line itself" (
-  down_tenths: SlowDown,
-  up_tenths: SlowUp,
-  settings: Settings,
-  first: Running,
-  switched: Activity,
-) {
-  set_time_limit(120s)
-  var home = Household(Plan { down_tenths, up_tenths }), running = first
-  for quarter in 1..=80 {
-    if quarter == 32 { running = running.toggled(switched) }
-    for _ in 0..250 { home.tick(running, settings) }
-    expect_own_part_told(home, running)
-  }
 }
 
 test "on a narrow upload, the roof offers a cap that leaves room for the call, then a short queue" {
@@ -353,98 +248,6 @@ test "on an upload with no room beside the call, the lowest cap is offered, then
   expect text_of(tab, ".next p") == "A shorter queue can't hold as long a wait."
   expect offers(tab) == ["Try a 32 kB queue"]
   expect text_of(tab, ".room.of-backup .figures small") == "1 GB takes all night"
-}
-
-type Kind = waiting | loss | speed
-type Victim = Activity where it is :call | :game | :film
-type NarrowDown = Int where 20 <= it <= 75
-type NarrowUp = Int where 10 <= it <= 75
-type LostOf100 = Int where 0 <= it <= 5
-
-// A troubled house, on a line that's narrow enough for a call's 1.2 Mbit/s to matter.
-data Predicament {
-  victim: Victim,
-  kind: Kind,
-  others: [Activity; 3],
-  is_anyone_named: Bool,
-  longer_queue: Direction,
-  losing: Direction,
-  lost_of_100: LostOf100,
-  down_tenths: NarrowDown,
-  up_tenths: NarrowUp,
-  running: Running,
-  settings: Settings,
-}
-
-fn Predicament.plan(self) -> Plan { Plan { down_tenths: @down_tenths, up_tenths: @up_tenths } }
-
-fn Predicament.named(self) -> List<Activity> {
-  Activity.all.filter(it => @is_anyone_named and it != @victim and @others.has(it))
-}
-
-fn Predicament.direction(self) -> Direction {
-  match @kind {
-    :waiting => @longer_queue
-    :loss => @losing
-    :speed => :down
-  }
-}
-
-fn Predicament.verdict(self) -> Verdict {
-  var room = experience_of(@victim, true, Household(@plan()))
-  room.reading.longer_queue = @longer_queue
-  room.reading.loss = Loss {
-    direction: @losing,
-    dropped: @lost_of_100,
-    delivered: 100 - @lost_of_100,
-  }
-
-  filling = Filling {
-    direction: @direction(),
-    capacity_tenths: @plan().tenths(@direction()),
-    fillers: @named().map(activity => Filler { activity, megabits: 1.0 }),
-  }
-
-  :troubled(room, match @kind {
-    :waiting => :held_up(@named().map(activity => Cause { activity, microseconds: 1000 }))
-    :loss => :losing_packets(filling)
-    :speed => :short_of_speed(filling)
-  })
-}
-
-// A plain model of README.md's rules of thumb. It lists all the buttons that apply, in order.
-fn Predicament.buttons(self) -> List<Text> {
-  var buttons = List<Text>()
-  (named, kilobits, is_call) = (@named(), 100 * @plan().tenths(@direction()), @victim == :call)
-  people = Set.of(named.map(it => it.device.owner[..]) + ["Maya"]).size
-  is_hopeless = (@direction() == :up and @running.has(:sync)) or kilobits / people < 1200
-  if not @settings.is_fair and not named.is_empty() and not (is_call and is_hopeless) {
-    buttons.push("Try fair turns")
-  }
-
-  cap = [50, 45, 40, 35, 30, 25, 20, 15].first_where(
-    percent => not is_call or kilobits - kilobits * percent / 100 >= 1200
-  ) else 10
-  if named.any(it => it is :sync | :backup | :download) and cap < @settings.cap_percent {
-    buttons.push("Try a cap of {cap}%")
-  }
-
-  size = @settings.queue_kilobytes()
-  if @kind == :waiting and size > 32 { buttons.push("Try a 32 kB queue") }
-  if @kind == :waiting and size == 32 and @victim != :film and @lost_of_100 < 3 {
-    buttons.push("Try a 16 kB queue")
-  }
-
-  buttons
-}
-
-test "in any predicament, the roof offers the first rule of thumb that applies, or nothing" (
-  predicaments: List<Predicament>,
-) {
-  for it in predicaments {
-    expect suggest(it.verdict(), it.running, it.settings, it.plan()).map(label)
-      == it.buttons().first()
-  }
 }
 
 test "the roof keeps its height when it adds the victim's own wait" {
