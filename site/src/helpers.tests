@@ -23,6 +23,38 @@ pub fn open_paused() -> BrowserTab {
   tab
 }
 
+pub const all_six: List<Text> = ["call", "sync", "backup", "game", "download", "film"]
+pub const opening_four: List<Text> = ["call", "backup", "game", "film"]
+
+// An evening that's paused at 0:00, with just these activities and these remedies. The line is
+// written down/up, and is chosen from the menu if it's one of the three plans.
+pub fn open_evening(line: Str, activities: [Text], settings: Settings = Settings {}) -> BrowserTab {
+  tab = open_paused()
+  for activity in all_six {
+    is_on = tab.is_checked(css(".room.of-{activity} input"))
+    if is_on != activities.has(activity) { flip(tab, activity) }
+  }
+
+  tab.type("Resize the queue", "{settings.queue_step}")
+  tab.type("Cap big transfers", "{settings.cap_percent}")
+  if settings.is_fair { tab.click("Give each device a fair turn") }
+
+  // Only a change of line begins the evening again, and the page opens on 50/5.
+  if line == "50/5" { tab.type("Internet plan", "basic") }
+  match line {
+    "25/3" => tab.type("Internet plan", "basic")
+    "50/5" => tab.type("Internet plan", "family")
+    "100/10" => tab.type("Internet plan", "premium")
+    else => {
+      (down, up) = line.cut('/')
+      use_speeds(tab, down, up else panic("{line} isn't written down/up"))
+    }
+  }
+
+  expect text_of(tab, ".clock") == "0:00"
+  tab
+}
+
 // Runs a paused evening, a quarter second at a time, and pauses it as the clock reaches this time.
 pub fn play_until(tab: BrowserTab, time: Str) {
   tab.click("Resume")
@@ -66,36 +98,9 @@ pub fn style_number(tab: BrowserTab, selector: Str, property: Str) -> F64 {
   number_in((style.cut_text("{property}:").1 else "").replace(";", " "))
 }
 
-fn leave_on(tab: BrowserTab, activities: [Str]) {
-  for activity in ["call", "sync", "backup", "game", "download", "film"] {
-    is_on = tab.is_checked(css(".room.of-{activity} input"))
-    if is_on != activities.has(activity) { flip(tab, activity) }
-  }
-}
-
-// An evening that's paused at 0:00, on any line but the opening's, with just these activities.
-pub fn open_line(down: Str, up: Str, activities: [Str]) -> BrowserTab {
-  tab = open_paused()
-  leave_on(tab, activities)
-  use_speeds(tab, down, up)
-  tab
-}
-
 // The word and the round trip in the call's room.
 pub fn call_text(tab: BrowserTab) -> Text {
   "{moods(tab)[0]} at {text_of(tab, ".room.of-call .figures strong")}"
-}
-
-// Begins an evening on this plan, with just these activities and this queue from its first moment.
-pub fn open_evening(plan: Str, activities: [Str], queue_step: Int = 5) -> BrowserTab {
-  tab = open_page()
-  leave_on(tab, activities)
-  tab.type("Resize the queue", "{queue_step}")
-
-  // Only a change of plan begins the evening again, and the page opens on this one.
-  if plan == "family" { tab.type("Internet plan", "basic") }
-  tab.type("Internet plan", plan)
-  tab
 }
 
 pub fn finish(take search: Search, step_ms: Size = 7001) -> Findings {

@@ -1,7 +1,8 @@
 import test_tabs { BrowserTab, css, wait }
 import ../helpers {
-  call_text, flip, number_of, open_evening, open_line, open_page, play_until, text_of,
+  call_text, flip, number_of, open_evening, open_page, opening_four, play_until, text_of,
 }
+import ../settings { Settings }
 
 with test_tabs
 
@@ -77,8 +78,8 @@ test "all isn't well while a new game's first packets are still behind the backu
 
 test "a download that fills the line is named when the film is short of speed" {
   set_time_limit(120s)
-  tab = open_evening("basic", ["download", "film"], queue_step: 1)
-  wait(20s)
+  tab = open_evening("25/3", ["download", "film"], Settings { queue_step: 1 })
+  play_until(tab, "0:20")
   expect text_of(tab, ".attic h2") == "Ivy did. Gran's film is short of speed."
   expect text_of(tab, ".evidence")
     == "It isn't getting all the data that it needs. Ivy's download is using 20.1 of the 25 Mbit/s coming down."
@@ -86,8 +87,8 @@ test "a download that fills the line is named when the film is short of speed" {
 
 test "two uploads that fill the line are named when the call is losing packets" {
   set_time_limit(120s)
-  tab = open_evening("basic", ["call", "sync", "backup"], queue_step: 0)
-  wait(35s)
+  tab = open_evening("25/3", ["call", "sync", "backup"], Settings { queue_step: 0 })
+  play_until(tab, "0:35")
   expect text_of(tab, ".attic h2") == "Maya and Sam did. Maya's video call is losing packets."
   expect text_of(tab, ".evidence")
     == "The router has no room for 5.5% of them going up, and drops them. Maya's file sync is using 1.0 and Sam's photo backup 1.1 of the 3 Mbit/s going up."
@@ -95,7 +96,8 @@ test "two uploads that fill the line are named when the call is losing packets" 
 
 // The film's first burst overflows the short queue, though the line is far from full on the whole.
 test "the headline names nobody for loss on a line that isn't full" {
-  tab = open_evening("basic", ["call", "film"], queue_step: 1)
+  tab = open_evening("25/3", ["call", "film"], Settings { queue_step: 1 })
+  tab.click("Resume")
   wait(750ms)
   expect number_of(tab, ".down .load") < 22.5
   expect text_of(tab, ".attic h2") == "Maya's video call is losing packets."
@@ -105,7 +107,7 @@ fn offers(tab: BrowserTab) -> List<Text> { tab.texts(css(".next button")) }
 
 test "a call that's stuck behind its own backlog is told of as waiting, and shorter queues free it" {
   set_time_limit(240s)
-  tab = open_line("16", "1", ["call", "backup"])
+  tab = open_evening("16/1", ["call", "backup"])
   play_until(tab, "0:10")
   flip(tab, "backup")
   play_until(tab, "0:30")
@@ -122,7 +124,7 @@ test "a call that's stuck behind its own backlog is told of as waiting, and shor
 
 test "a film on a line that's too slow for 4K isn't blamed on a sliver of its wait" {
   set_time_limit(120s)
-  tab = open_line("10", "20", ["film", "backup"])
+  tab = open_evening("10/20", ["film", "backup"])
   play_until(tab, "0:30")
   expect text_of(tab, ".room.of-film h3") == "Waits 325 ms behind"
   expect text_of(tab, ".attic h2") == "Gran's film is short of speed."
@@ -133,7 +135,7 @@ test "a film on a line that's too slow for 4K isn't blamed on a sliver of its wa
 
 test "those who cost a call part of its wait are named, beside its own larger part" {
   set_time_limit(240s)
-  tab = open_line("12", "1.1", ["call", "game", "film"])
+  tab = open_evening("12/1.1", ["call", "game", "film"])
   play_until(tab, "1:00")
   expect text_of(tab, ".attic h2") == "Leo and Gran did. Maya's video call is breaking up."
   expect text_of(tab, ".evidence")
@@ -145,7 +147,7 @@ test "those who cost a call part of its wait are named, beside its own larger pa
 
 test "on a narrow upload, the roof offers a cap that leaves room for the call, then a short queue" {
   set_time_limit(240s)
-  tab = open_line("16", "1.8", ["call", "backup", "game", "film"])
+  tab = open_evening("16/1.8", opening_four)
   play_until(tab, "0:30")
   tab.click("Try a cap of 30%")
   play_until(tab, "0:45")
@@ -157,7 +159,7 @@ test "on a narrow upload, the roof offers a cap that leaves room for the call, t
 
 test "Maya's sync is no reason against fair turns when her call waits coming down" {
   set_time_limit(240s)
-  tab = open_line("10", "50", ["call", "sync", "download"])
+  tab = open_evening("10/50", ["call", "sync", "download"])
   play_until(tab, "0:30")
   expect text_of(tab, ".attic h2").starts_with("Ivy did.")
   expect text_of(tab, ".next p") == "What if nobody could hog the queue?"
@@ -168,8 +170,7 @@ test "Maya's sync is no reason against fair turns when her call waits coming dow
 
 test "when her call waits going up beside her sync, the roof tells of one laptop and offers a cap" {
   set_time_limit(120s)
-  tab = open_line("25", "3", ["call", "sync", "backup"])
-  tab.click("Give each device a fair turn")
+  tab = open_evening("25/3", ["call", "sync", "backup"], Settings { is_fair: true })
   play_until(tab, "0:30")
   expect text_of(tab, ".attic h2").starts_with("Sam did.")
   expect text_of(tab, ".next p") == "Fair turns can't part two things on one laptop."
@@ -178,7 +179,7 @@ test "when her call waits going up beside her sync, the roof tells of one laptop
 
 test "a cap is offered with no word of one laptop when her call waits coming down" {
   set_time_limit(120s)
-  tab = open_line("2", "50", ["call", "sync", "download"])
+  tab = open_evening("2/50", ["call", "sync", "download"])
   play_until(tab, "0:10")
   expect text_of(tab, ".evidence").contains("mostly in the download queue")
   expect text_of(tab, ".next p") == "A queue only builds when the line is asked for too much."
@@ -187,7 +188,7 @@ test "a cap is offered with no word of one laptop when her call waits coming dow
 
 test "three who hold up a game are named in their own colors, and fair turns are offered" {
   set_time_limit(120s)
-  tab = open_line("10", "2", ["game", "sync", "backup", "download"])
+  tab = open_evening("10/2", ["game", "sync", "backup", "download"])
   play_until(tab, "0:30")
   expect text_of(tab, ".attic h2") == "Maya, Sam and Ivy did. Leo's online game is unplayable."
   expect ["sync", "backup", "download"].map(it => text_of(tab, ".attic .culprit.of-{it}"))
@@ -200,8 +201,7 @@ test "three who hold up a game are named in their own colors, and fair turns are
 
 test "a film on a line that's too slow is offered fair turns, then a cap, and then nothing" {
   set_time_limit(240s)
-  tab = open_line("12", "2", ["film", "download"])
-  tab.type("Resize the queue", "1")
+  tab = open_evening("12/2", ["film", "download"], Settings { queue_step: 1 })
   play_until(tab, "0:20")
   expect text_of(tab, ".attic h2") == "Ivy did. Gran's film is short of speed."
   expect text_of(tab, ".evidence")
@@ -218,9 +218,7 @@ test "a film on a line that's too slow is offered fair turns, then a cap, and th
 
 test "once the backup stops, a blurry film is recovering, with nothing to try, until all is well" {
   set_time_limit(240s)
-  tab = open_line("25", "3", ["film", "backup"])
-  tab.type("Resize the queue", "6")
-  tab.type("Internet plan", "family")
+  tab = open_evening("50/5", ["film", "backup"], Settings { queue_step: 6 })
   play_until(tab, "0:30")
   expect text_of(tab, ".attic h2") == "Sam did. Gran's film is blurry."
   flip(tab, "backup")
@@ -236,7 +234,7 @@ test "once the backup stops, a blurry film is recovering, with nothing to try, u
 
 test "on an upload with no room beside the call, the lowest cap is offered, then a short queue" {
   set_time_limit(240s)
-  tab = open_line("16", "1", ["call", "backup"])
+  tab = open_evening("16/1", ["call", "backup"])
   play_until(tab, "0:20")
   expect text_of(tab, ".attic h2") == "Sam did. Maya's video call is breaking up."
   expect text_of(tab, ".evidence")
@@ -252,7 +250,7 @@ test "on an upload with no room beside the call, the lowest cap is offered, then
 
 test "the roof keeps its height when it adds the victim's own wait" {
   set_time_limit(240s)
-  tab = open_line("12", "1.1", ["call", "game", "film"])
+  tab = open_evening("12/1.1", ["call", "game", "film"])
   tab.resize(each(1280, 390), 800)
   height = tab.bounding_box(css(".evidence")).height
   play_until(tab, "0:08")

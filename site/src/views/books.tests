@@ -1,7 +1,8 @@
-import test_tabs { BrowserTab, css, wait }
+import test_tabs { BrowserTab, css }
 import ../helpers {
-  flip, number_in, open_line, open_page, open_paused, play_until, text_of, use_speeds,
+  all_six, flip, number_in, open_evening, open_page, open_paused, play_until, text_of, use_speeds,
 }
+import ../settings { Settings }
 
 with test_tabs
 
@@ -21,24 +22,21 @@ test "the packets add up while the queue is full" {
 
 test "a call alone sends 100 packets a second each way, and they all arrive once it stops" {
   set_time_limit(120s)
-  tab = open_page()
-  for activity in ["backup", "game", "film"] { flip(tab, activity) }
-  tab.type("Internet plan", "premium")
+  tab = open_evening("100/10", ["call"])
   expect figures(tab, 0) == [0.0, 0.0, 0.0, 0.0, 0.0]
-  wait(2s)
+  play_until(tab, "0:02")
   (up, down) = (figures(tab, 0), figures(tab, 1))
   expect 175.0 <= up[0] <= 205.0 and down[0] == up[0]
   expect (up[4] - 10.0).abs() <= 0.1 and down[4] == 1.0
 
   flip(tab, "call")
-  wait(1s)
+  play_until(tab, "0:03")
   expect figures(tab, 0)[..4] == [up[0], up[0], 0.0, 0.0]
 }
 
 test "the fastest line with the shortest queue keeps its counts, with and without fair turns" {
   set_time_limit(240s)
-  tab = open_line("200", "50", ["call", "sync", "backup", "game", "download", "film"])
-  tab.type("Resize the queue", "0")
+  tab = open_evening("200/50", all_six, Settings { queue_step: 0 })
   play_until(tab, "0:10")
   expect figures(tab, 0)[..4] == [43_001.0, 42_807.0, 149.0, 45.0]
   expect figures(tab, 1)[..4] == [113_489.0, 113_217.0, 124.0, 148.0]

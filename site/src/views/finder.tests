@@ -1,6 +1,6 @@
 import test_tabs { BrowserTab, becomes_true, css, wait }
 import ../helpers {
-  call_text, flip, number_in, number_of, open_evening, open_line, open_page, play_until, text_of,
+  call_text, flip, number_in, number_of, open_evening, open_page, play_until, text_of,
 }
 
 with test_tabs
@@ -112,9 +112,10 @@ test "the search and the evening don't alter each other, and a new plan ends it"
 
 test "a quiet evening calls for no remedy" {
   set_time_limit(240s)
-  tab = open_evening("family", ["call", "game"])
-  wait(20s)
-  pause_and_search(tab)
+  tab = open_evening("50/5", ["call", "game"])
+  play_until(tab, "0:20")
+  tab.click(find)
+  let_it_finish(tab)
   expect text_of(tab, ".finder h3") == "No remedy is called for."
   expect text_of(tab, ".finder .answer")
     == "Nobody would have had any trouble with the router's defaults from 0:00."
@@ -123,7 +124,7 @@ test "a quiet evening calls for no remedy" {
 
 test "what happened has her changes as she made them, and the best is shown as in use" {
   set_time_limit(480s)
-  tab = open_evening("family", ["call"])
+  tab = open_evening("50/5", ["call"])
   tab.click("Fast")
   wait(2500ms)
   flip(tab, "backup")
@@ -177,7 +178,7 @@ fn warnings(tab: BrowserTab) -> List<Text> { tab.texts(css(".finder .full-queue 
 
 test "a best setting that can't empty a full queue comes with a warning, until that's emptied" {
   set_time_limit(480s)
-  tab = open_line("100", "10", ["call", "sync"])
+  tab = open_evening("100/10", ["call", "sync"])
   play_until(tab, "0:30")
   tab.click(find)
   let_it_finish(tab)
@@ -219,7 +220,7 @@ test "as evenings go on, the warning tells of just those who are delayed though 
     ("3", "game backup", "call"),
     ("8", "backup", "game"),
   )
-  tab = open_line("10", up, activities.words().list())
+  tab = open_evening("10/{up}", activities.words().list().map(word => Text(word)))
   play_until(tab, "0:10")
   tab.click(find)
   let_it_finish(tab)

@@ -1,7 +1,8 @@
 import test_tabs { css, role, wait }
 import ../family { Running }
 import ../helpers {
-  flip, moods, number_in, number_of, open_evening, open_page, style_number, text_of,
+  all_six, flip, moods, number_in, number_of, open_evening, open_page, play_until, style_number,
+  text_of,
 }
 import ../household { Household }
 import ../reading { reading_of }
@@ -131,8 +132,8 @@ test "from the moment that it's switched on, no room makes light of a long queue
 // comparison's 10 seconds, it's 33 of 999 going up.
 test "a call that loses 5.5% of what Maya sends is choppy, in its room and in the comparison" {
   set_time_limit(120s)
-  tab = open_evening("basic", ["call", "sync", "backup"], queue_step: 0)
-  wait(35s)
+  tab = open_evening("25/3", ["call", "sync", "backup"], Settings { queue_step: 0 })
+  play_until(tab, "0:35")
   expect moods(tab)[0] == "Choppy"
   expect text_of(tab, ".room.of-call .figures small") == "round trip, 5.5% lost going up"
   expect tab.texts(css(".what-if tbody td"))[1] == "62 ms 3.3% lost"
@@ -143,8 +144,8 @@ test "a call that loses 5.5% of what Maya sends is choppy, in its room and in th
 
 test "with everything on, the call's causes and Others make up its wait" {
   set_time_limit(120s)
-  tab = open_evening("family", ["call", "sync", "backup", "game", "download", "film"])
-  wait(20s)
+  tab = open_evening("50/5", all_six)
+  play_until(tab, "0:20")
   expect text_of(tab, ".room.of-call h3") == "Waits 738 ms behind"
   expect tab.texts(css(".room.of-call li span:first-child"))
     == ["Maya's file sync", "Sam's photo backup", "Its own packets", "Others"]
@@ -157,8 +158,8 @@ test "with everything on, the call's causes and Others make up its wait" {
 
 test "a film with two causes has no Others, though they're rounded to less than its wait" {
   set_time_limit(120s)
-  tab = open_evening("basic", ["download", "film"], queue_step: 1)
-  wait(20s)
+  tab = open_evening("25/3", ["download", "film"], Settings { queue_step: 1 })
+  play_until(tab, "0:20")
   expect text_of(tab, ".room.of-film h3") == "Waits 7 ms behind"
   expect tab.texts(css(".room.of-film li span"))
     == ["Ivy's download", "5 ms", "Its own packets", "1 ms"]

@@ -1,7 +1,9 @@
 import test_tabs { BrowserTab, becomes_true, css, wait }
 import ../helpers {
-  down_box, flip, moods, open_line, open_page, open_paused, play_until, text_of, up_box, use_speeds,
+  down_box, moods, open_evening, open_page, open_paused, opening_four, play_until, text_of, up_box,
+  use_speeds,
 }
+import ../settings { Settings }
 
 with test_tabs
 
@@ -62,9 +64,7 @@ test "Enter in either box begins the evening again, and keeps what a new plan do
 
 test "on 36.8/2.4, the evening and the search go by those speeds, until others are used" {
   set_time_limit(240s)
-  tab = open_paused()
-  use_speeds(tab, "36.8", "2.4")
-  expect text_of(tab, ".clock") == "0:00"
+  tab = open_evening("36.8/2.4", opening_four)
   expect moods(tab) == ["Starting", "Off", "Starting", "Starting", "Off", "Starting"]
   play_until(tab, "0:20")
   expect packet_counts(tab) == ["7,331 6,020 869 442", "6,601 6,599 0 2"]
@@ -98,10 +98,7 @@ test "on 36.8/2.4, the evening and the search go by those speeds, until others a
 
 test "a cap is a share of her own speeds" {
   set_time_limit(120s)
-  tab = open_paused()
-  for activity in ["game", "film"] { flip(tab, activity) }
-  tab.type("Cap big transfers", "50")
-  use_speeds(tab, "36.8", "2.4")
+  tab = open_evening("36.8/2.4", ["call", "backup"], Settings { cap_percent: 50 })
   expect text_of(tab, ".cap small")
     == "The sync and the backup share 1.2 Mbit/s, and the download gets 18.4 Mbit/s."
   expect text_of(tab, ".size small")
@@ -114,8 +111,7 @@ test "a cap is a share of her own speeds" {
 
 test "her own line at a plan's speeds is that plan" {
   set_time_limit(120s)
-  tab = open_paused()
-  tab.type("Internet plan", "basic")
+  tab = open_evening("25/3", opening_four)
   play_until(tab, "0:20")
   on_the_plan = once_replayed(tab)
 
@@ -155,9 +151,7 @@ test "a refused entry is kept in its box, and leaves the line, the evening and t
 
 test "the slowest line just carries a call" {
   set_time_limit(120s)
-  tab = open_paused()
-  for activity in ["backup", "game", "film"] { flip(tab, activity) }
-  use_speeds(tab, "2", "1")
+  tab = open_evening("2/1", ["call"])
   play_until(tab, "0:10")
   expect moods(tab)[0] == "Clear" and text_of(tab, ".room.of-call .figures strong") == "39 ms"
   expect tab.texts(css(".books tbody td:nth-child(4)")) == ["0", "0"]
@@ -165,9 +159,8 @@ test "the slowest line just carries a call" {
 
 test "on the fastest line the backup still spoils the game, and Start over goes back to 50/5" {
   set_time_limit(120s)
-  tab = open_paused()
-  opening = once_replayed(tab)
-  use_speeds(tab, "200", "50")
+  opening = once_replayed(open_paused())
+  tab = open_evening("200/50", opening_four)
   play_until(tab, "0:10")
   expect packet_counts(tab)[0] == "43,412 42,371 657 384"
   expect text_of(tab, ".attic h2") == "Sam did. Leo's online game is laggy."
@@ -179,10 +172,9 @@ test "on the fastest line the backup still spoils the game, and Start over goes 
 
 test "on a fast line with the shortest queue, a lone download gets its whole cap and loses nothing" {
   set_time_limit(240s)
-  (down, cap, speed) = each(("200", "70", "140.0 Mbit/s"), ("150", "90", "135.0 Mbit/s"))
-  tab = open_line(down, "50", ["download"])
-  tab.type("Resize the queue", "0")
-  tab.type("Cap big transfers", cap)
+  (down, cap, speed) = each(("200", 70, "140.0 Mbit/s"), ("150", 90, "135.0 Mbit/s"))
+  tab = open_evening("{down}/50", ["download"], Settings { queue_step: 0, cap_percent: cap })
+
   play_until(tab, "0:30")
   expect text_of(tab, ".room.of-download .figures strong") == speed
   expect tab.texts(css(".books tbody td:nth-child(4)")) == ["0", "0"]
@@ -190,9 +182,11 @@ test "on a fast line with the shortest queue, a lone download gets its whole cap
 
 test "nor does a call lose its packets there, with the line half idle" {
   set_time_limit(240s)
-  tab = open_line("200", "50", ["call", "game", "film", "download"])
-  tab.type("Resize the queue", "0")
-  tab.type("Cap big transfers", "50")
+  tab = open_evening("200/50", ["call", "game", "film", "download"], Settings {
+    queue_step: 0,
+    cap_percent: 50,
+  })
+
   play_until(tab, "0:30")
   expect moods(tab)[0] == "Clear"
 }

@@ -1,6 +1,7 @@
 import test_tabs { BrowserTab, css, wait }
 import ../helpers {
-  flip, number_of, open_page, open_paused, play_until, style_number, text_of, use_speeds,
+  flip, number_of, open_evening, open_page, open_paused, play_until, style_number, text_of,
+  use_speeds,
 }
 
 with test_tabs
@@ -111,9 +112,7 @@ test "the wider way is drawn at full thickness, the other in proportion, and the
 
 test "on 10/20 a download spoils the call, and the way out is drawn twice as thick, in its place" {
   set_time_limit(120s)
-  tab = open_paused()
-  for activity in ["backup", "game", "film", "download"] { flip(tab, activity) }
-  use_speeds(tab, "10", "20")
+  tab = open_evening("10/20", ["call", "download"])
   play_until(tab, "0:20")
   expect text_of(tab, ".attic h2") == "Ivy did. Maya's video call is breaking up."
   expect text_of(tab, ".evidence").contains("mostly in the download queue")

@@ -1,5 +1,5 @@
 import test_tabs { BrowserTab, css, wait }
-import ../helpers { flip, number_in, number_of, open_page, text_of }
+import ../helpers { flip, number_in, number_of, open_evening, open_page, text_of }
 
 with test_tabs
 
@@ -62,9 +62,8 @@ test "the car lags behind the steering by the game's round trip" {
 
 test "the film's picture is as blurred as the quality that's playing, and not the one being fetched" {
   set_time_limit(120s)
-  tab = open_page()
-  flip(tab, "backup")
-  tab.type("Internet plan", "premium")
+  tab = open_evening("100/10", ["call", "game", "film"])
+  tab.click("Resume")
   wait(1500ms)
   expect text_of(tab, ".of-film .figures strong") == "360p"
     and tab.count(css(".film.is-lowest")) == 1

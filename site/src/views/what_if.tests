@@ -1,7 +1,6 @@
 import test_tabs { BrowserTab, css, wait }
-import ../helpers {
-  flip, moods, number_in, open_evening, open_line, open_page, play_until, text_of,
-}
+import ../helpers { all_six, flip, moods, number_in, open_evening, open_page, play_until, text_of }
+import ../settings { Settings }
 
 with test_tabs
 
@@ -105,19 +104,19 @@ test "with Maya's own sync running, fair turns save the game but not her call" {
 
 test "a film on an empty line is starting in every row, and then in 4K" {
   set_time_limit(120s)
-  tab = open_evening("basic", ["film"])
-  wait(4s)
+  tab = open_evening("25/3", ["film"])
+  play_until(tab, "0:04")
   expect moods(tab)[5] == "Starting"
   for number in 0..6 { expect row(tab, number)[3] == "Starting no stops" }
   expect tab.count(css(".what-if .mood.is-starting")) == 6
-  wait(4s)
+  play_until(tab, "0:08")
   for number in 0..6 { expect row(tab, number)[3] == "4K no stops" }
   expect tab.count(css(".what-if .mood.is-good")) == 6
 }
 
 test "a call that's losing everything shows its loss as bad, and only what's off has a dash" {
   set_time_limit(120s)
-  tab = open_line("16", "1", ["backup"])
+  tab = open_evening("16/1", ["backup"])
   play_until(tab, "0:30")
   flip(tab, "call")
   play_until(tab, "0:32")
@@ -134,8 +133,7 @@ test "a call that's losing everything shows its loss as bad, and only what's off
 
 test "a game that's stuck without loss has no dash, and turns bad once it has been on for 2 seconds" {
   set_time_limit(120s)
-  tab = open_line("16", "1", ["backup"])
-  tab.type("Resize the queue", "6")
+  tab = open_evening("16/1", ["backup"], Settings { queue_step: 6 })
   play_until(tab, "0:06")
   flip(tab, "game")
   play_until(tab, "0:07")
@@ -148,8 +146,7 @@ test "a game that's stuck without loss has no dash, and turns bad once it has be
 
 test "a film that stopped is bad and says for how long, beside one that's as blurry and didn't" {
   set_time_limit(120s)
-  tab = open_line("25", "3", ["call", "sync", "backup", "game", "download", "film"])
-  tab.type("Resize the queue", "6")
+  tab = open_evening("25/3", all_six, Settings { queue_step: 6 })
   play_until(tab, "0:30")
   expect row(tab, 0)[3] == "360p stopped 5 s" and row(tab, 1)[3] == "360p no stops"
   expect tab.texts(css(".what-if tbody tr:first-child .mood.is-bad")).has("360p")
@@ -157,7 +154,7 @@ test "a film that stopped is bad and says for how long, beside one that's as blu
 
 test "the game's column sorts by its own round trip, and not by the call's" {
   set_time_limit(120s)
-  tab = open_line("25", "3", ["call", "sync", "game"])
+  tab = open_evening("25/3", ["call", "sync", "game"])
   play_until(tab, "0:10")
   tab.click(css(".what-if th button", text: "Leo's game"))
   calls = List.filled_by(6, number => number_in(row(tab, number)[1]))
