@@ -1,4 +1,4 @@
-import test_tabs { BrowserTab, css, open_tab, wait }
+import test_tabs { BrowserTab, becomes_true, css, open_tab, wait }
 import ./evening { Evening }
 import ./experience { Experience, Mood }
 import ./family { Activity, Running }
@@ -60,6 +60,18 @@ pub fn play_until(tab: BrowserTab, time: Str) {
   tab.click("Resume")
   while text_of(tab, ".clock") != time { wait(250ms) }
   tab.click("Pause")
+}
+
+// Replays catch up even during a pause. In these tests' evenings, 120 frames are enough for that.
+pub fn wait_for_replays(tab: BrowserTab) {
+  expect becomes_true(30s, () => not tab.has_text(css(".what-if"), "Replaying"))
+}
+
+pub const find = "Find our best setting"
+
+pub fn run_search(tab: BrowserTab) {
+  tab.click(find)
+  expect becomes_true(5s, () => tab.is_visible("The search has finished."))
 }
 
 pub const down_box = "Download (Mbit/s)"

@@ -1,21 +1,10 @@
-import test_tabs { BrowserTab, becomes_true, css, wait }
+import test_tabs { BrowserTab, css, wait }
 import ../helpers {
-  call_text, flip, number_in, number_of, open_evening, open_page, play_until, text_of,
+  call_text, find, flip, number_in, number_of, open_evening, open_page, play_until, run_search,
+  text_of,
 }
 
 with test_tabs
-
-const find = "Find our best setting"
-
-fn let_it_finish(tab: BrowserTab) {
-  expect becomes_true(5s, () => tab.is_visible("The search has finished."))
-}
-
-fn pause_and_search(tab: BrowserTab) {
-  tab.click("Pause")
-  tab.click(find)
-  let_it_finish(tab)
-}
 
 // The scores of what happened, of doing nothing and of the best.
 fn three_scores(tab: BrowserTab) -> List<Text> {
@@ -40,7 +29,8 @@ fn expect_the_openings_result(tab: BrowserTab) {
 test "the opening's best setting can be used, and the ticks choose again at once" {
   set_time_limit(240s)
   tab = open_page()
-  pause_and_search(tab)
+  tab.click("Pause")
+  run_search(tab)
   expect_the_openings_result(tab)
 
   // The time on is set apart in each of the three scores, for the call, the game and the film.
@@ -65,7 +55,8 @@ test "the opening's best setting can be used, and the ticks choose again at once
 test "a search shows its progress, and stopping it leaves the last result" {
   set_time_limit(240s)
   tab = open_page()
-  pause_and_search(tab)
+  tab.click("Pause")
+  run_search(tab)
   tab.click("Resume")
   wait(1s)
   tab.click(find)
@@ -114,8 +105,7 @@ test "a quiet evening calls for no remedy" {
   set_time_limit(240s)
   tab = open_evening("50/5", ["call", "game"])
   play_until(tab, "0:20")
-  tab.click(find)
-  let_it_finish(tab)
+  run_search(tab)
   expect text_of(tab, ".finder h3") == "No remedy is called for."
   expect text_of(tab, ".finder .answer")
     == "Nobody would have had any trouble with the router's defaults from 0:00."
@@ -133,7 +123,8 @@ test "what happened has her changes as she made them, and the best is shown as i
   wait(2500ms)
   flip(tab, "backup")
   wait(22_500ms)
-  pause_and_search(tab)
+  tab.click("Pause")
+  run_search(tab)
   expect tab.texts(css(".three-scores thead th"))
     == ["Score", "What happened", "Do nothing", "The best"]
   scores = three_scores(tab)
@@ -148,7 +139,8 @@ test "on a phone, the three scores are side by side, and nothing is cut off" {
   tab = open_page()
   tab.resize(360, 800)
   expect not tab.overflows_horizontally(css("html"))
-  pause_and_search(tab)
+  tab.click("Pause")
+  run_search(tab)
   headings = tab.bounding_boxes(css(".three-scores thead th"))
   expect headings.size == 4
     and headings.all(box => box.y == headings[0].y and box.x + box.width < 360.0)
@@ -160,8 +152,7 @@ test "the fold-out has every setting, her own too, with what ruled it out" {
   tab = open_page()
   tab.click("Pause")
   tab.type("Resize the queue", "0")
-  tab.click(find)
-  let_it_finish(tab)
+  run_search(tab)
   expect_the_openings_result(tab)
   tab.click("All 31 settings tried")
   cells = tab.texts(css(".all-tried tbody td"))
@@ -180,8 +171,7 @@ test "a best setting that can't empty a full queue comes with a warning, until t
   set_time_limit(480s)
   tab = open_evening("100/10", ["call", "sync"])
   play_until(tab, "0:30")
-  tab.click(find)
-  let_it_finish(tab)
+  run_search(tab)
   expect text_of(tab, ".finder h3") == "The best setting is a cap of 90% alone."
   expect text_of(tab, ".finder .answer")
     .ends_with("Nobody would have had any trouble with it from 0:00.")
@@ -222,8 +212,7 @@ test "as evenings go on, the warning tells of just those who are delayed though 
   )
   tab = open_evening("10/{up}", activities.words().list().map(word => Text(word)))
   play_until(tab, "0:10")
-  tab.click(find)
-  let_it_finish(tab)
+  run_search(tab)
   tab.click("Resume")
   for quarter in 0..32 {
     if quarter == 2 { tab.click(css(".apply")) }

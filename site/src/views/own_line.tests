@@ -1,13 +1,12 @@
-import test_tabs { BrowserTab, becomes_true, css, wait }
+import test_tabs { BrowserTab, css, wait }
 import ../helpers {
-  down_box, moods, open_evening, open_page, open_paused, opening_four, play_until, text_of, up_box,
-  use_speeds,
+  down_box, find, moods, open_evening, open_page, open_paused, opening_four, play_until, run_search,
+  text_of, up_box, use_speeds, wait_for_replays,
 }
 import ../settings { Settings }
 
 with test_tabs
 
-const find = "Find our best setting"
 const down_refusal = "The download must be a number from 2 to 200 Mbit/s."
 const up_refusal = "The upload must be a number from 1 to 50 Mbit/s."
 
@@ -23,8 +22,8 @@ fn packet_counts(tab: BrowserTab) -> List<Text> {
 }
 
 // All that's said below the top bar, once the comparison has caught up with a paused evening.
-fn once_replayed(tab: BrowserTab) -> List<Text> {
-  while tab.has_text(css(".what-if"), "Replaying") { wait(1s) }
+fn all_that_is_said(tab: BrowserTab) -> List<Text> {
+  wait_for_replays(tab)
   tab.texts(css(".attic, .house, .bench"))
 }
 
@@ -76,8 +75,7 @@ test "on 36.8/2.4, the evening and the search go by those speeds, until others a
   rows = tab.texts(css(".what-if tbody td")).chunks(7).list()
   expect rows[1][1..6] == rows[0][1..6] and rows[3][4] == "1.2 Mbit/s"
 
-  tab.click(find)
-  expect becomes_true(5s, () => tab.is_visible("The search has finished."))
+  run_search(tab)
   expect text_of(tab, ".finder h3") == "The best setting is fair turns alone."
   expect tab.texts(css(".three-scores tbody :is(th, td)")).chunks(4).map(row => row[2..].join(", "))
     == [
@@ -113,14 +111,14 @@ test "her own line at a plan's speeds is that plan" {
   set_time_limit(120s)
   tab = open_evening("25/3", opening_four)
   play_until(tab, "0:20")
-  on_the_plan = once_replayed(tab)
+  on_the_plan = all_that_is_said(tab)
 
   tab.click("Start over")
   tab.click("Pause")
   use_speeds(tab, "25", "3")
   play_until(tab, "0:20")
   expect packet_counts(tab)[0] == "8,403 7,093 860 450"
-  expect once_replayed(tab) == on_the_plan
+  expect all_that_is_said(tab) == on_the_plan
   expect tab.value("Internet plan") == "own" and boxes(tab) == ["25", "3"]
   tab.type("Internet plan", "basic")
   expect tab.count(css(".own-line")) == 0 and text_of(tab, ".clock") == "0:20"
@@ -159,14 +157,14 @@ test "the slowest line just carries a call" {
 
 test "on the fastest line the backup still spoils the game, and Start over goes back to 50/5" {
   set_time_limit(120s)
-  opening = once_replayed(open_paused())
+  opening = all_that_is_said(open_paused())
   tab = open_evening("200/50", opening_four)
   play_until(tab, "0:10")
   expect packet_counts(tab)[0] == "43,412 42,371 657 384"
   expect text_of(tab, ".attic h2") == "Sam did. Leo's online game is laggy."
   tab.click("Start over")
   tab.click("Pause")
-  expect once_replayed(tab) == opening
+  expect all_that_is_said(tab) == opening
   expect tab.value("Internet plan") == "family" and tab.count(css(".own-line")) == 0
 }
 

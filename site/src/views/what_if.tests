@@ -1,5 +1,7 @@
 import test_tabs { BrowserTab, css, wait }
-import ../helpers { all_six, flip, moods, number_in, open_evening, open_page, play_until, text_of }
+import ../helpers {
+  all_six, flip, moods, number_in, open_evening, open_page, play_until, text_of, wait_for_replays,
+}
 import ../settings { Settings }
 
 with test_tabs
@@ -9,20 +11,13 @@ fn row(tab: BrowserTab, number: Int) -> List<Text> {
   tab.texts(css(".what-if tbody td"))[number * 7..number * 7 + 6]
 }
 
-// Pauses, and lets the replays catch up.
-fn settle(tab: BrowserTab) {
-  tab.click("Pause")
-  tab.set_frame_rate(60)
-  wait(2s)
-  tab.set_frame_rate(4)
-}
-
 test "a replay shows no figures until it has caught up, which it does even during a pause" {
   set_time_limit(120s)
   tab = open_page()
   expect row(tab, 4)[0].starts_with("Fair turns Replaying, ") and number_in(row(tab, 4)[0]) < 100.0
   expect row(tab, 4)[1..] == ["–", "–", "–", "–", "–"]
-  settle(tab)
+  tab.click("Pause")
+  wait_for_replays(tab)
   expect row(tab, 4)[0] == "Fair turns 512 kB queue, fair turns"
   expect number_in(row(tab, 4)[1]) <= 29.0 and text_of(tab, ".clock") == "0:20"
 }
@@ -32,7 +27,8 @@ test "each row has its own remedy's figures, and doing nothing is just what happ
   tab = open_page()
   flip(tab, "download")
   wait(12s)
-  settle(tab)
+  tab.click("Pause")
+  wait_for_replays(tab)
   expect row(tab, 1)[1..] == row(tab, 0)[1..] and number_in(row(tab, 0)[1]) > 600.0
 
   // A queue of 32 kB holds 51 ms going up and 5 ms coming down, and a cap of 50% is 2.5 Mbit/s.
@@ -53,7 +49,8 @@ test "using a row sets the remedies, and changes what happens but not the replay
   expect tab.is_checked("Give each device a fair turn")
   expect tab.texts(css(".use")) == ["Use", "Use", "Use", "Use", "In use"]
   wait(12s)
-  settle(tab)
+  tab.click("Pause")
+  wait_for_replays(tab)
   expect number_in(row(tab, 0)[1]) < 30.0 and number_in(row(tab, 1)[1]) > 600.0
 }
 
@@ -62,7 +59,8 @@ test "an activity that's stopped is stopped in every replay" {
   tab = open_page()
   for activity in ["call", "film", "backup"] { flip(tab, activity) }
   wait(12s)
-  settle(tab)
+  tab.click("Pause")
+  wait_for_replays(tab)
   for number in 0..6 {
     expect row(tab, number)[1..] == ["–", "24 ms 0% lost", "–", "–", "–"]
   }
@@ -94,7 +92,8 @@ test "with Maya's own sync running, fair turns save the game but not her call" {
   tab = open_page()
   flip(tab, "sync")
   wait(12s)
-  settle(tab)
+  tab.click("Pause")
+  wait_for_replays(tab)
   (call, game) = (row(tab, 4)[1], row(tab, 4)[2])
   expect number_in(call) > 400.0 and not call.ends_with(" 0% lost")
   expect number_in(game) <= 29.0 and game.ends_with(" 0% lost")
