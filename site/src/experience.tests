@@ -1,4 +1,5 @@
 import ./family { Running }
+import ./helpers { live_through }
 import ./loss { Loss }
 import ./settings { Settings, basic_plan, family_plan }
 
@@ -38,12 +39,10 @@ test "a film's poor opening isn't counted as trouble" {
 
 test "a film whose line is choked runs dry, says that it's buffering, and the stop is measured" {
   var household = Household(basic_plan)
-  for _ in 0..20_000 { household.tick(Running.of([:film]), Settings {}) }
+  live_through(edit household, 20s, [:film], Settings {})
   while experience_of(:film, true, household).word != "Buffering" {
     expect household.history.last(60_000).stalled_ms == 0 and household.ms < 120_000
-    for _ in 0..250 {
-      household.tick(Running.of(Activity.all), Settings { queue_step: 6 })
-    }
+    live_through(edit household, 250ms, Activity.all, Settings { queue_step: 6 })
   }
 
   expect household.flow(:film).player.buffered_ms() == 0
@@ -53,9 +52,7 @@ test "a film whose line is choked runs dry, says that it's buffering, and the st
 // The slowest plan, with so much of the backup in its largest queue that it takes over 2 seconds.
 fn clogged(activities: [Activity], is_fair: Bool) -> Household {
   var household = Household(basic_plan)
-  for _ in 0..40_000 {
-    household.tick(Running.of(activities), Settings { queue_step: 6, is_fair })
-  }
+  live_through(edit household, 40s, activities, Settings { queue_step: 6, is_fair })
 
   household
 }
@@ -64,9 +61,7 @@ fn clogged(activities: [Activity], is_fair: Bool) -> Household {
 fn words_beside_backup(edit household: Household, activity: Activity, ms: Int) -> List<Text> {
   var words = List<Text>()
   for _ in 0..ms / 250 {
-    for _ in 0..250 {
-      household.tick(Running.of([:backup, activity]), Settings { queue_step: 6 })
-    }
+    live_through(edit household, 250ms, [:backup, activity], Settings { queue_step: 6 })
 
     word = experience_of(activity, true, household).word
     if words.last() != some(word) { words.push(word) }
@@ -91,9 +86,7 @@ test "a game that's cut off by the end of fair turns is unplayable, and not star
 
 test "a download whose first receipts are stuck for 2 seconds is stalled" {
   var household = clogged([:backup], false)
-  for _ in 0..5000 {
-    household.tick(Running.of([:backup]), Settings { queue_step: 6 })
-  }
+  live_through(edit household, 5s, [:backup], Settings { queue_step: 6 })
 
   expect words_beside_backup(edit household, :download, 4000)
     == ["Starting", "Stalled", "Downloading"]

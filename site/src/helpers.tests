@@ -3,6 +3,7 @@ import ./evening { Evening }
 import ./experience { Experience, Mood }
 import ./family { Activity, Running }
 import ./filling { Filling }
+import ./household { Household }
 import ./loss { Loss }
 import ./reading { Cause, Reading }
 import ./search { Findings, Search }
@@ -113,6 +114,11 @@ pub fn style_number(tab: BrowserTab, selector: Str, property: Str) -> F64 {
 // The word and the round trip in the call's room.
 pub fn call_text(tab: BrowserTab) -> Text {
   "{moods(tab)[0]} at {text_of(tab, ".room.of-call .figures strong")}"
+}
+
+pub fn live_through(edit home: Household, time: Duration, activities: [Activity], settings: Settings) {
+  running = Running.of(activities)
+  for _ in 0..time.ms() { home.tick(running, settings) }
 }
 
 pub fn finish(take search: Search, step_ms: Size = 7001) -> Findings {

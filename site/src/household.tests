@@ -1,17 +1,14 @@
+import ./helpers { live_through }
 import ./history { Sample }
 import ./settings { CapPercent, QueueStep, basic_plan, family_plan }
 
 type Quarters = Int where 1 <= it <= 3
 data Spell { activities: [Bool; activity_count], settings: Settings, quarter_seconds: Quarters }
 
-fn live_through(edit home: Household, seconds: Int, activities: [Activity], settings: Settings) {
-  for _ in 0..seconds * 1000 { home.tick(Running.of(activities), settings) }
-}
-
 // The last 20 of 30 seconds.
 fn settled(activities: [Activity], settings: Settings) -> Sample {
   var home = Household(family_plan)
-  live_through(edit home, 30, activities, settings)
+  live_through(edit home, 30s, activities, settings)
   home.history.last(20_000)
 }
 
@@ -56,28 +53,28 @@ test "the transfers in each direction share its cap, and leave the queue empty" 
 
 test "an upload holds up a film's receipts, so that the film loses quality" {
   var home = Household(family_plan)
-  live_through(edit home, 30, [:film], Settings {})
+  live_through(edit home, 30s, [:film], Settings {})
   expect home.history.last(20_000).showing_ms == [0, 0, 0, 0, 20_000]
-  live_through(edit home, 40, [:film, :backup], Settings {})
+  live_through(edit home, 40s, [:film, :backup], Settings {})
   expect home.history.last(20_000).showing_ms[4] < 15_000
 }
 
 test "a transfer that's stopped and started again gets back to full speed" {
   var home = Household(family_plan)
-  for seconds in [2, 5, 1] {
-    live_through(edit home, seconds, [:backup], Settings { queue_step: 0 })
-    live_through(edit home, 1, [], Settings {})
+  for time in [2s, 5s, 1s] {
+    live_through(edit home, time, [:backup], Settings { queue_step: 0 })
+    live_through(edit home, 1s, [], Settings {})
   }
 
-  live_through(edit home, 5, [:backup], Settings {})
+  live_through(edit home, 5s, [:backup], Settings {})
   expect kilobits(home.history.last(2000), :up, :backup) >= 4990
 }
 
 test "a backup that was off for a minute is back at full speed within two seconds" {
   var home = Household(family_plan)
-  live_through(edit home, 9, [:backup], Settings {})
-  live_through(edit home, 60, [], Settings {})
-  live_through(edit home, 2, [:backup], Settings {})
+  live_through(edit home, 9s, [:backup], Settings {})
+  live_through(edit home, 60s, [], Settings {})
+  live_through(edit home, 2s, [:backup], Settings {})
   expect kilobits(home.history.last(1000), :up, :backup) >= 4990
 }
 
@@ -89,7 +86,7 @@ test "whatever the family does, every packet ends up in the history, and the que
   var home = Household(plan)
   for spell in spells {
     activities = Activity.all.filter(activity => spell.activities[Int(activity)])
-    for _ in 0..spell.quarter_seconds * 250 { home.tick(Running.of(activities), spell.settings) }
+    live_through(edit home, 250ms * spell.quarter_seconds, activities, spell.settings)
   }
 
   expect_all_tallied(edit home)
@@ -97,7 +94,7 @@ test "whatever the family does, every packet ends up in the history, and the que
 
 test "packets that wait behind a whole megabyte end up in the history too" {
   var home = Household(family_plan)
-  live_through(edit home, 20, [:call, :sync, :backup], Settings { queue_step: 6 })
+  live_through(edit home, 20s, [:call, :sync, :backup], Settings { queue_step: 6 })
   expect home.history.samples.any(
     sample => sample.tally(:up, :call).blame.total()
       > 8_000_000 * sample.tally(:up, :call).delivered
@@ -107,7 +104,7 @@ test "packets that wait behind a whole megabyte end up in the history too" {
 
 // Lets the queues empty, and then checks the history against the lanes and the line's capacity.
 fn expect_all_tallied(edit home: Household) {
-  live_through(edit home, 3, [], Settings { queue_step: 6 })
+  live_through(edit home, 3s, [], Settings { queue_step: 6 })
   total = home.history.last(60_000)
   for direction in Direction.all {
     for activity in Activity.all {
@@ -133,7 +130,7 @@ test "with everything on, no setting starves any activity for good" {
   }
 
   var home = Household(basic_plan)
-  live_through(edit home, 40, Activity.all, settings)
+  live_through(edit home, 40s, Activity.all, settings)
   sample = home.history.last(10_000)
   for activity in Activity.all {
     for direction in Direction.all { expect sample.tally(direction, activity).delivered > 0 }
@@ -150,7 +147,7 @@ type Capped = CapPercent where it < 100
 // Runs a transfer by itself for 2 seconds, by when it has been at its cap for over a second.
 fn expect_whole_cap(plan: Plan, transfer: Activity, settings: Settings) {
   var home = Household(plan)
-  live_through(edit home, 2, [transfer], settings)
+  live_through(edit home, 2s, [transfer], settings)
   for direction in Direction.all {
     expect home.link(direction).queue.lane(transfer).dropped == 0
   }

@@ -1,3 +1,4 @@
+import ./evening { Evening }
 import ./experience { experience_of }
 import ./family { Running }
 import ./helpers { number_in }
@@ -46,11 +47,11 @@ test "in any evening, the roof gives the speed of just those who fill the line" 
   switched_off: [Activity; 2],
 ) {
   set_time_limit(120s)
-  var home = Household(plan), running = Running.of(Activity.all)
+  var evening = Evening(plan, Running.of(Activity.all))
   for quarter in 1..=40 {
-    if quarter % 16 == 0 { running = running.toggled(switched_off[quarter / 16 - 1]) }
-    for _ in 0..250 { home.tick(running, Settings { queue_step, is_fair }) }
-    expect_rivals_named(home, running)
+    if quarter % 16 == 0 { evening.toggle(switched_off[quarter / 16 - 1]) }
+    evening.advance(250, Settings { queue_step, is_fair })
+    expect_rivals_named(evening.household, evening.running())
   }
 }
 
@@ -97,10 +98,10 @@ test "in any evening on a slow line, the roof tells what's down to the victim or
   switched: Activity,
 ) {
   set_time_limit(120s)
-  var home = Household(Plan { down_tenths, up_tenths }), running = first
+  var evening = Evening(Plan { down_tenths, up_tenths }, first)
   for quarter in 1..=80 {
-    if quarter == 32 { running = running.toggled(switched) }
-    for _ in 0..250 { home.tick(running, settings) }
-    expect_own_part_told(home, running)
+    if quarter == 32 { evening.toggle(switched) }
+    evening.advance(250, settings)
+    expect_own_part_told(evening.household, evening.running())
   }
 }

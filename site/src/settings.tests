@@ -1,7 +1,7 @@
 import ./evening { Evening }
 import ./experience { experience_of }
 import ./family { Activity, Running }
-import ./helpers { three_plans }
+import ./helpers { live_through, three_plans }
 import ./household { Household }
 import ./ledger { accounts }
 import ./reading { reading_of }
@@ -9,7 +9,7 @@ import ./reading { reading_of }
 // After ten seconds with everything on.
 fn figures_on(plan: Plan, settings: Settings) -> Text {
   var home = Household(plan)
-  for _ in 0..10_000 { home.tick(Running.of(Activity.all), settings) }
+  live_through(edit home, 10s, Activity.all, settings)
   figures_of(home)
 }
 
@@ -66,7 +66,7 @@ test "a speed that isn't whole bytes a millisecond is sent in full, and never ex
   // Each transfer runs alone, since a download can't fill the line while its receipts are held up.
   (direction, transfer) = each((Direction.up, Activity.backup), (Direction.down, Activity.download))
   var home = Household(plan)
-  for _ in 0..2000 { home.tick(Running.of([transfer]), Settings {}) }
+  live_through(edit home, 2s, [transfer], Settings {})
   for _ in 0..1000 {
     before = home.link(direction).queue.wire.sent.sum()
     home.tick(Running.of([transfer]), Settings {})
@@ -78,6 +78,6 @@ test "a speed that isn't whole bytes a millisecond is sent in full, and never ex
 // A call's packet has 10,000 bits, which take 9.09 ms at 1.1 Mbit/s and 4.76 ms at 2.1.
 test "a lone call's round trip goes by such speeds too" {
   var home = Household(Plan { down_tenths: 21, up_tenths: 11 })
-  for _ in 0..3000 { home.tick(Running.of([:call]), Settings {}) }
+  live_through(edit home, 3s, [:call], Settings {})
   expect reading_of(:call, home.history.last(2000), home.plan).delay_ms == 24 + 14
 }

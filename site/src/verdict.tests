@@ -1,6 +1,6 @@
 import ./experience { Mood, experience_of }
 import ./family { Running }
-import ./helpers { downward, felt, three_plans, upward }
+import ./helpers { downward, felt, live_through, three_plans, upward }
 import ./household { Household }
 import ./loss { Loss }
 import ./settings { Plan, Settings, family_plan }
@@ -82,11 +82,10 @@ test "a film that's only playing out its old, poor scenes blames nobody and asks
 // takes a round trip or more, so one that has just come had been asked for 20 ms ago.
 fn false_recoveries(plan: Plan, rival: Activity, settings: Settings) -> Int {
   var household = Household(plan), count = 0
-  running = Running.of([:film, rival])
   while household.ms < 40_000 {
     verdict = verdict_on([experience_of(:film, true, household)])
     buffered_ms = household.flow(:film).player.buffered_ms()
-    for _ in 0..20 { household.tick(running, settings) }
+    live_through(edit household, 20ms, [:film, rival], settings)
     player = household.flow(:film).player
     is_worse = player.buffered_ms() > buffered_ms and player.newest() != some(:highest)
     count += Int(is_worse and verdict is :troubled(_, :recovering))

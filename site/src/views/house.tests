@@ -1,10 +1,8 @@
 import test_tabs { css, role, wait }
-import ../family { Running }
 import ../helpers {
-  all_six, flip, moods, number_in, number_of, open_evening, open_page, play_until, style_number,
-  text_of,
+  all_six, flip, moods, number_in, number_of, open_evening, open_page, opening, play_until,
+  style_number, text_of,
 }
-import ../household { Household }
 import ../reading { reading_of }
 import ../settings { Settings, family_plan }
 
@@ -66,12 +64,7 @@ test "the bar of causes is divided as the figures under it are" {
 
 test "each room shows its own wait, and beside each name that activity's share" {
   set_time_limit(120s)
-  var home = Household(family_plan)
-  for _ in 0..12_000 { home.tick(Running.of([:call, :game, :film]), Settings {}) }
-  for _ in 0..8000 {
-    home.tick(Running.of([:call, :game, :film, :backup]), Settings {})
-  }
-
+  home = opening().household
   tab = open_page()
   for activity in [Activity.call, :backup, :game, :film] {
     room = ".room.of-{activity.name}"
