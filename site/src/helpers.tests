@@ -103,6 +103,49 @@ pub fn number_of(tab: BrowserTab, selector: Str) -> F64 { number_in(text_of(tab,
 
 pub fn moods(tab: BrowserTab) -> List<Text> { tab.texts(css(".room .mood")) }
 
+pub fn mood_of(tab: BrowserTab, activity: Str) -> Text { text_of(tab, ".room.of-{activity} .mood") }
+
+// A table as the page shows it. A row goes by how its first cell begins.
+pub data Grid { headings: List<Text>, rows: List<List<Text>> }
+
+pub fn grid_of(tab: BrowserTab, selector: Str) -> Grid {
+  headings = tab.texts(css("{selector} thead th"))
+  cells = tab.texts(css("{selector} tbody :is(th, td)"))
+  Grid { headings, rows: cells.chunks(headings.size).map(row => row) }
+}
+
+// The cells that follow the row's name.
+pub fn Grid.row(self, name: Str) -> List<Text> { @whole_row(name)[1..] }
+
+pub fn Grid.column(self, heading: Str) -> List<Text> { @rows.map(row => row[@place_of(heading)]) }
+
+pub fn Grid.cell(self, name: Str, heading: Str) -> Text { @whole_row(name)[@place_of(heading)] }
+
+fn Grid.whole_row(self, name: Str) -> List<Text> {
+  [row] = @rows.filter(it => it[0].starts_with(name)) else panic("{name} isn't just one row")
+  row
+}
+
+fn Grid.place_of(self, heading: Str) -> Int {
+  @headings.find_where(it => it == heading) else panic("{heading} isn't among {@headings}")
+}
+
+// "What if?", without its last column, which has the buttons.
+pub fn what_if(tab: BrowserTab) -> Grid {
+  Grid { headings, rows } = grid_of(tab, ".what-if")
+  kept = headings.size - 1
+  Grid { headings: headings[..kept], rows: rows.map(row => row[..kept]) }
+}
+
+// Sent, delivered, dropped and on the way, in the row "Up" or "Down".
+pub fn packet_counts(tab: BrowserTab, direction: Str) -> List<Text> {
+  books = grid_of(tab, ".books")
+  ["Sent", "= Delivered", "+ Dropped", "+ On the way"].map(it => books.cell(direction, it))
+}
+
+// Going up, and then coming down.
+pub fn drop_counts(tab: BrowserTab) -> List<Text> { grid_of(tab, ".books").column("+ Dropped") }
+
 pub fn flip(tab: BrowserTab, activity: Str) { tab.click(css(".room.of-{activity} input")) }
 
 // The number that an element's own style gives to a property.
@@ -113,10 +156,15 @@ pub fn style_number(tab: BrowserTab, selector: Str, property: Str) -> F64 {
 
 // The word and the round trip in the call's room.
 pub fn call_text(tab: BrowserTab) -> Text {
-  "{moods(tab)[0]} at {text_of(tab, ".room.of-call .figures strong")}"
+  "{mood_of(tab, "call")} at {text_of(tab, ".room.of-call .figures strong")}"
 }
 
-pub fn live_through(edit home: Household, time: Duration, activities: [Activity], settings: Settings) {
+pub fn live_through(
+  edit home: Household,
+  time: Duration,
+  activities: [Activity],
+  settings: Settings,
+) {
   running = Running.of(activities)
   for _ in 0..time.ms() { home.tick(running, settings) }
 }

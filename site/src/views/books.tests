@@ -1,21 +1,26 @@
-import test_tabs { BrowserTab, css }
+import test_tabs { BrowserTab }
 import ../helpers {
-  all_six, flip, number_in, open_evening, open_page, open_paused, play_until, text_of, use_speeds,
+  all_six, flip, grid_of, number_in, open_evening, open_page, open_paused, packet_counts,
+  play_until, text_of, use_speeds,
 }
 import ../settings { Settings }
 
 with test_tabs
 
-// Sent, delivered, dropped, on the way and the share that's used.
-fn figures(tab: BrowserTab, row: Int) -> List<F64> {
-  tab.texts(css(".books tbody td"))[row * 6 + 1..row * 6 + 6].map(text => number_in(text))
+fn used_percent(tab: BrowserTab, direction: Str) -> F64 {
+  number_in(grid_of(tab, ".books").cell(direction, "Capacity used"))
 }
 
 test "the packets add up while the queue is full" {
   tab = open_page()
-  for row in 0..2 {
-    [sent, delivered, dropped, on_the_way, _] =
-      figures(tab, row) else panic("a row has five figures")
+  books = grid_of(tab, ".books")
+  expect books.headings
+    == ["Direction", "Sent", "= Delivered", "+ Dropped", "+ On the way", "Capacity used"]
+  expect books.column("Direction") == ["Up", "Down"]
+  for direction in ["Up", "Down"] {
+    [sent, delivered, dropped, on_the_way] = packet_counts(tab, direction)
+        .map(count => number_in(count))
+      else panic("there are four counts")
     expect sent == delivered + dropped + on_the_way and dropped > 0.0 and on_the_way > 0.0
   }
 }
@@ -23,27 +28,28 @@ test "the packets add up while the queue is full" {
 test "a call alone sends 100 packets a second each way, and they all arrive once it stops" {
   set_time_limit(120s)
   tab = open_evening("100/10", ["call"])
-  expect figures(tab, 0) == [0.0, 0.0, 0.0, 0.0, 0.0]
+  expect packet_counts(tab, "Up") == ["0", "0", "0", "0"] and used_percent(tab, "Up") == 0.0
   play_until(tab, "0:02")
-  (up, down) = (figures(tab, 0), figures(tab, 1))
-  expect 175.0 <= up[0] <= 205.0 and down[0] == up[0]
-  expect (up[4] - 10.0).abs() <= 0.1 and down[4] == 1.0
+  books = grid_of(tab, ".books")
+  sent = books.cell("Up", "Sent")
+  expect 175.0 <= number_in(sent) <= 205.0 and books.cell("Down", "Sent") == sent
+  expect (used_percent(tab, "Up") - 10.0).abs() <= 0.1 and used_percent(tab, "Down") == 1.0
 
   flip(tab, "call")
   play_until(tab, "0:03")
-  expect figures(tab, 0)[..4] == [up[0], up[0], 0.0, 0.0]
+  expect packet_counts(tab, "Up") == [sent, sent, "0", "0"]
 }
 
 test "the fastest line with the shortest queue keeps its counts, with and without fair turns" {
   set_time_limit(240s)
   tab = open_evening("200/50", all_six, Settings { queue_step: 0 })
   play_until(tab, "0:10")
-  expect figures(tab, 0)[..4] == [43_001.0, 42_807.0, 149.0, 45.0]
-  expect figures(tab, 1)[..4] == [113_489.0, 113_217.0, 124.0, 148.0]
+  expect packet_counts(tab, "Up") == ["43,001", "42,807", "149", "45"]
+  expect packet_counts(tab, "Down") == ["113,489", "113,217", "124", "148"]
   tab.click("Give each device a fair turn")
   play_until(tab, "0:20")
-  expect figures(tab, 0)[..4] == [86_070.0, 85_844.0, 176.0, 50.0]
-  expect figures(tab, 1)[..4] == [209_231.0, 208_987.0, 142.0, 102.0]
+  expect packet_counts(tab, "Up") == ["86,070", "85,844", "176", "50"]
+  expect packet_counts(tab, "Down") == ["209,231", "208,987", "142", "102"]
 }
 
 test "the small print says which way is the slower on her line, and by how much" {

@@ -1,15 +1,15 @@
 import test_tabs { BrowserTab, css, wait }
 import ../helpers {
-  call_text, find, flip, number_in, number_of, open_evening, open_page, play_until, run_search,
-  text_of,
+  call_text, find, flip, grid_of, number_in, number_of, open_evening, open_page, play_until,
+  run_search, text_of,
 }
 
 with test_tabs
 
 // The scores of what happened, of doing nothing and of the best.
 fn three_scores(tab: BrowserTab) -> List<Text> {
-  cells = tab.texts(css(".three-scores tbody :is(th, td)"))
-  [1, 2, 3].map(column => List.filled_by(5, row => cells[row * 4 + column]).join(", "))
+  scores = grid_of(tab, ".three-scores")
+  ["What happened", "Do nothing", "The best"].map(heading => scores.column(heading).join(", "))
 }
 
 fn expect_the_openings_result(tab: BrowserTab) {
@@ -125,11 +125,13 @@ test "what happened has her changes as she made them, and the best is shown as i
   wait(22_500ms)
   tab.click("Pause")
   run_search(tab)
-  expect tab.texts(css(".three-scores thead th"))
-    == ["Score", "What happened", "Do nothing", "The best"]
-  scores = three_scores(tab)
-  expect scores[..2] == ["11.25 of 120 s, –, –, 10.5 MB, –", "22 of 120 s, –, –, 10.6 MB, –"]
-  expect scores[2].starts_with("0 of 120 s, ")
+  scores = grid_of(tab, ".three-scores")
+  expect scores.headings == ["Score", "What happened", "Do nothing", "The best"]
+  expect scores.column("Score")
+    == ["Call trouble", "Game trouble", "Film trouble", "Uploads", "Download"]
+  expect scores.column("What happened") == ["11.25 of 120 s", "–", "–", "10.5 MB", "–"]
+  expect scores.column("Do nothing") == ["22 of 120 s", "–", "–", "10.6 MB", "–"]
+  expect scores.cell("Call trouble", "The best") == "0 of 120 s"
   expect text_of(tab, ".finder h3") == "The best setting is fair turns alone."
   expect text_of(tab, ".apply") == "In use"
 }
@@ -155,11 +157,16 @@ test "the fold-out has every setting, her own too, with what ruled it out" {
   run_search(tab)
   expect_the_openings_result(tab)
   tab.click("All 31 settings tried")
-  cells = tab.texts(css(".all-tried tbody td"))
-  expect cells[30 * 6..30 * 6 + 3]
-    == ["16 kB queue Too much trouble for the call", "1.75 of 20 s", "1.75 of 20 s"]
-  expect cells[21 * 6..22 * 6].join("; ")
-    == "512 kB queue, fair turns The best; 0 of 20 s; 0 of 20 s; 0 of 20 s; 3.9 MB; –"
+  tried = grid_of(tab, ".all-tried")
+  (own, best) = ("16 kB queue Too much trouble for the call", "512 kB queue, fair turns The best")
+  expect ["Call trouble", "Game trouble"].all(it => tried.cell(own, it) == "1.75 of 20 s")
+  expect tried.row(best) == ["0 of 20 s", "0 of 20 s", "0 of 20 s", "3.9 MB", "–"]
+
+  // They're listed as they were tried: by queue, then by cap, then by turns, and her own last.
+  names = tried.column("Setting")
+  longest_queue = names.filter(name => name.starts_with("512 kB"))
+  expect names.ends_with(longest_queue + [own]) and longest_queue.size == 10
+  expect longest_queue.find(best) == 1
   fates = tab.texts(css(".all-tried .setting small"))
   expect fates.size == 31 and fates.count(fate => fate == "Moves too little data") == 12
   expect fates.count(fate => fate == "Too much trouble for the call") == 12
@@ -194,8 +201,8 @@ test "a best setting that can't empty a full queue comes with a warning, until t
 }
 
 // Whether the room has a round trip of this much, though the best setting's score has no trouble.
-fn belies_its_score(tab: BrowserTab, activity: Str, row: Int, limit_ms: F64) -> Bool {
-  score = tab.texts(css(".three-scores tbody td:last-child"))[row]
+fn belies_its_score(tab: BrowserTab, activity: Str, row: Str, limit_ms: F64) -> Bool {
+  score = grid_of(tab, ".three-scores").cell(row, "The best")
   trips = tab.texts(css(".room.of-{activity} .figures strong")).filter(trip => trip != "…")
   (score == "–" or number_in(score) == 0.0) and trips.any(trip => number_in(trip) >= limit_ms)
 }
@@ -219,8 +226,8 @@ test "as evenings go on, the warning tells of just those who are delayed though 
     if quarter == 16 { flip(tab, switched) }
     wait(250ms)
     is_in_use = text_of(tab, ".apply") == "In use"
-    call = is_in_use and belies_its_score(tab, "call", 0, 150.0)
-    game = is_in_use and belies_its_score(tab, "game", 1, 100.0)
+    call = is_in_use and belies_its_score(tab, "call", "Call trouble", 150.0)
+    game = is_in_use and belies_its_score(tab, "game", "Game trouble", 100.0)
     said = warnings(tab).join("")
     expect (said.contains("video call"), said.contains("online game")) == (call, game)
     expect said.contains("may never empty") == (call or game)

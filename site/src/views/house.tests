@@ -1,7 +1,7 @@
 import test_tabs { css, role, wait }
 import ../helpers {
-  all_six, flip, moods, number_in, number_of, open_evening, open_page, opening, play_until,
-  style_number, text_of,
+  all_six, flip, mood_of, moods, number_in, number_of, open_evening, open_page, opening, play_until,
+  style_number, text_of, what_if,
 }
 import ../reading { reading_of }
 import ../settings { Settings, family_plan }
@@ -46,10 +46,10 @@ test "a film that's restarted begins with an empty buffer, and fills it on a qui
   for activity in ["backup", "film"] { flip(tab, activity) }
   wait(2s)
   flip(tab, "film")
-  expect moods(tab)[5] == "Starting"
+  expect mood_of(tab, "film") == "Starting"
   expect tab.texts(css(".of-film .figures *")) == ["…", "0 of 16 s buffered"]
   wait(15s)
-  expect text_of(tab, ".of-film .figures strong") == "4K" and moods(tab)[5] == "Sharp"
+  expect text_of(tab, ".of-film .figures strong") == "4K" and mood_of(tab, "film") == "Sharp"
   expect number_of(tab, ".of-film .figures small") >= 13.0
 }
 
@@ -127,9 +127,9 @@ test "a call that loses 5.5% of what Maya sends is choppy, in its room and in th
   set_time_limit(120s)
   tab = open_evening("25/3", ["call", "sync", "backup"], Settings { queue_step: 0 })
   play_until(tab, "0:35")
-  expect moods(tab)[0] == "Choppy"
+  expect mood_of(tab, "call") == "Choppy"
   expect text_of(tab, ".room.of-call .figures small") == "round trip, 5.5% lost going up"
-  expect tab.texts(css(".what-if tbody td"))[1] == "62 ms 3.3% lost"
+  expect what_if(tab).cell("What happened", "Maya's call") == "62 ms 3.3% lost"
   expect tab.texts(css(".what-if .mood.is-strained"))[0] == "62 ms"
   expect text_of(tab, ".evidence")
     .starts_with("The router has no room for 5.5% of them going up, and drops them.")

@@ -1,7 +1,8 @@
 import test_tabs { BrowserTab, css, wait }
 import ../helpers {
-  down_box, find, moods, open_evening, open_page, open_paused, opening_four, play_until, run_search,
-  text_of, up_box, use_speeds, wait_for_replays,
+  down_box, drop_counts, find, grid_of, mood_of, moods, open_evening, open_page, open_paused,
+  opening_four, packet_counts, play_until, run_search, text_of, up_box, use_speeds,
+  wait_for_replays, what_if,
 }
 import ../settings { Settings }
 
@@ -14,11 +15,6 @@ fn boxes(tab: BrowserTab) -> List<Text> { [tab.value(down_box), tab.value(up_box
 
 fn refusals(tab: BrowserTab) -> List<Text> {
   ["down", "up"].map(way => tab.texts(css(".box-{way} .refusal")).join(""))
-}
-
-// Sent, delivered, dropped and on the way, going up and then coming down.
-fn packet_counts(tab: BrowserTab) -> List<Text> {
-  tab.texts(css(".books tbody td")).chunks(6).map(row => row[1..5].join(" "))
 }
 
 // All that's said below the top bar, once the comparison has caught up with a paused evening.
@@ -66,22 +62,22 @@ test "on 36.8/2.4, the evening and the search go by those speeds, until others a
   tab = open_evening("36.8/2.4", opening_four)
   expect moods(tab) == ["Starting", "Off", "Starting", "Starting", "Off", "Starting"]
   play_until(tab, "0:20")
-  expect packet_counts(tab) == ["7,331 6,020 869 442", "6,601 6,599 0 2"]
+  expect packet_counts(tab, "Up") == ["7,331", "6,020", "869", "442"]
+  expect packet_counts(tab, "Down") == ["6,601", "6,599", "0", "2"]
   expect text_of(tab, ".up .load") == "Using 2.4 of 2.4 Mbit/s"
   expect text_of(tab, ".room.of-call .figures strong") == "1,549 ms"
   expect text_of(tab, ".room.of-call li.of-backup") == "Sam's photo backup 793 ms"
 
-  // The comparison's rows are what happened, doing nothing, a short queue and then a cap of 50%.
-  rows = tab.texts(css(".what-if tbody td")).chunks(7).list()
-  expect rows[1][1..6] == rows[0][1..6] and rows[3][4] == "1.2 Mbit/s"
+  compared = what_if(tab)
+  expect compared.row("Do nothing") == compared.row("What happened")
+  expect compared.cell("Cap transfers", "Uploads") == "1.2 Mbit/s"
 
   run_search(tab)
   expect text_of(tab, ".finder h3") == "The best setting is fair turns alone."
-  expect tab.texts(css(".three-scores tbody :is(th, td)")).chunks(4).map(row => row[2..].join(", "))
-    == [
-      "19.75 of 20 s, 0 of 20 s", "19.75 of 20 s, 0 of 20 s", "17.5 of 20 s, 0 of 20 s",
-      "3.7 MB, 3.1 MB", "–, –",
-    ]
+  scores = grid_of(tab, ".three-scores")
+  expect scores.column("Do nothing")
+    == ["19.75 of 20 s", "19.75 of 20 s", "17.5 of 20 s", "3.7 MB", "–"]
+  expect scores.column("The best") == ["0 of 20 s", "0 of 20 s", "0 of 20 s", "3.1 MB", "–"]
 
   result = text_of(tab, ".result")
   use_speeds(tab, "36,84", " 2.35 ")
@@ -103,8 +99,9 @@ test "a cap is a share of her own speeds" {
     == "When it's full, it takes 1,706 ms to empty going up, or 111 ms coming down."
   play_until(tab, "0:20")
   expect text_of(tab, ".room.of-backup .figures strong") == "1.2 Mbit/s"
-  expect moods(tab)[0] == "Clear" and text_of(tab, ".room.of-call .figures strong") == "32 ms"
-  expect tab.texts(css(".books tbody td:nth-child(4)")) == ["0", "0"]
+  expect mood_of(tab, "call") == "Clear"
+    and text_of(tab, ".room.of-call .figures strong") == "32 ms"
+  expect drop_counts(tab) == ["0", "0"]
 }
 
 test "her own line at a plan's speeds is that plan" {
@@ -117,7 +114,7 @@ test "her own line at a plan's speeds is that plan" {
   tab.click("Pause")
   use_speeds(tab, "25", "3")
   play_until(tab, "0:20")
-  expect packet_counts(tab)[0] == "8,403 7,093 860 450"
+  expect packet_counts(tab, "Up") == ["8,403", "7,093", "860", "450"]
   expect all_that_is_said(tab) == on_the_plan
   expect tab.value("Internet plan") == "own" and boxes(tab) == ["25", "3"]
   tab.type("Internet plan", "basic")
@@ -151,8 +148,9 @@ test "the slowest line just carries a call" {
   set_time_limit(120s)
   tab = open_evening("2/1", ["call"])
   play_until(tab, "0:10")
-  expect moods(tab)[0] == "Clear" and text_of(tab, ".room.of-call .figures strong") == "39 ms"
-  expect tab.texts(css(".books tbody td:nth-child(4)")) == ["0", "0"]
+  expect mood_of(tab, "call") == "Clear"
+    and text_of(tab, ".room.of-call .figures strong") == "39 ms"
+  expect drop_counts(tab) == ["0", "0"]
 }
 
 test "on the fastest line the backup still spoils the game, and Start over goes back to 50/5" {
@@ -160,7 +158,7 @@ test "on the fastest line the backup still spoils the game, and Start over goes 
   opening = all_that_is_said(open_paused())
   tab = open_evening("200/50", opening_four)
   play_until(tab, "0:10")
-  expect packet_counts(tab)[0] == "43,412 42,371 657 384"
+  expect packet_counts(tab, "Up") == ["43,412", "42,371", "657", "384"]
   expect text_of(tab, ".attic h2") == "Sam did. Leo's online game is laggy."
   tab.click("Start over")
   tab.click("Pause")
@@ -175,7 +173,7 @@ test "on a fast line with the shortest queue, a lone download gets its whole cap
 
   play_until(tab, "0:30")
   expect text_of(tab, ".room.of-download .figures strong") == speed
-  expect tab.texts(css(".books tbody td:nth-child(4)")) == ["0", "0"]
+  expect drop_counts(tab) == ["0", "0"]
 }
 
 test "nor does a call lose its packets there, with the line half idle" {
@@ -186,7 +184,7 @@ test "nor does a call lose its packets there, with the line half idle" {
   })
 
   play_until(tab, "0:30")
-  expect moods(tab)[0] == "Clear"
+  expect mood_of(tab, "call") == "Clear"
 }
 
 test "on a phone, the boxes, their labels, the button and two refusals all fit" {

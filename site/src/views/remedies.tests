@@ -1,5 +1,5 @@
 import test_tabs { css, wait }
-import ../helpers { moods, number_of, open_page, text_of }
+import ../helpers { mood_of, number_of, open_page, text_of }
 
 with test_tabs
 
@@ -11,7 +11,7 @@ test "a shorter queue clears the call up" {
   expect text_of(tab, ".size small")
     == "When it's full, it takes 51 ms to empty going up, or 5 ms coming down."
   wait(6s)
-  expect moods(tab)[0] == "Clear"
+  expect mood_of(tab, "call") == "Clear"
     and number_of(tab, ".room.of-call .figures strong") <= 26.0 + 51.0 + 5.0
 }
 
@@ -23,7 +23,7 @@ test "a cap holds the backup to the speed that it says, until it's lifted" {
     == "The sync and the backup share 2.5 Mbit/s, and the download gets 25.0 Mbit/s."
   wait(7s)
   expect text_of(tab, ".room.of-backup .figures strong") == "2.5 Mbit/s"
-    and moods(tab)[0] == "Clear"
+    and mood_of(tab, "call") == "Clear"
 
   tab.type("Cap big transfers", "100")
   expect text_of(tab, ".cap output") == "No cap"
@@ -36,18 +36,19 @@ test "a cap that leaves no room for the call doesn't help" {
   tab = open_page()
   tab.type("Cap big transfers", "90")
   wait(7s)
-  expect moods(tab)[0] == "Breaking up"
+  expect mood_of(tab, "call") == "Breaking up"
 }
 
 test "fair turns rescue the call and the game, and taking them away undoes that" {
   set_time_limit(120s)
   tab = open_page()
+  rooms = ["call", "sync", "backup", "game"]
   tab.click("Give each device a fair turn")
   wait(4s)
-  expect moods(tab)[..4] == ["Clear", "Off", "Uploading", "Responsive"]
+  expect rooms.map(room => mood_of(tab, room)) == ["Clear", "Off", "Uploading", "Responsive"]
   tab.click("Give each device a fair turn")
   wait(4s)
-  expect moods(tab)[..4] == ["Breaking up", "Off", "Uploading", "Unplayable"]
+  expect rooms.map(room => mood_of(tab, room)) == ["Breaking up", "Off", "Uploading", "Unplayable"]
 }
 
 test "one remedy leaves the others as they were" {

@@ -1,5 +1,5 @@
 import test_tabs { wait }
-import ../helpers { flip, moods, open_page, text_of }
+import ../helpers { flip, mood_of, moods, open_page, text_of }
 
 with test_tabs
 
@@ -27,10 +27,10 @@ test "a switch that's flipped during a pause takes effect on resuming" {
   tab = open_page()
   tab.click("Pause")
   flip(tab, "download")
-  expect moods(tab)[4] == "Starting"
+  expect mood_of(tab, "download") == "Starting"
   tab.click("Resume")
   wait(4s)
-  expect moods(tab)[4] == "Downloading"
+  expect mood_of(tab, "download") == "Downloading"
 }
 
 test "another plan begins the evening again, with the same activities and remedies" {

@@ -1,25 +1,37 @@
 import test_tabs { BrowserTab, css, wait }
 import ../helpers {
-  all_six, flip, moods, number_in, open_evening, open_page, play_until, text_of, wait_for_replays,
+  all_six, flip, mood_of, number_in, open_evening, open_page, play_until, text_of, wait_for_replays,
+  what_if,
 }
 import ../settings { Settings }
 
 with test_tabs
 
-// The cells of a row, from its name to its download speed.
-fn row(tab: BrowserTab, number: Int) -> List<Text> {
-  tab.texts(css(".what-if tbody td"))[number * 7..number * 7 + 6]
+const call = "Maya's call"
+const game = "Leo's game"
+const film = "Gran's film"
+
+fn cell(tab: BrowserTab, row: Str, heading: Str) -> Text { what_if(tab).cell(row, heading) }
+
+fn in_every_row(text: Text) -> List<Text> { List.filled(6, text) }
+
+test "what happened comes first, then each remedy, with a column for each thing that they affect" {
+  tab = open_page()
+  expect what_if(tab).headings == ["Settings", call, game, film, "Uploads", "Download"]
+  expect tab.texts(css(".what-if .name strong"))
+    == ["What happened", "Do nothing", "Short queue", "Cap transfers", "Fair turns", "All three"]
 }
 
 test "a replay shows no figures until it has caught up, which it does even during a pause" {
   set_time_limit(120s)
   tab = open_page()
-  expect row(tab, 4)[0].starts_with("Fair turns Replaying, ") and number_in(row(tab, 4)[0]) < 100.0
-  expect row(tab, 4)[1..] == ["–", "–", "–", "–", "–"]
+  expect cell(tab, "Fair turns", "Settings").starts_with("Fair turns Replaying, ")
+    and number_in(cell(tab, "Fair turns", "Settings")) < 100.0
+  expect what_if(tab).row("Fair turns") == ["–", "–", "–", "–", "–"]
   tab.click("Pause")
   wait_for_replays(tab)
-  expect row(tab, 4)[0] == "Fair turns 512 kB queue, fair turns"
-  expect number_in(row(tab, 4)[1]) <= 29.0 and text_of(tab, ".clock") == "0:20"
+  expect cell(tab, "Fair turns", "Settings") == "Fair turns 512 kB queue, fair turns"
+  expect number_in(cell(tab, "Fair turns", call)) <= 29.0 and text_of(tab, ".clock") == "0:20"
 }
 
 test "each row has its own remedy's figures, and doing nothing is just what happened" {
@@ -29,16 +41,19 @@ test "each row has its own remedy's figures, and doing nothing is just what happ
   wait(12s)
   tab.click("Pause")
   wait_for_replays(tab)
-  expect row(tab, 1)[1..] == row(tab, 0)[1..] and number_in(row(tab, 0)[1]) > 600.0
+  expect what_if(tab).row("Do nothing") == what_if(tab).row("What happened")
+    and number_in(cell(tab, "What happened", call)) > 600.0
 
   // A queue of 32 kB holds 51 ms going up and 5 ms coming down, and a cap of 50% is 2.5 Mbit/s.
-  expect 40.0 < number_in(row(tab, 2)[1]) <= 26.0 + 56.0
-  expect row(tab, 3)[4] == "2.5 Mbit/s" and row(tab, 5)[4] == "2.5 Mbit/s"
-  expect 20.0 < number_in(row(tab, 3)[5]) <= 25.0
+  expect 40.0 < number_in(cell(tab, "Short queue", call)) <= 26.0 + 56.0
+  expect cell(tab, "Cap transfers", "Uploads") == "2.5 Mbit/s"
+    and cell(tab, "All three", "Uploads") == "2.5 Mbit/s"
+  expect 20.0 < number_in(cell(tab, "Cap transfers", "Download")) <= 25.0
 
   // With fair turns the call waits for little more than one packet of the backup's, which takes 2.4
   // ms.
-  expect 26.0 < number_in(row(tab, 4)[1]) <= 29.0 and row(tab, 4)[3] == "4K no stops"
+  expect 26.0 < number_in(cell(tab, "Fair turns", call)) <= 29.0
+    and cell(tab, "Fair turns", film) == "4K no stops"
 }
 
 test "using a row sets the remedies, and changes what happens but not the replays" {
@@ -51,7 +66,8 @@ test "using a row sets the remedies, and changes what happens but not the replay
   wait(12s)
   tab.click("Pause")
   wait_for_replays(tab)
-  expect number_in(row(tab, 0)[1]) < 30.0 and number_in(row(tab, 1)[1]) > 600.0
+  expect number_in(cell(tab, "What happened", call)) < 30.0
+    and number_in(cell(tab, "Do nothing", call)) > 600.0
 }
 
 test "an activity that's stopped is stopped in every replay" {
@@ -61,8 +77,9 @@ test "an activity that's stopped is stopped in every replay" {
   wait(12s)
   tab.click("Pause")
   wait_for_replays(tab)
-  for number in 0..6 {
-    expect row(tab, number)[1..] == ["–", "24 ms 0% lost", "–", "–", "–"]
+  expect what_if(tab).column(game) == in_every_row("24 ms 0% lost")
+  for heading in [call, film, "Uploads", "Download"] {
+    expect what_if(tab).column(heading) == in_every_row("–")
   }
 }
 
@@ -84,7 +101,8 @@ test "three settings of your own can be added, once each, and they outlast a cha
   tab.click("Add my settings")
   tab.type("Internet plan", "premium")
   wait(12s)
-  expect [6, 7, 8].map(number => row(tab, number)[4]) == ["2.0 Mbit/s", "4.0 Mbit/s", "4.5 Mbit/s"]
+  expect tab.count(css(".what-if tbody tr")) == 9
+  expect what_if(tab).column("Uploads").ends_with(["2.0 Mbit/s", "4.0 Mbit/s", "4.5 Mbit/s"])
 }
 
 test "with Maya's own sync running, fair turns save the game but not her call" {
@@ -94,22 +112,22 @@ test "with Maya's own sync running, fair turns save the game but not her call" {
   wait(12s)
   tab.click("Pause")
   wait_for_replays(tab)
-  (call, game) = (row(tab, 4)[1], row(tab, 4)[2])
-  expect number_in(call) > 400.0 and not call.ends_with(" 0% lost")
-  expect number_in(game) <= 29.0 and game.ends_with(" 0% lost")
-  expect tab.texts(css(".what-if .mood.is-bad")).any(text => call.starts_with(text))
-  expect not tab.texts(css(".what-if .mood.is-bad")).any(text => game.starts_with(text))
+  (hers, his) = (cell(tab, "Fair turns", call), cell(tab, "Fair turns", game))
+  expect number_in(hers) > 400.0 and not hers.ends_with(" 0% lost")
+  expect number_in(his) <= 29.0 and his.ends_with(" 0% lost")
+  expect tab.texts(css(".what-if .mood.is-bad")).any(text => hers.starts_with(text))
+  expect not tab.texts(css(".what-if .mood.is-bad")).any(text => his.starts_with(text))
 }
 
 test "a film on an empty line is starting in every row, and then in 4K" {
   set_time_limit(120s)
   tab = open_evening("25/3", ["film"])
   play_until(tab, "0:04")
-  expect moods(tab)[5] == "Starting"
-  for number in 0..6 { expect row(tab, number)[3] == "Starting no stops" }
+  expect mood_of(tab, "film") == "Starting"
+  expect what_if(tab).column(film) == in_every_row("Starting no stops")
   expect tab.count(css(".what-if .mood.is-starting")) == 6
   play_until(tab, "0:08")
-  for number in 0..6 { expect row(tab, number)[3] == "4K no stops" }
+  expect what_if(tab).column(film) == in_every_row("4K no stops")
   expect tab.count(css(".what-if .mood.is-good")) == 6
 }
 
@@ -119,15 +137,16 @@ test "a call that's losing everything shows its loss as bad, and only what's off
   play_until(tab, "0:30")
   flip(tab, "call")
   play_until(tab, "0:32")
-  expect [0, 1, 2].map(number => row(tab, number)[1])
+  expect ["What happened", "Do nothing", "Short queue"].map(row => cell(tab, row, call))
     == ["… 100.0% lost", "… 100.0% lost", "281 ms 41.8% lost"]
   expect tab.texts(css(".what-if .mood.is-bad"))[..3] == ["…", "…", "281 ms"]
-  for number in 0..6 { expect row(tab, number)[2] == "–" }
+  expect what_if(tab).column(game) == in_every_row("–")
 
   // Nor does it look best once the quickest calls are put first.
   tab.click(css(".what-if th button", text: "Maya's call"))
-  expect [0, 4, 5].map(number => row(tab, number)[1])
-    == ["281 ms 41.8% lost", "… 100.0% lost", "… 100.0% lost"]
+  calls = what_if(tab).column(call)
+  expect calls.first() == some("281 ms 41.8% lost") and calls.size == 6
+  expect calls.ends_with(["… 100.0% lost", "… 100.0% lost"])
 }
 
 test "a game that's stuck without loss has no dash, and turns bad once it has been on for 2 seconds" {
@@ -136,10 +155,10 @@ test "a game that's stuck without loss has no dash, and turns bad once it has be
   play_until(tab, "0:06")
   flip(tab, "game")
   play_until(tab, "0:07")
-  expect row(tab, 0)[2] == "… 0% lost"
+  expect cell(tab, "What happened", game) == "… 0% lost"
   expect tab.texts(css(".what-if tbody tr:first-child .mood.is-starting")) == ["…"]
   play_until(tab, "0:08")
-  expect row(tab, 0)[2] == "… 0% lost"
+  expect cell(tab, "What happened", game) == "… 0% lost"
   expect tab.texts(css(".what-if tbody tr:first-child .mood.is-bad")) == ["…"]
 }
 
@@ -147,7 +166,8 @@ test "a film that stopped is bad and says for how long, beside one that's as blu
   set_time_limit(120s)
   tab = open_evening("25/3", all_six, Settings { queue_step: 6 })
   play_until(tab, "0:30")
-  expect row(tab, 0)[3] == "360p stopped 5 s" and row(tab, 1)[3] == "360p no stops"
+  expect cell(tab, "What happened", film) == "360p stopped 5 s"
+    and cell(tab, "Do nothing", film) == "360p no stops"
   expect tab.texts(css(".what-if tbody tr:first-child .mood.is-bad")).has("360p")
 }
 
@@ -156,7 +176,7 @@ test "the game's column sorts by its own round trip, and not by the call's" {
   tab = open_evening("25/3", ["call", "sync", "game"])
   play_until(tab, "0:10")
   tab.click(css(".what-if th button", text: "Leo's game"))
-  calls = List.filled_by(6, number => number_in(row(tab, number)[1]))
-  games = List.filled_by(6, number => number_in(row(tab, number)[2]))
+  calls = what_if(tab).column(call).map(it => number_in(it))
+  games = what_if(tab).column(game).map(it => number_in(it))
   expect every i in 1..6 { games[i - 1] <= games[i] } and any i in 1..6 { calls[i - 1] > calls[i] }
 }
