@@ -166,27 +166,6 @@ test "on the fastest line the backup still spoils the game, and Start over goes 
   expect tab.value("Internet plan") == "family" and tab.count(css(".own-line")) == 0
 }
 
-test "on a fast line with the shortest queue, a lone download gets its whole cap and loses nothing" {
-  set_time_limit(240s)
-  (down, cap, speed) = each(("200", 70, "140.0 Mbit/s"), ("150", 90, "135.0 Mbit/s"))
-  tab = open_evening("{down}/50", ["download"], Settings { queue_step: 0, cap_percent: cap })
-
-  play_until(tab, "0:30")
-  expect text_of(tab, ".room.of-download .figures strong") == speed
-  expect drop_counts(tab) == ["0", "0"]
-}
-
-test "nor does a call lose its packets there, with the line half idle" {
-  set_time_limit(240s)
-  tab = open_evening("200/50", ["call", "game", "film", "download"], Settings {
-    queue_step: 0,
-    cap_percent: 50,
-  })
-
-  play_until(tab, "0:30")
-  expect mood_of(tab, "call") == "Clear"
-}
-
 test "on a phone, the boxes, their labels, the button and two refusals all fit" {
   set_time_limit(120s)
   tab = open_paused()

@@ -1,5 +1,5 @@
 import test_tabs { css, wait }
-import ../helpers { mood_of, number_of, open_page, text_of }
+import ../helpers { drop_counts, mood_of, number_of, open_evening, open_page, play_until, text_of }
 
 with test_tabs
 
@@ -58,4 +58,25 @@ test "one remedy leaves the others as they were" {
   tab.type("Cap big transfers", "10")
   expect tab.texts(css(".remedies output")) == ["1,024 kB", "10%"]
   expect tab.is_checked("Give each device a fair turn")
+}
+
+test "on a fast line with the shortest queue, a lone download gets its whole cap and loses nothing" {
+  set_time_limit(240s)
+  (down, cap, speed) = each(("200", 70, "140.0 Mbit/s"), ("150", 90, "135.0 Mbit/s"))
+  tab = open_evening("{down}/50", ["download"], Settings { queue_step: 0, cap_percent: cap })
+
+  play_until(tab, "0:30")
+  expect text_of(tab, ".room.of-download .figures strong") == speed
+  expect drop_counts(tab) == ["0", "0"]
+}
+
+test "nor does a call lose its packets there, with the line half idle" {
+  set_time_limit(240s)
+  tab = open_evening("200/50", ["call", "game", "film", "download"], Settings {
+    queue_step: 0,
+    cap_percent: 50,
+  })
+
+  play_until(tab, "0:30")
+  expect mood_of(tab, "call") == "Clear"
 }
