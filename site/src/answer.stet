@@ -1,11 +1,11 @@
 // The search's answer, in plain sentences.
 import ./choice { Fate }
 import ./experience { Experience, is_delayed }
-import ./family { Activity }
-import ./score { Score, judged }
+import ./family { Activity, judged }
+import ./score { Score }
 import ./search { Trial }
 import ./settings { Settings, uncapped }
-import ./words { clock_text, list_text }
+import ./words { clock_text, list_text, queue_size_text }
 
 // Says which setting is best, what it would have spared and cost against doing nothing, and what
 // would have been left. A score is for a setting that's used from 0:00, so it can't speak for now.
@@ -34,7 +34,7 @@ pub fn answer(best: Trial, nothing: Score, protected: [Activity]) -> List<Text> 
 fn remedies_text(settings: Settings) -> Text {
   var remedies = List<Text>()
   if settings.queue_step != (Settings {}).queue_step {
-    remedies.push("a {settings.queue_kilobytes().with_commas()} kB queue")
+    remedies.push("a {queue_size_text(settings.queue_step)} queue")
   }
 
   if settings.cap_percent != uncapped { remedies.push("a cap of {settings.cap_percent}%") }

@@ -1,6 +1,6 @@
 // Narrows the settings that were tried down to the best one, and says what ruled out each other.
-import ./family { Activity }
-import ./score { Score, judged }
+import ./family { Activity, judged }
+import ./score { Score }
 import ./search { Trial }
 import ./settings { Plan, Settings }
 

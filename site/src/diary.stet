@@ -1,9 +1,9 @@
 // When each activity was started and stopped. Every household reads its activities from here.
 import ./family { Running }
 
-data Entry { from_ms: Int, running: Running }
+data Change { from_ms: Int, running: Running }
 
-pub type Diary { first: Running, changes: List<Entry> = [] }
+pub type Diary { first: Running, changes: List<Change> = [] }
 
 pub fn Diary.new(first: Running) -> Diary {
   claim every ms: Int { result.at(ms) == first }
@@ -12,7 +12,7 @@ pub fn Diary.new(first: Running) -> Diary {
 }
 
 pub fn Diary.at(self, ms: Int) -> Running {
-  @changes.last_where(entry => entry.from_ms <= ms)?.running else @first
+  @changes.last_where(change => change.from_ms <= ms)?.running else @first
 }
 
 pub fn Diary.write(edit self, from_ms: Int, running: Running) {
@@ -21,5 +21,5 @@ pub fn Diary.write(edit self, from_ms: Int, running: Running) {
     @at(ms) == if ms < from_ms { old @at(ms) } else { running }
   }
 
-  @changes.push(Entry { from_ms, running })
+  @changes.push(Change { from_ms, running })
 }

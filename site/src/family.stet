@@ -21,6 +21,10 @@ pub table Activity | device: Device | noun: Str {
 pub const device_count = Device.all.size
 pub const activity_count = Activity.all.size
 
+// The activities that can be in trouble, in the order in which the roof tells of them and the
+// search protects them. Transfers aren't here, since nobody sits waiting on their packets.
+pub const judged: [Activity; 3] = [:call, :game, :film]
+
 pub fn Activity.title(self) -> Text { "{@device.owner}'s {@noun}" }
 
 expect Activity.backup.title() == "Sam's photo backup"

@@ -4,10 +4,9 @@ import ./family { Activity, Device }
 import ./filling { Filling }
 import ./loss { Loss }
 import ./reading { Cause, to_ms }
-import ./settings { Settings }
 import ./suggestion { Suggestion }
 import ./verdict { Trouble, Verdict, is_too_slow_for_4k, own_wait_ms }
-import ./words { list_text, ms_text, percent_text, tenths_text, wait_text }
+import ./words { list_text, ms_text, percent_text, queue_size_text, tenths_text, wait_text }
 
 // The headline comes in phrases, since the page gives some of them a color.
 pub type Phrase = plain(Text) | relief(Text) | culprit(Text, Activity)
@@ -134,6 +133,6 @@ pub fn button_text(suggestion: Suggestion) -> Text {
     :start(activity) => "Now start {activity.title()}"
     :take_turns => "Try fair turns"
     :cap_transfers(percent, _) => "Try a cap of {percent}%"
-    :shorten_queue(queue_step) => "Try a {(Settings { queue_step }).queue_kilobytes()} kB queue"
+    :shorten_queue(step) => "Try a {queue_size_text(step)} queue"
   }
 }

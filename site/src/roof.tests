@@ -3,7 +3,7 @@ import ./experience { experience_of }
 import ./family { Running }
 import ./helpers { number_in }
 import ./household { Household }
-import ./settings { Direction, Plan, basic_plan }
+import ./settings { Direction, Plan, Settings, basic_plan }
 import ./verdict { verdict_on }
 
 // Each activity that should be named for filling a direction, with its speed in Mbit/s.

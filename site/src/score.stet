@@ -1,12 +1,9 @@
 // How a whole evening went: how long each person was in trouble, and what the transfers moved.
 import ./experience { experience_of }
-import ./family { Activity, Running, activity_count }
+import ./family { Activity, Running, activity_count, judged }
 import ./history { sample_ms }
 import ./household { Household }
 import ./settings { Direction, Settings }
-
-// The activities that can be in trouble, in the order in which they're protected.
-pub const judged: [Activity; 3] = [:call, :game, :film]
 
 // Times are in whole quarter seconds.
 pub data Score {

@@ -1,8 +1,7 @@
 // The state of the search for the best setting. It runs in a worker, so the page keeps its pace.
 import worker
 import ./evening { Evening }
-import ./family { Activity }
-import ./score { judged }
+import ./family { Activity, judged }
 import ./search { Findings, Progress, Search }
 import ./settings { Settings }
 

@@ -68,7 +68,9 @@ pub data Settings {
   is_fair: Bool = false,
 }
 
-pub fn Settings.queue_kilobytes(self) -> Size { 16 << @queue_step }
+pub fn kilobytes_at(step: QueueStep) -> Size { 16 << step }
+
+pub fn Settings.queue_kilobytes(self) -> Size { kilobytes_at(@queue_step) }
 
 pub fn Settings.policy(self) -> Policy {
   claim result.room == 16_000 * 2.pow(@queue_step) and result.is_fair == @is_fair

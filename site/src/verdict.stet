@@ -1,13 +1,10 @@
 // Answers the page's question: who is in trouble, what kind, and whose doing it is.
 import ./experience { Experience, is_delayed, noticeable_loss_percent }
-import ./family { Activity }
+import ./family { Activity, judged }
 import ./filling { Filling }
 import ./reading { Cause, Reading, to_ms }
 import ./settings { Direction }
 import ./traffic/film { Quality }
-
-// Whose trouble is told first. Transfers aren't here, since nobody sits waiting on their packets.
-const sensitive: List<Activity> = [:call, :game, :film]
 
 // A film that waits less than this for others, or less than a quarter of its wait, is slow for some
 // other reason.
@@ -50,9 +47,9 @@ pub fn verdict_on(experiences: [Experience]) -> Verdict {
     (trouble is :held_up(_)) == is_kept_waiting(victim)
   }
 
-  for rank, activity in sensitive {
+  for rank, activity in judged {
     invariant every it in experiences {
-      not sensitive[..rank].has(it.activity) or has_nothing_to_tell(it)
+      not judged[..rank].has(it.activity) or has_nothing_to_tell(it)
     }
 
     for experience in experiences {
@@ -62,7 +59,7 @@ pub fn verdict_on(experiences: [Experience]) -> Verdict {
   }
 
   if experiences.all(it => it.mood == :off) { return :quiet }
-  is_in_doubt = experiences.any(it => sensitive.has(it.activity) and it.mood is not :off | :good)
+  is_in_doubt = experiences.any(it => judged.has(it.activity) and it.mood is not :off | :good)
   if is_in_doubt { :too_soon } else { :smooth }
 }
 

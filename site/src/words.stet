@@ -1,7 +1,7 @@
 // How figures are written on the page.
 import ./loss { Loss }
 import ./reading { Reading }
-import ./settings { Settings, uncapped }
+import ./settings { QueueStep, Settings, kilobytes_at, uncapped }
 
 pub fn ms_text(ms: Int) -> Text { "{ms.with_commas()} ms" }
 
@@ -43,8 +43,10 @@ pub fn loss_text(loss: Loss) -> Text {
   "{percent_text(loss.percent())} lost {loss.direction.way}"
 }
 
+pub fn queue_size_text(step: QueueStep) -> Text { "{kilobytes_at(step).with_commas()} kB" }
+
 pub fn settings_text(settings: Settings) -> Text {
-  var text = "{settings.queue_kilobytes().with_commas()} kB queue"
+  var text = "{queue_size_text(settings.queue_step)} queue"
   if settings.cap_percent != uncapped { text.add(", {settings.cap_percent}% cap") }
   if settings.is_fair { text.add(", fair turns") }
   text
@@ -60,6 +62,7 @@ pub fn gigabyte_text(megabits: F64) -> Text {
 
 expect ms_text(1204) == "1,204 ms" and clock_text(605_999) == "10:05"
 expect [10, 24, 200, 368, 2000].map(tenths_text) == ["1", "2.4", "20", "36.8", "200"]
+expect queue_size_text(0) == "16 kB" and queue_size_text(6) == "1,024 kB"
 expect [0.0, 0.01, 3.26].map(percent_text) == ["0%", "<0.1%", "3.3%"]
 expect loss_text(Loss { delivered: 200 }) == "0% lost"
 expect loss_text(Loss { direction: :down, dropped: 14, delivered: 186 }) == "7.0% lost coming down"

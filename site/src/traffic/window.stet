@@ -12,18 +12,19 @@ const backoff = 0.7
 const steepness = 0.4
 const steady_growth = 0.53
 
-data Loss { ms: Int, peak: F64, seconds_to_peak: F64 }
+// When the window last backed off, and from what size.
+data Setback { ms: Int, peak: F64, seconds_to_peak: F64 }
 
-pub type SendWindow { pub readonly size: F64 = first_size, last_loss: Loss? = none }
+pub type SendWindow { pub readonly size: F64 = first_size, last_setback: Setback? = none }
 
 pub fn SendWindow.new() -> SendWindow { SendWindow {} }
 
 // Until its first loss, a window doubles in every round trip.
-pub fn SendWindow.is_doubling(self) -> Bool { @last_loss is none }
+pub fn SendWindow.is_doubling(self) -> Bool { @last_setback is none }
 
 pub fn SendWindow.grow(edit self, arrived: Int, now_ms: Int) {
-  each = match @last_loss {
-    some(loss) => ((curve(loss, now_ms) - @size) / @size).clamp(steady_growth / @size, 0.5)
+  each = match @last_setback {
+    some(setback) => ((curve(setback, now_ms) - @size) / @size).clamp(steady_growth / @size, 0.5)
     none => 1.0
   }
 
@@ -32,14 +33,14 @@ pub fn SendWindow.grow(edit self, arrived: Int, now_ms: Int) {
 
 pub fn SendWindow.back_off(edit self, now_ms: Int) {
   seconds_to_peak = (@size * (1.0 - backoff) / steepness).cbrt()
-  @last_loss = Loss { ms: now_ms, peak: @size, seconds_to_peak }
+  @last_setback = Setback { ms: now_ms, peak: @size, seconds_to_peak }
   @size = max(@size * backoff, least_size)
 }
 
 // The curve climbs quickly back toward the size that met loss, lingers there, and then pushes on.
-fn curve(loss: Loss, now_ms: Int) -> F64 {
-  seconds = F64(now_ms - loss.ms) / 1000.0 - loss.seconds_to_peak
-  loss.peak + steepness * seconds * seconds * seconds
+fn curve(setback: Setback, now_ms: Int) -> F64 {
+  seconds = F64(now_ms - setback.ms) / 1000.0 - setback.seconds_to_peak
+  setback.peak + steepness * seconds * seconds * seconds
 }
 
 test "a window doubles until a loss, backs off, regains its peak, and then passes it" {

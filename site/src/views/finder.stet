@@ -2,7 +2,7 @@
 import icons { Icon }
 import ../answer { answer, full_queue_warning, moment_text }
 import ../choice { choose }
-import ../score { judged }
+import ../family { judged }
 import ../search { Findings, shortest_search_ms }
 import ../searching
 import ../session

@@ -3,7 +3,7 @@ import ../session
 import ../settings {
   CapPercent, Direction, QueueStep, Settings, cap_step, largest_queue_step, lowest_cap, uncapped,
 }
-import ../words { ms_text, speed_text }
+import ../words { ms_text, queue_size_text, speed_text }
 
 live settings = session.settings
 live plan = session.evening.household.plan
@@ -25,7 +25,7 @@ fn cap_text(direction: Direction) -> Text {
 }
 
 pub view Remedies() {
-  live size = "{@settings.queue_kilobytes().with_commas()} kB"
+  live size = queue_size_text(@settings.queue_step)
   live share = if @settings.cap_percent == uncapped { "No cap" } else { "{@settings.cap_percent}%" }
 
   <section class="panel remedies" aria-label="Remedies">
