@@ -29,19 +29,18 @@ pub const presets: List<Preset> = [
 
 pub type Origin = actual | preset | own
 
+// How a call or a game went. One that's running can have no round trip.
+pub data RoundTrips { delay_ms: Int? = none, lost_percent: F64 = 0.0, mood: Mood = :off }
+
 // A figure is none, and a mood is off, if its activity wasn't running or the replay is still
-// catching up. A call or a game that's running can have no round trip too.
+// catching up.
 pub data Outcome {
   name: Text,
   origin: Origin,
   settings: Settings,
   replayed_percent: Int = 100,
-  call_ms: Int? = none,
-  call_lost_percent: F64 = 0.0,
-  call_mood: Mood = :off,
-  game_ms: Int? = none,
-  game_lost_percent: F64 = 0.0,
-  game_mood: Mood = :off,
+  call: RoundTrips = RoundTrips {},
+  game: RoundTrips = RoundTrips {},
   film: Quality? = none,
   film_stalled_ms: Int = 0,
   film_mood: Mood = :off,
@@ -101,41 +100,46 @@ fn measured(row: Outcome, household: Household) -> Outcome {
 
 // Whether a call's or a game's cell is off just when there's nothing to tell, and otherwise owns up
 // to its loss. With no round trip, it's bad just when it's losing 10% or was on for 2 seconds.
-spec fn is_true_cell(mood: Mood, ms: Int?, activity: Activity, sample: Sample) -> Bool {
+spec fn is_true_cell(cell: RoundTrips, activity: Activity, sample: Sample) -> Bool {
+  RoundTrips { delay_ms, mood, .. } = cell
   on_ms = sample.running_ms[Int(activity)]
   is_losing = any direction: Direction {
     tally = sample.tally(direction, activity)
     tally.dropped > 0 and 100 * tally.dropped >= 10 * (tally.dropped + tally.delivered)
   }
 
-  (mood == :off) == (on_ms == 0 and ms is none)
+  (mood == :off) == (on_ms == 0 and delay_ms is none)
     and if mood != :off {
       owns_up_to_loss(mood, activity, sample)
-        and if ms is none {
+        and if delay_ms is none {
           mood == if is_losing or on_ms >= 2000 { :bad } else { :starting }
         }
     }
 }
 
 fn with_figures(row: Outcome, sample: Sample, plan: Plan) -> Outcome {
-  claim is_true_cell(result.call_mood, result.call_ms, :call, sample)
-  claim is_true_cell(result.game_mood, result.game_ms, :game, sample)
+  claim is_true_cell(result.call, :call, sample)
+  claim is_true_cell(result.game, :game, sample)
 
-  (call, game) = (reading_of(:call, sample, plan), reading_of(:game, sample, plan))
   film = usual_quality(sample)
   Outcome {
     ..row,
-    call_ms: call.delay_ms,
-    call_lost_percent: call.loss.percent(),
-    call_mood: cell_mood(:call, call, sample),
-    game_ms: game.delay_ms,
-    game_lost_percent: game.loss.percent(),
-    game_mood: cell_mood(:game, game, sample),
+    call: round_trips_of(:call, sample, plan),
+    game: round_trips_of(:game, sample, plan),
     film,
     film_stalled_ms: sample.stalled_ms,
     film_mood: usual_film_mood(film, sample),
     upload_megabits: speed_of([:sync, :backup], :up, sample),
     download_megabits: speed_of([:download], :down, sample),
+  }
+}
+
+fn round_trips_of(activity: Activity, sample: Sample, plan: Plan) -> RoundTrips {
+  reading = reading_of(activity, sample, plan)
+  RoundTrips {
+    delay_ms: reading.delay_ms,
+    lost_percent: reading.loss.percent(),
+    mood: cell_mood(activity, reading, sample),
   }
 }
 

@@ -15,7 +15,7 @@ test "uploads are added together, and the film's quality is the one that was sho
   sample.tally(:up, :backup).bytes = 2_500_000
   sample.tally(:down, :backup).bytes = 160_000
   row = with_figures(blank, sample, family_plan)
-  expect row.upload_megabits == 3.0 and row.download_megabits is none and row.call_ms is none
+  expect row.upload_megabits == 3.0 and row.download_megabits is none and row.call.delay_ms is none
   expect row.film == Quality.fair and row.film_mood == :strained
 }
 

@@ -1,15 +1,14 @@
 // The table that compares settings.
 import icons { Icon }
 import extra/data_table
-import ../comparison { Outcome, compared_ms, most_own_settings, outcomes }
-import ../experience { Mood }
+import ../comparison { Outcome, RoundTrips, compared_ms, most_own_settings, outcomes }
 import ../session
 import ../words { ms_text, percent_text, settings_text, speed_text }
 
 const columns = [
   data_table.column("name", "Settings", sortable: false),
-  data_table.column("call_ms", "Maya's call", width: 100, numeric: true),
-  data_table.column("game_ms", "Leo's game", width: 100, numeric: true),
+  data_table.column("call.delay_ms", "Maya's call", width: 100, numeric: true),
+  data_table.column("game.delay_ms", "Leo's game", width: 100, numeric: true),
   data_table.column("film", "Gran's film", width: 100, numeric: true),
   data_table.column("upload_megabits", "Uploads", width: 100, numeric: true),
   data_table.column("download_megabits", "Download", width: 100, numeric: true),
@@ -41,8 +40,8 @@ pub view WhatIf() {
 view Cell(row: Outcome, field: Str) {
   match field {
     "name" => <Name row={row}/>
-    "call_ms" => <Delay ms={row.call_ms} lost_percent={row.call_lost_percent} mood={row.call_mood}/>
-    "game_ms" => <Delay ms={row.game_ms} lost_percent={row.game_lost_percent} mood={row.game_mood}/>
+    "call.delay_ms" => <Delay trips={row.call}/>
+    "game.delay_ms" => <Delay trips={row.game}/>
     "film" => <Picture row={row}/>
     "upload_megabits" => <Speed megabits={row.upload_megabits}/>
     "download_megabits" => <Speed megabits={row.download_megabits}/>
@@ -65,13 +64,13 @@ view Name(row: Outcome) {
   </div>
 }
 
-view Delay(ms: Int?, lost_percent: F64, mood: Mood) {
-  if mood == :off {
+view Delay(trips: RoundTrips) {
+  if trips.mood == :off {
     "–"
   } else {
     <div class="two-lines">
-      <span class="mood is-{mood.name}">{ms.map(ms_text) else "…"}</span>
-      <small>"{percent_text(lost_percent)} lost"</small>
+      <span class="mood is-{trips.mood.name}">{trips.delay_ms.map(ms_text) else "…"}</span>
+      <small>"{percent_text(trips.lost_percent)} lost"</small>
     </div>
   }
 }
