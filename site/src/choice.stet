@@ -2,7 +2,7 @@
 import ./family { Activity, judged }
 import ./score { Score }
 import ./search { Trial }
-import ./settings { Plan, Settings }
+import ./settings { Plan, Settings, largest_queue_step, uncapped }
 
 // The last four are for settings that reached the last step.
 pub type Fate =
@@ -117,20 +117,34 @@ fn line_used(score: Score, plan: Plan) -> Int {
   score.uploaded_bytes * plan.tenths(:down) + score.downloaded_bytes * plan.tenths(:up)
 }
 
-// The least wins the last step.
-fn rank(trial: Trial, protected: [Activity]) -> (Int, Int, Int, Int) {
-  (settings, defaults) = (trial.settings, Settings {})
-  trouble =
-    judged.sum(activity => if protected.has(activity) { trial.score.trouble(activity) } else { 0 })
-  changed = Int(settings.queue_step != defaults.queue_step)
-    + Int(settings.cap_percent != defaults.cap_percent)
-    + Int(settings.is_fair != defaults.is_fair)
-  (trouble, changed, -settings.queue_step, -settings.cap_percent)
+// In the last step, ranks are compared a field at a time, in this order, and the least wins.
+data Rank {
+  trouble_ms: Int,
+  remedies_changed: Int,
+  steps_below_longest_queue: Int,
+  percent_below_uncapped: Int,
 }
 
-fn final_fate(own: (Int, Int, Int, Int), best: (Int, Int, Int, Int)) -> Fate {
-  if own.0 != best.0 { return :more_trouble }
-  if own.1 != best.1 { return :more_remedies }
-  if own.2 != best.2 { return :shorter_queue }
-  if own.3 != best.3 { :lower_cap } else { :best }
+Rank is Ordered
+
+fn rank(trial: Trial, protected: [Activity]) -> Rank {
+  (settings, defaults) = (trial.settings, Settings {})
+  trouble_ms =
+    judged.sum(activity => if protected.has(activity) { trial.score.trouble(activity) } else { 0 })
+  remedies_changed = Int(settings.queue_step != defaults.queue_step)
+    + Int(settings.cap_percent != defaults.cap_percent)
+    + Int(settings.is_fair != defaults.is_fair)
+  Rank {
+    trouble_ms,
+    remedies_changed,
+    steps_below_longest_queue: largest_queue_step - settings.queue_step,
+    percent_below_uncapped: uncapped - settings.cap_percent,
+  }
+}
+
+fn final_fate(own: Rank, best: Rank) -> Fate {
+  if own.trouble_ms != best.trouble_ms { return :more_trouble }
+  if own.remedies_changed != best.remedies_changed { return :more_remedies }
+  if own.steps_below_longest_queue != best.steps_below_longest_queue { return :shorter_queue }
+  if own.percent_below_uncapped != best.percent_below_uncapped { :lower_cap } else { :best }
 }

@@ -26,16 +26,18 @@ pub data Experience {
 }
 
 // The round trips at which a call or a game gets worse.
-table delay_limits_ms(activity: Activity) -> (Int, Int) {
-  :game => (100, 250)
-  else  => (150, 400)
+data DelayLimits { strained_ms: Int, bad_ms: Int }
+
+table delay_limits(activity: Activity) -> DelayLimits {
+  :game => DelayLimits { strained_ms: 100, bad_ms: 250 }
+  else  => DelayLimits { strained_ms: 150, bad_ms: 400 }
 }
 
 pub const noticeable_loss_percent = 3
 const ruinous_loss_percent = 10
 
 pub fn is_delayed(activity: Activity, reading: Reading) -> Bool {
-  reading.delay_ms is some(ms) and ms >= delay_limits_ms(activity).0
+  reading.delay_ms is some(ms) and ms >= delay_limits(activity).strained_ms
 }
 
 // Whether it was on for long enough to have had a round trip, and had none.
@@ -58,7 +60,7 @@ pub spec fn owns_up_to_loss(mood: Mood, activity: Activity, sample: Sample) -> B
 pub fn steady_mood(activity: Activity, reading: Reading) -> Mood {
   if reading.loss.reaches(ruinous_loss_percent) { return :bad }
   delay_ms = reading.delay_ms else return :starting
-  if delay_ms >= delay_limits_ms(activity).1 { return :bad }
+  if delay_ms >= delay_limits(activity).bad_ms { return :bad }
   if is_delayed(activity, reading) or reading.loss.reaches(noticeable_loss_percent) {
     return :strained
   }

@@ -111,7 +111,7 @@ fn Scorecard.judge(edit self, household: Household) {
           + if Int(other) < at and is_trouble(other, household) { 250 } else { 0 }
     }
 
-    (is_on, is_troubled) = judgment_of(activity, household)
+    Judgment { is_on, is_troubled } = judgment_of(activity, household)
     if is_on { @score.on_ms[Int(activity)] += sample_ms }
     if is_troubled { @score.trouble_ms[Int(activity)] += sample_ms }
   }
@@ -123,13 +123,15 @@ fn Scorecard.judge(edit self, household: Household) {
 }
 
 // Whether an activity was on in the quarter second that has just ended, and whether that's trouble.
-fn judgment_of(activity: Activity, household: Household) -> (Bool, Bool) {
-  claim result.0 == was_on(activity, household)
-  claim result.1 == is_trouble(activity, household)
-  claim result.0 or not result.1
+data Judgment { is_on: Bool, is_troubled: Bool }
 
-  if household.history.last(sample_ms).running_ms[Int(activity)] <= 0 { return (false, false) }
-  if not judged.has(activity) { return (true, false) }
+fn judgment_of(activity: Activity, household: Household) -> Judgment {
+  claim result.is_on == was_on(activity, household)
+  claim result.is_troubled == is_trouble(activity, household)
+  claim result.is_on or not result.is_troubled
+
+  is_on = household.history.last(sample_ms).running_ms[Int(activity)] > 0
+  if not is_on or not judged.has(activity) { return Judgment { is_on, is_troubled: false } }
   room = experience_of(activity, household.flow(activity).is_running, household)
-  (true, room.mood.is_troubled())
+  Judgment { is_on, is_troubled: room.mood.is_troubled() }
 }
