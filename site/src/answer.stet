@@ -7,28 +7,32 @@ import ./search { Trial }
 import ./settings { Settings, uncapped }
 import ./words { clock_text, list_text, queue_size_text }
 
+pub data Answer { headline: Text, details: List<Text> }
+
 // Says which setting is best, what it would have spared and cost against doing nothing, and what
 // would have been left. A score is for a setting that's used from 0:00, so it can't speak for now.
-pub fn answer(best: Trial, nothing: Score, protected: [Activity]) -> List<Text> {
+pub fn answer(best: Trial, nothing: Score, protected: [Activity]) -> Answer {
   remaining = remaining_text(best, protected)
-  if best.settings == Settings {} { return ["No remedy is called for.", remaining] }
+  if best.settings == Settings {} {
+    return Answer { headline: "No remedy is called for.", details: [remaining] }
+  }
 
-  var sentences: List<Text> = ["The best setting is {remedies_text(best.settings)}."]
   spared = savings_text(nothing, best.score) else "nobody any trouble"
-  sentences.push("Against doing nothing, it would have spared {spared}.")
+  var details: List<Text> = ["Against doing nothing, it would have spared {spared}."]
   if savings_text(best.score, nothing) is some(added) {
-    sentences.push("It would have given {added} that doing nothing wouldn't.")
+    details.push("It would have given {added} that doing nothing wouldn't.")
   }
 
   if (nothing.uploaded(), best.score.uploaded()) is (some(before), some(after)) {
-    sentences.push(cost_text("the uploads", before, after))
+    details.push(cost_text("the uploads", before, after))
   }
 
   if (nothing.downloaded(), best.score.downloaded()) is (some(before), some(after)) {
-    sentences.push(cost_text("the download", before, after))
+    details.push(cost_text("the download", before, after))
   }
 
-  sentences + [remaining]
+  details.push(remaining)
+  Answer { headline: "The best setting is {remedies_text(best.settings)}.", details }
 }
 
 fn remedies_text(settings: Settings) -> Text {
@@ -69,7 +73,7 @@ fn remaining_text(best: Trial, protected: [Activity]) -> Text {
   setting = if settings == Settings {} { "the router's defaults" } else { "it" }
   parts = judged.filter(activity => score.trouble(activity) > 0).map(activity => {
     note = if protected.has(activity) { "" } else { " (not protected)" }
-    "{trouble_text(score, activity)} for {activity.title()}{note}"
+    "{written_trouble(score, activity).text()} for {activity.title()}{note}"
   })
 
   if parts.is_empty() {
@@ -113,21 +117,37 @@ pub table Figure | label: Str {
   download       | "Download"
 }
 
+// A figure as it's written. Trouble is out of a time on, which a table can set apart.
+pub data Written { amount: Text, time_on: Text? = none }
+
+pub fn Written.text(self) -> Text {
+  if @time_on is some(time) { "{@amount} of {time}" } else { @amount }
+}
+
 // What was never on has a dash.
-pub fn figure_text(figure: Figure, score: Score) -> Text {
+pub fn written(figure: Figure, score: Score) -> Written {
   activity: Activity = match figure {
     :call => :call
     :game => :game
     :film => :film
-    :uploads => return score.uploaded().map(megabytes_text) else "–"
-    :download => return score.downloaded().map(megabytes_text) else "–"
+    :uploads => return written_data(score.uploaded())
+    :download => return written_data(score.downloaded())
   }
 
-  if score.time_on(activity) == 0 { "–" } else { trouble_text(score, activity) }
+  if score.time_on(activity) == 0 {
+    Written { amount: "–" }
+  } else {
+    written_trouble(score, activity)
+  }
 }
 
-fn trouble_text(score: Score, activity: Activity) -> Text {
-  "{seconds_text(score.trouble(activity))} of {seconds_text(score.time_on(activity))} s"
+fn written_data(bytes: Int?) -> Written { Written { amount: bytes.map(megabytes_text) else "–" } }
+
+fn written_trouble(score: Score, activity: Activity) -> Written {
+  Written {
+    amount: seconds_text(score.trouble(activity)),
+    time_on: "{seconds_text(score.time_on(activity))} s",
+  }
 }
 
 fn seconds_text(ms: Int) -> Text { "{(ms / 1000).with_commas()}{quarters_text(ms)}" }

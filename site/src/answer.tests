@@ -22,31 +22,37 @@ test "the answer owns up to trouble that the best setting adds, and to what it l
   }
 
   settings = Settings { queue_step: 1, cap_percent: 90, is_fair: true }
-  expect answer(Trial { settings, score }, nothing, [:call, :game]) == [
-    "The best setting is a 32 kB queue, a cap of 90% and fair turns.",
-    "Against doing nothing, it would have spared Maya's video call 59.25 s and Leo's online game 7.75 s of trouble.",
-    "It would have given Gran's film 5 s of trouble that doing nothing wouldn't.",
-    "It would have cost the uploads 0.1 MB: 3.9 MB instead of 4.0 MB.",
-    "It would have gained the download 1.5 MB: 91.5 MB instead of 90.0 MB.",
-    "With it from 0:00, some trouble would have remained: 0.25 of 60 s for Maya's video call and 6 of 50 s for Gran's film (not protected).",
-  ]
+  expect answer(Trial { settings, score }, nothing, [:call, :game]) == Answer {
+    headline: "The best setting is a 32 kB queue, a cap of 90% and fair turns.",
+    details: [
+      "Against doing nothing, it would have spared Maya's video call 59.25 s and Leo's online game 7.75 s of trouble.",
+      "It would have given Gran's film 5 s of trouble that doing nothing wouldn't.",
+      "It would have cost the uploads 0.1 MB: 3.9 MB instead of 4.0 MB.",
+      "It would have gained the download 1.5 MB: 91.5 MB instead of 90.0 MB.",
+      "With it from 0:00, some trouble would have remained: 0.25 of 60 s for Maya's video call and 6 of 50 s for Gran's film (not protected).",
+    ],
+  }
 }
 
 test "the answer claims no gain that isn't there, and leaves out a transfer that was never on" {
   score = Score { on_ms: [0, 10_000, 0, 0, 0, 0], uploaded_bytes: 6_000_000 }
-  expect answer(Trial { settings: Settings { queue_step: 3 }, score }, score, judged) == [
-    "The best setting is a 128 kB queue alone.",
-    "Against doing nothing, it would have spared nobody any trouble.",
-    "Either way, the uploads would have moved 6.0 MB.",
-    "Nobody would have had any trouble with it from 0:00.",
-  ]
+  expect answer(Trial { settings: Settings { queue_step: 3 }, score }, score, judged) == Answer {
+    headline: "The best setting is a 128 kB queue alone.",
+    details: [
+      "Against doing nothing, it would have spared nobody any trouble.",
+      "Either way, the uploads would have moved 6.0 MB.",
+      "Nobody would have had any trouble with it from 0:00.",
+    ],
+  }
 }
 
 test "if the defaults win, their trouble is still told" {
-  expect answer(Trial { settings: Settings {}, score: nothing }, nothing, judged) == [
-    "No remedy is called for.",
-    "With the router's defaults from 0:00, some trouble would have remained: 59.5 of 60 s for Maya's video call, 7.75 of 40 s for Leo's online game and 1 of 50 s for Gran's film.",
-  ]
+  expect answer(Trial { settings: Settings {}, score: nothing }, nothing, judged) == Answer {
+    headline: "No remedy is called for.",
+    details: [
+      "With the router's defaults from 0:00, some trouble would have remained: 59.5 of 60 s for Maya's video call, 7.75 of 40 s for Leo's online game and 1 of 50 s for Gran's film.",
+    ],
+  }
 }
 
 data Outline { trouble_quarters: [u8; 3], uploaded_bytes: u32, downloaded_bytes: u32 }
@@ -69,7 +75,7 @@ test "whatever the scores, the answer tells what would have happened from 0:00, 
   protected: List<Activity>,
 ) {
   trial = Trial { settings: each(settings, Settings {}), score: score_of(best) }
-  told = answer(trial, score_of(undone), protected)[1..]
+  told = answer(trial, score_of(undone), protected).details
   expect told.all(sentence => sentence.contains(" would have "))
   expect told.last() is some(last) and last.contains(" from 0:00")
 }

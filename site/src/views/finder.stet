@@ -67,13 +67,13 @@ view Controls() {
 view Result(found: Findings) {
   live choice = choose(found.trials, found.plan, searching.protected)
   live nothing = found.score_of(Settings {})
-  live sentences = answer(@choice.best, @nothing, searching.protected)
+  live told = answer(@choice.best, @nothing, searching.protected)
   live is_in_use = @choice.best.settings == session.settings
 
   <div class="result">
     <small class="until">"For the evening from 0:00 to {moment_text(found.until_ms)}"</small>
     <div class="headline">
-      <h3 aria-live="polite">{@sentences[0]}</h3>
+      <h3 aria-live="polite">{@told.headline}</h3>
       <button
         class="apply"
         aria-pressed={@is_in_use}
@@ -83,7 +83,7 @@ view Result(found: Findings) {
       </button>
     </div>
     <div class="answer">
-      for sentence in @sentences[1..] { <p>{sentence}</p> }
+      for sentence in @told.details { <p>{sentence}</p> }
     </div>
     <div class="full-queue" role="status">
       if @is_in_use

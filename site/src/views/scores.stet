@@ -1,7 +1,7 @@
 // The tables under the search's answer.
 import fields
 import extra/data_table
-import ../answer { Figure, fate_text, figure_text }
+import ../answer { Figure, Written, fate_text, written }
 import ../choice { Fate }
 import ../score { Score }
 import ../search { Trial }
@@ -9,12 +9,12 @@ import ../words { settings_text }
 
 const compared_columns = [
   data_table.column("name", "Score", sortable: false),
-  data_table.column("happened", "What happened", sortable: false, numeric: true),
-  data_table.column("nothing", "Do nothing", sortable: false, numeric: true),
-  data_table.column("best", "The best", sortable: false, numeric: true),
+  data_table.column("happened.amount", "What happened", sortable: false, numeric: true),
+  data_table.column("nothing.amount", "Do nothing", sortable: false, numeric: true),
+  data_table.column("best.amount", "The best", sortable: false, numeric: true),
 ]
 
-data Compared { name: Text, happened: Text, nothing: Text, best: Text }
+data Compared { name: Text, happened: Written, nothing: Written, best: Written }
 
 Compared is fields.Fields
 
@@ -22,9 +22,9 @@ Compared is fields.Fields
 pub view ThreeScores(happened: Score, nothing: Score, best: Score) {
   live rows = Figure.all.map(figure => Compared {
     name: figure.label,
-    happened: figure_text(figure, happened),
-    nothing: figure_text(figure, nothing),
-    best: figure_text(figure, best),
+    happened: written(figure, happened),
+    nothing: written(figure, nothing),
+    best: written(figure, best),
   })
 
   live table = data_table.table(@rows, row => row.name, compared_columns)
@@ -32,12 +32,20 @@ pub view ThreeScores(happened: Score, nothing: Score, best: Score) {
   <div class="three-scores">
     <data_table.Table table={@table} label="Three scores, side by side" cards={false}>
       view cell(row, field) {
-        (amount, time_on) = @table.cell_text(row, field).cut_text(" of ")
-        {amount}
-        if time_on is some(time) { <span class="time-on">" of {time}"</span> }
+        match field {
+          "happened.amount" => <Amount figure={row.happened}/>
+          "nothing.amount" => <Amount figure={row.nothing}/>
+          "best.amount" => <Amount figure={row.best}/>
+          else => "{row.name}"
+        }
       }
     </data_table.Table>
   </div>
+}
+
+view Amount(figure: Written) {
+  {figure.amount}
+  if figure.time_on is some(time) { <span class="time-on">" of {time}"</span> }
 }
 
 const tried_columns = [
@@ -67,11 +75,11 @@ fn row_of(trial: Trial, fate: Fate) -> Tried {
     name: settings_text(trial.settings),
     fate: fate_text(fate),
     is_best: fate == :best,
-    call: figure_text(:call, trial.score),
-    game: figure_text(:game, trial.score),
-    film: figure_text(:film, trial.score),
-    uploads: figure_text(:uploads, trial.score),
-    download: figure_text(:download, trial.score),
+    call: written(:call, trial.score).text(),
+    game: written(:game, trial.score).text(),
+    film: written(:film, trial.score).text(),
+    uploads: written(:uploads, trial.score).text(),
+    download: written(:download, trial.score).text(),
   }
 }
 
