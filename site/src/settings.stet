@@ -54,7 +54,8 @@ pub const cap_step = 5
 pub type QueueStep = Int where 0 <= it <= largest_queue_step
 pub type CapPercent = Int where lowest_cap <= it <= uncapped
 
-// These suit all three plans in the menu, so they're the ones that the page suggests first.
+// These suit all three plans in the menu, so "What if?" compares them. The roof's suggestions start
+// from them, and can go on to the shortest queue, or to a lower cap that leaves room for a call.
 pub const short_queue: QueueStep = 1
 pub const gentle_cap: CapPercent = 50
 

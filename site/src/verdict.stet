@@ -6,9 +6,12 @@ import ./reading { Cause, Reading, to_ms }
 import ./settings { Direction }
 import ./traffic/film { Quality }
 
-// A film that waits less than this for others, or less than a quarter of its wait, is slow for some
-// other reason.
+// A film that waits less than this for others is slow for some other reason.
 const film_patience_microseconds = 20_000
+
+// So is one that has others to thank for less than this much of its wait, since a film fills a
+// queue by itself.
+const film_patience_percent = 25
 
 // Nobody is named for a wait that's all behind the victim's own packets.
 pub type Trouble =
@@ -118,7 +121,7 @@ fn trouble_of(experience: Experience) -> Trouble? {
   is_held_up = if activity == :film {
     cost = others.sum(cause => cause.microseconds)
     cost >= film_patience_microseconds
-      and cost * 4 >= reading.causes.sum(cause => cause.microseconds)
+      and 100 * cost >= film_patience_percent * reading.causes.sum(cause => cause.microseconds)
   } else {
     is_delayed(activity, reading)
   }

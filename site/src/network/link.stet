@@ -7,6 +7,10 @@ import ./queue { Policy, Queue, is_true_of }
 // How long a packet takes to cross the Internet, once it has left the wire.
 pub const crossing_ms = 12
 
+// The most of a queue that one millisecond's burst is left to fill. In the shortest queue, the
+// fifth that's over has room for two more packets.
+const most_burst_percent = 80
+
 // Bits per millisecond. A megabit a second is 1,000.
 pub type Capacity = Int where 1 <= it <= 8_000_000
 
@@ -40,7 +44,8 @@ pub fn Link.offer(edit self, packet: Packet, policy: Policy) {
   // Any time that the wire runs for now is taken from this millisecond's.
   claim @sent_bits() - old @sent_bits() <= old @bits_left() - @bits_left()
 
-  // However full the queue is, the packet is taken in, and its wait begins now.
+  // However full the queue is, the packet is taken in. The wire may run first to make way for it,
+  // and its wait begins after that.
   claim every activity: Activity {
     @record(activity).offered
       == old @record(activity).offered
@@ -65,9 +70,9 @@ pub fn Link.offer(edit self, packet: Packet, policy: Policy) {
 
 // A millisecond's packets are all offered at its start, though they'd really be spread through it,
 // and a fast line can send more in that time than a short queue holds. So before a packet is turned
-// away, the wire runs on until the rest of the millisecond would fill only four fifths of the
-// queue. That leaves room for two packets over. Up to 102.4 Mbit/s, or with 32 kB or more, a whole
-// millisecond is no more than that, and this does nothing.
+// away, the wire runs on until the rest of the millisecond would fill only `most_burst_percent` of
+// the queue. Up to 102.4 Mbit/s, or with 32 kB or more, a whole millisecond is no more than that,
+// and this does nothing.
 fn Link.make_way(edit self, packet: Packet, policy: Policy) {
   claim @ms == old @ms and @capacity == old @capacity
   claim @sent_bits() - old @sent_bits() <= old @bits_left() - @bits_left()
@@ -77,8 +82,12 @@ fn Link.make_way(edit self, packet: Packet, policy: Policy) {
     @queue.load() + packet.size <= policy.room
   }
 
-  burst_bits = 8 * policy.room * 4 / 5
+  burst_bits = 8 * policy.room * most_burst_percent / 100
+
+  // This return is only for speed, since `early_bits` wouldn't be positive. Every packet comes
+  // through here, and working that out each time cost about 2% on 200/50.
   if @capacity <= burst_bits { return }
+
   early_bits = @bits_left() - burst_bits
   if early_bits > 0 and @queue.waiting_bytes() + packet.size > policy.room {
     @queue.drain(early_bits, policy.is_fair)
