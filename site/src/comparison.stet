@@ -5,8 +5,9 @@ import ./experience { Mood, is_cut_off, owns_up_to_loss, picture_mood, steady_mo
 import ./family { Activity }
 import ./history { Sample }
 import ./household { Household }
-import ./reading { Reading, megabits, reading_of }
+import ./reading { Reading, reading_of }
 import ./settings { Direction, Plan, Settings, gentle_cap, short_queue }
+import ./speed { delivered_megabits_if_on }
 import ./traffic/film { Quality }
 
 pub const compared_ms = 10_000
@@ -161,6 +162,6 @@ fn usual_quality(sample: Sample) -> Quality? {
 }
 
 fn speed_of(activities: [Activity], direction: Direction, sample: Sample) -> F64? {
-  speeds = activities.filter_map(activity => megabits(activity, direction, sample))
+  speeds = activities.filter_map(activity => delivered_megabits_if_on(activity, direction, sample))
   if speeds.is_empty() { none } else { speeds.sum() }
 }

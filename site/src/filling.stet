@@ -1,8 +1,8 @@
 // Who is filling the line. This is about use of the line, and says nothing of anyone's wait.
 import ./family { Activity }
 import ./history { Sample }
-import ./reading { delivered_megabits }
 import ./settings { Direction, Plan }
+import ./speed { delivered_megabits }
 
 pub data Filler { activity: Activity, megabits: F64 }
 

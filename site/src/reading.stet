@@ -1,4 +1,5 @@
-// Turns a stretch of measurements into the figures for one activity.
+// Turns a stretch of measurements into one activity's wait, its causes, its round trip and its
+// loss.
 import ./family { Activity }
 import ./history { Sample, Tally }
 import ./loss { Loss, is_no_less, worse_loss }
@@ -153,38 +154,6 @@ proof fn adds_up(a: Int, b: Int, packets: Size, tenths: Int) {
     <= 1
 }
 
-// A room has space for this many causes.
-const most_listed = 3
-
-// The causes that cost a millisecond or more, which are those that a room's bar shows.
-pub fn notable(causes: [Cause]) -> List<Cause> {
-  causes.filter(cause => cause.microseconds >= 1000)
-}
-
-// The lines under a room's wait.
-pub data Listing { causes: List<Cause>, others_ms: Int? = none }
-
-pub fn listing_of(causes: [Cause]) -> Listing {
-  spec large = causes.filter(cause => cause.microseconds >= 1000)
-  claim result.causes == large[..min(large.size, 3)]
-  claim (result.others_ms is not none) == (large.size > 3)
-
-  // With Others, the lines account for every share, however small, to within one rounding.
-  claim if result.others_ms is some(ms) and every cause in causes { cause.microseconds >= 0 } {
-    -500
-      <= causes.sum(cause => cause.microseconds)
-        - result.causes.sum(cause => cause.microseconds)
-        - ms * 1000
-      < 500
-  }
-
-  var listed = notable(causes)
-  if listed.size <= most_listed { return Listing { causes: listed } }
-  listed.truncate(most_listed)
-  unlisted = causes.sum(cause => cause.microseconds) - listed.sum(cause => cause.microseconds)
-  Listing { causes: listed, others_ms: to_ms(unlisted) }
-}
-
 // The microseconds that it takes to send these bits, for each packet that was delivered.
 fn average(bits: Int, tally: Tally, plan: Plan, direction: Direction) -> Int {
   claim result == hold_up(bits, tally.delivered, plan.tenths(direction))
@@ -197,22 +166,4 @@ pub fn to_ms(microseconds: Int) -> Int {
   claim if microseconds >= 0 { -500 <= microseconds - result * 1000 < 500 }
 
   (microseconds + 500) / 1000
-}
-
-// How fast an activity's packets arrived, or none if it was off throughout. This is over the whole
-// stretch, since packets go on arriving after their activity has stopped.
-pub fn megabits(activity: Activity, direction: Direction, sample: Sample) -> F64? {
-  if sample.running_ms[Int(activity)] == 0 { return none }
-  delivered_megabits(activity, direction, sample)
-}
-
-pub fn delivered_megabits(activity: Activity, direction: Direction, sample: Sample) -> F64 {
-  // At this speed, the stretch would carry the bits that were delivered, to within one. The limit
-  // is more than the fastest plan delivers in the minute that's kept.
-  spec bytes = sample.tally(direction, activity).bytes
-  claim if 0 < sample.ms <= 60_000 and 0 <= bytes <= 2_000_000_000 {
-    (result * 1000.0 * F64(sample.ms) - 8.0 * F64(bytes)).abs() < 1.0
-  }
-
-  F64(sample.tally(direction, activity).bytes) / 125.0 / F64(sample.ms)
 }

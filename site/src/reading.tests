@@ -36,11 +36,6 @@ test "each direction is averaged over its own packets, at its own speed" {
   }
 }
 
-test "a speed is over the whole stretch, so a backlog can't seem faster than the line" {
-  expect megabits(:call, :up, worked_example()) == 0.05
-  expect megabits(:game, :up, worked_example()) is none
-}
-
 test "with no packets there's no delay, and nobody is named" {
   reading = reading_of(:game, worked_example(), family_plan)
   expect reading.delay_ms is none and reading.causes.is_empty() and reading.loss.percent() == 0.0
@@ -62,17 +57,4 @@ test "whatever was dropped and delivered each way, the loss is that of the worse
 
   reading = reading_of(activity, sample, family_plan)
   expect reading.loss.percent() == max(percents[0], percents[1])
-}
-
-fn others_among(shares: [Int]) -> Int? {
-  causes =
-    List.filled_by(shares.size, i => Cause { activity: Activity.all[i], microseconds: shares[i] })
-  listing_of(causes).others_ms
-}
-
-test "Others takes a fourth cause of a millisecond, and has even the smallest shares, rounded once" {
-  expect others_among([9000, 8000, 7000, 999, 999, 999]) is none and others_among([]) is none
-  expect others_among([9000, 8000, 7000, 1000]) == 1
-  expect others_among([9000, 8000, 7000, 1400, 1400]) == 3
-  expect others_among([9000, 8000, 7000, 1000, 400, 400]) == 2
 }

@@ -1,8 +1,10 @@
 // The house, with a room for each activity.
 import ../experience { Experience, recent_ms }
 import ../family { Activity }
-import ../reading { Reading, listing_of, megabits, notable, to_ms }
+import ../listing { listing_of, notable }
+import ../reading { Reading, to_ms }
 import ../session
+import ../speed { delivered_megabits_if_on }
 import ../traffic/film { full_buffer_ms }
 import ../traffic/flow { habit }
 import ../words { gigabyte_text, loss_text, ms_text, speed_text, wait_text }
@@ -53,7 +55,8 @@ view Figures(activity: Activity, reading: Reading) {
         <small>"round trip, {loss_text(reading.loss)}"</small>
       }
       :bulk(direction) => {
-        speed = megabits(activity, direction, session.evening.household.history.last(recent_ms))
+        recent = session.evening.household.history.last(recent_ms)
+        speed = delivered_megabits_if_on(activity, direction, recent)
         <strong>{speed.map(speed_text) else "…"}</strong>
         <small>{speed.map(gigabyte_text) else "getting going"}</small>
       }
