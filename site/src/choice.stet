@@ -38,7 +38,7 @@ pub fn choose(trials: [Trial], plan: Plan, protected: [Activity]) -> Choice {
   after_game = keep_gentlest(:game, after_call, protected)
   after_film = keep_gentlest(:film, after_game, protected)
   finalists = keep_fastest(after_film, plan)
-  best = finalists.min_by(trial => rank(trial, protected)) else panic("each step keeps a setting")
+  best = top_ranked(finalists, protected)
   fates = trials.map(trial => match trial {
     _ if not after_call.has(trial) => Fate.too_much_trouble(:call)
     _ if not after_game.has(trial) => :too_much_trouble(:game)
@@ -115,6 +115,13 @@ fn keep_fastest(left: [Trial], plan: Plan) -> List<Trial> {
 // This is in proportion to the sum of each direction's share of its capacity, with nothing rounded.
 fn line_used(score: Score, plan: Plan) -> Int {
   score.uploaded_bytes * plan.tenths(:down) + score.downloaded_bytes * plan.tenths(:up)
+}
+
+fn top_ranked(finalists: [Trial], protected: [Activity]) -> Trial {
+  claim finalists.has(result)
+  claim every other in finalists { not beats(other, result, protected) }
+
+  finalists.min_by(trial => rank(trial, protected)) else panic("each step keeps a setting")
 }
 
 // In the last step, ranks are compared a field at a time, in this order, and the least wins.
